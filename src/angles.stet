@@ -1,0 +1,14 @@
+// The angles that go into a conversion and come out of it, all in whole microradians.
+
+// 90° is 1,570,796.327 microradians, so this is the nearest whole number.
+pub const right_angle = 1_570_796
+
+pub type Elevation = Int where 0 <= it <= right_angle
+
+// A place in the sky. Azimuth runs from north through east, and may be any number of turns.
+pub data Target { azimuth: Int, elevation: Elevation }
+
+// How the mount's lower axis, X, lies on the ground. It carries the upper axis, Y.
+pub type LowerAxis =
+  | north_south  // X tilts toward the east, and Y toward the north
+  | east_west    // X tilts toward the south, and Y toward the east
