@@ -10,22 +10,36 @@ pub type Side = Int where 0 <= it <= 9 << 59
 
 pub type AcuteAngle = Int where 0 <= it <= right_angle
 
+// The sizes of a Q62 direction's components at the zenith: under 0.35 millionths, and at least 7/8.
+pub spec fn is_tiny(length: Int) -> Bool { length <= 1_600_000_000_000 }
+pub spec fn is_near_one(length: Int) -> Bool { length >= 7 << 59 }
+
 // Angles have 10 bits below the microradian until they're rounded.
 const fine_right_angle = 1_608_495_439
 
 // Returns atan2(opposite, adjacent) in microradians. It's off by under 0.02 before it's rounded, if
 // the longer side is at least 2^40 or the other is 0.
 pub inline fn angle(opposite: Length, adjacent: Length) -> AcuteAngle {
+  claim if is_tiny(opposite) and is_near_one(adjacent) { result == 0 }
+
   smaller_angle = arctangents.at(ratio(opposite, adjacent))
   fine = if opposite > adjacent { fine_right_angle - smaller_angle } else { smaller_angle }
   (fine + 512) >> 10
 }
 
 // Returns the hypotenuse, to about one part in 10^8, plus 2^31.
-pub inline fn hypotenuse(a: Side, b: Side) -> Length { (max(a, b) >> 30) * secants.at(ratio(a, b)) }
+pub inline fn hypotenuse(a: Side, b: Side) -> Length {
+  claim if is_tiny(a) and is_near_one(b) { is_near_one(result) }
+
+  (max(a, b) >> 30) * secants.at(ratio(a, b))
+}
 
 // The shorter side over the longer, in Q64. The added 1 keeps it below 1, and defines it for 0 / 0.
-inline fn ratio(a: Length, b: Length) -> u64 { u64(min(a, b)).div_wide(0, u64(max(a, b)) + 1).0 }
+inline fn ratio(a: Length, b: Length) -> u64 {
+  claim if is_tiny(a) and is_near_one(b) { result <= 7 << 40 }
+
+  u64(min(a, b)).div_wide(0, u64(max(a, b)) + 1).0
+}
 
 // Over its own piece of a curve, this is start + slope * t + bend * t^2, for t from 0 to 1.
 data Parabola { start: Start, slope: Slope, bend: Bend } where slope + bend >= 0
@@ -39,6 +53,7 @@ data Curve { pieces: [Parabola; 128] }
 
 inline fn Curve.at(self, ratio: u64) -> Int {
   claim 0 <= result <= 1_530_000_000
+  claim if ratio <= 7 << 40 { @pieces[0].start <= result <= @pieces[0].start + 480 }
 
   piece = @pieces[Int(ratio >> 57)]
   t = Int((ratio >> 25) & 0xffff_ffff)

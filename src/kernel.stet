@@ -1,0 +1,57 @@
+// The conversion itself: azimuth and elevation to the two axis angles, in integers alone.
+must only panic explicitly
+
+import ./angles { LowerAxis, Target, right_angle }
+import ./circle { Component }
+import ./polar
+
+pub type AxisAngle = Int where -right_angle <= it <= right_angle
+
+// The two axis angles in microradians. Both are zero when the mount points straight up.
+pub data Axes { x: AxisAngle, y: AxisAngle }
+
+pub fn convert(target: Target, lower_axis: LowerAxis) -> Axes {
+  claim never panics
+  claim never allocates
+  claim if target.elevation == right_angle { result == Axes { x: 0, y: 0 } }
+
+  Direction { across, along, up } = direction(target, lower_axis)
+
+  // X turns the beam about the lower axis, and Y leans it out of that plane, toward the axis.
+  x = polar.angle(across.abs(), up.abs())
+  y = polar.angle(along.abs(), polar.hypotenuse(across.abs(), up.abs()))
+  Axes { x: x * across.sign(), y: y * along.sign() }
+}
+
+// A unit vector in Q62, measured from the lower axis. It can't be `is vector`, which is for floats.
+data Direction { across: Coordinate, along: Coordinate, up: Coordinate }
+
+type Coordinate = Int where -(9 << 59) <= it <= 9 << 59
+
+inline fn direction(target: Target, lower_axis: LowerAxis) -> Direction {
+  claim if target.elevation == right_angle {
+    polar.is_tiny(result.across.abs())
+      and polar.is_tiny(result.along.abs())
+      and polar.is_near_one(result.up)
+  }
+
+  bearing = circle.point_at(circle.phase_of(target.azimuth) -% heading(lower_axis))
+  height = circle.point_at(circle.phase_of(target.elevation))
+  prove if target.elevation == right_angle {
+    0 <= height.cos <= 1_510_000_000_000 and polar.is_near_one(height.sin)
+  }
+
+  Direction {
+    across: product(bearing.sin, height.cos),
+    along: product(bearing.cos, height.cos),
+    up: height.sin,
+  }
+}
+
+// The azimuth toward which a positive Y leans.
+table heading(lower_axis: LowerAxis) -> circle.Phase {
+  :north_south => 0
+  :east_west   => circle.quarter_turn
+}
+
+inline fn product(a: Component, b: Component) -> Coordinate { Int((i128(a) * i128(b)) >> 62) }

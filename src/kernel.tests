@@ -1,0 +1,87 @@
+import random
+import ./angles { Elevation }
+import ./reference
+
+// Rounding takes 0.5 of this. It's tighter than the 1 that we promise, so that drift shows early.
+const expected_error = 0.53
+
+fn is_accurate(azimuth: Int, elevation: Elevation) -> Bool {
+  target = Target { azimuth, elevation }
+  LowerAxis.all.all(lower_axis => {
+    axes = convert(target, lower_axis)
+    exact = reference.convert(target, lower_axis)
+    (F64(axes.x) - exact.x).abs() <= expected_error
+      and (F64(axes.y) - exact.y).abs() <= expected_error
+  })
+}
+
+fn axes_at(azimuth: Int, elevation: Elevation, lower_axis: LowerAxis) -> (Int, Int) {
+  axes = convert(Target { azimuth, elevation }, lower_axis)
+  (axes.x, axes.y)
+}
+
+// North, east, south and west at 1 radian up, and then the northern horizon.
+test axes_at {
+  0, 1_000_000, :north_south         => (0, 570_796)
+  1_570_796, 1_000_000, :north_south => (570_796, 0)
+  3_141_593, 1_000_000, :north_south => (0, -570_796)
+  4_712_389, 1_000_000, :north_south => (-570_796, 0)
+  0, 1_000_000, :east_west           => (-570_796, 0)
+  1_570_796, 1_000_000, :east_west   => (0, 570_796)
+  0, 0, :north_south                 => (0, 1_570_796)
+  0, 0, :east_west                   => (-1_570_796, 0)
+}
+
+test "any target is accurate" (azimuth: Int, elevation: Elevation) {
+  expect is_accurate(azimuth, elevation)
+}
+
+test "targets all over the sky are accurate" {
+  var rng = random.new(1)
+  for _ in 0..100_000 {
+    expect is_accurate(rng.below(14_000_000) - 7_000_000, rng.below(right_angle + 1))
+  }
+}
+
+test "every target deep in a keyhole is accurate" {
+  for quarters in -8..=8 {
+    for offset in -30..=30 {
+      for elevation in 0..=30 {
+        expect is_accurate(quarters * right_angle + offset, elevation)
+      }
+    }
+  }
+}
+
+// The convergents of a quarter turn in microradians, each nearer to a compass point than the last.
+const near_compass_points = [
+  76_969_020, 81_681_409, 158_650_429, 240_331_838, 4_003_959_837, 4_244_291_675, 8_248_251_512,
+  730_090_424_731, 4_388_790_799_898, 22_674_044_424_221, 27_062_835_224_119, 49_736_879_648_340,
+  325_484_113_114_159, 15_672_974_309_127_972, 15_998_458_422_242_131, 303_645_225_909_486_330,
+  319_643_684_331_728_461, 1_582_219_963_236_400_174, 1_901_863_647_568_128_635,
+]
+
+test "the azimuths that come nearest to a keyhole's center are accurate" {
+  for azimuth in near_compass_points {
+    for multiple in -4..=4 {
+      for offset in -1..=1 {
+        for elevation in 0..=2 { expect is_accurate(azimuth * multiple + offset, elevation) }
+      }
+    }
+  }
+}
+
+test "the ends of both ranges are accurate" {
+  azimuth = each(Int.min_value(), -1, 0, 1, Int.max_value())
+  expect is_accurate(azimuth, each(0, 1, right_angle - 1, right_angle))
+}
+
+// This uses the mount's geometry forward, and none of the reference's formulas.
+test "a mount at those angles points at the target" (azimuth: u32, elevation: Elevation) {
+  axes = convert(Target { azimuth, elevation }, :north_south)
+  (x, y) = (F64(axes.x) / 1e6, F64(axes.y) / 1e6)
+  (bearing, height) = (F64(azimuth) / 1e6, F64(elevation) / 1e6)
+  expect (y.cos() * x.sin() - height.cos() * bearing.sin()).abs() < 1e-6
+  expect (y.sin() - height.cos() * bearing.cos()).abs() < 1e-6
+  expect (y.cos() * x.cos() - height.sin()).abs() < 1e-6
+}
