@@ -1,0 +1,69 @@
+// Reads the lines of a planned track, each of which is "[TIME] AZIMUTH ELEVATION".
+import ./angles { Elevation, Target }
+
+// time is the operator's own label for the sample, which is only passed on.
+pub data Sample { time: Str?, target: Target }
+
+pub type Unit = microradians | degrees
+
+pub table Problem  | message: Str {
+  not_text         | "the line isn't printable UTF-8 text"
+  bad_columns      | "expected an azimuth and an elevation, with or without a time before them"
+  mixed_columns    | "either every sample has a time, or none has"
+  bad_microradians | "an angle isn't a whole number of microradians that fits 64 bits (for degrees, pass --degrees)"
+  bad_degrees      | "an angle isn't a number of degrees"
+  too_large        | "an angle is too large"
+  below_horizon    | "the elevation is below the horizon"
+  past_zenith      | "the elevation is past the zenith"
+}
+
+// has_times is set by the first sample.
+pub type Parser { unit: Unit, has_times: Bool? }
+
+pub fn Parser.new(unit: Unit) -> Parser { Parser { unit, has_times: none } }
+
+// Returns none for a blank line or a comment.
+pub fn Parser.parse(edit self, line: [u8]) -> Sample? {
+  content = line.cut('#').0.utf8() else fail Problem.not_text
+  var words = content.words()
+  first = try words.next()
+  second = words.next() else fail Problem.bad_columns
+  third = words.next()
+  if words.next() is not none { fail Problem.bad_columns }
+
+  // Otherwise a line that has lost a column could have its time read as an azimuth.
+  has_time = third is not none
+  if @has_times is some(expected) and has_time != expected { fail Problem.mixed_columns }
+  @has_times = has_time
+
+  last = third else return Sample { time: none, target: parse_target(first, second, @unit) }
+  if first.chars.any(char => char.is_unsafe_to_print()) { fail Problem.not_text }
+  Sample { time: first, target: parse_target(second, last, @unit) }
+}
+
+fn parse_target(azimuth_text: Str, elevation_text: Str, unit: Unit) -> Target {
+  azimuth = match unit {
+    :microradians => parse_angle(azimuth_text, unit)
+    // Whole turns come off first, because only in degrees is a turn an exact number.
+    :degrees => from_degrees(parse_degrees(azimuth_text).floor_mod(360.0))
+  }
+
+  height = parse_angle(elevation_text, unit)
+  elevation = Elevation.of(height)
+    else fail if height < 0 { Problem.below_horizon } else { Problem.past_zenith }
+  Target { azimuth, elevation }
+}
+
+// Returns the angle to the nearest microradian.
+pub fn parse_angle(text: Str, unit: Unit) -> Int {
+  match unit {
+    :microradians => text.to_int() else fail Problem.bad_microradians
+    :degrees => from_degrees(parse_degrees(text))
+  }
+}
+
+fn parse_degrees(text: Str) -> F64 { text.to_float() else fail Problem.bad_degrees }
+
+fn from_degrees(degrees: F64) -> Int {
+  (degrees.to_radians() * 1e6).round().to_int() else fail Problem.too_large
+}
