@@ -1,0 +1,89 @@
+// These tests run the real main on a simulated machine.
+import server/scenarios { CommandResult, run_command, start_command }
+
+const pass = """
+  # time azimuth elevation
+  12:00:00 0 50000
+  12:03:00 0 1000000
+
+  12:05:00 2000000 1570796
+  12:09:00 4712389 50000
+  """
+
+fn with_tool(scene: fn()) {
+  scenarios.run(main, autostart: false, files: [("pass", pass)], scene)
+}
+
+fn refusal(message: Str) -> CommandResult {
+  CommandResult { exit_code: 2, stderr: "xymount: {message}\n" }
+}
+
+test "a track with keyholes is printed whole, with warnings" with scenarios {
+  with_tool(() => {
+    expect run_command("convert pass") == CommandResult {
+      exit_code: 1,
+      stdout: """
+        12:00:00 0 1520796 keyhole-y
+        12:03:00 0 570796 ok
+        12:05:00 0 0 ok
+        12:09:00 -1520796 0 keyhole-x
+
+        """,
+      stderr: """
+        warning: keyhole at line 2: Y reaches 1520796 (limit 1483530)
+        warning: keyhole at line 6: X reaches -1520796 (limit 1483530)
+        4 samples, 2 flagged, largest error 0.327 µrad
+
+        """,
+    }
+  })
+}
+
+test "a clear track on standard input exits with 0" with scenarios {
+  with_tool(() => {
+    expect run_command(each("convert", "convert -"), input: "0 1000000\r\n") == CommandResult {
+      stdout: "0 570796 ok\n",
+      stderr: "1 sample, 0 flagged, largest error 0.327 µrad\n",
+    }
+  })
+}
+
+test "each option reaches the mount" with scenarios {
+  with_tool(() => {
+    expect run_command("convert --lower-axis east-west", input: "0 1000000").stdout
+      == "-570796 0 ok\n"
+    expect run_command("convert --x-limit 0 --y-limit 570796", input: "0 1000000").stdout
+      == "0 570796 ok\n"
+    expect run_command("convert --y-limit 570795", input: "0 1000000").stdout
+      == "0 570796 keyhole-y\n"
+    expect run_command("convert --degrees --x-limit 59.9", input: "90 30\n0 30\n77 90").stdout
+      == "1047197 0 keyhole-x\n0 1047197 ok\n0 0 ok\n"
+  })
+}
+
+test "a bad line anywhere means that no row is printed" with scenarios {
+  with_tool(() => {
+    expect run_command("convert", input: "0 1000000\n# setting\n0 -5\n0 7\n")
+      == refusal("line 3: the elevation is below the horizon")
+  })
+}
+
+test "bad options and missing tracks are refused" with scenarios {
+  with_tool(() => {
+    expect run_command("convert absent") == refusal("\"absent\": no such file or folder")
+    expect run_command("convert", input: "# nothing\n") == refusal("the track has no samples")
+    expect run_command("convert pass --x-limit -1")
+      == refusal("--x-limit: a limit can't be negative")
+    expect run_command("convert pass --degrees --y-limit far")
+      == refusal("--y-limit: an angle isn't a number of degrees")
+    expect run_command("convert pass --lower-axis up").exit_code == 2
+  })
+}
+
+test "lost output isn't reported as a converted track" with scenarios {
+  with_tool(() => {
+    process = start_command("convert pass")
+    process.close_output()
+    expect process.wait_for_exit(1m) == 3
+  })
+}
