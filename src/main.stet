@@ -4,7 +4,9 @@ must only panic explicitly
 import cli
 import io
 import system
-import ./angles { LowerAxis }
+import ./angles { LowerAxis, Target }
+import ./bench
+import ./passes
 import ./mount { Limit, Mount }
 import ./plan { Plan }
 import ./track { Sample, Unit }
@@ -13,6 +15,7 @@ import ./track { Sample, Unit }
 // Each line of a track is "[TIME] AZIMUTH ELEVATION".
 type Command =
   | convert(Convert)  // print each sample's X and Y, and warn of keyholes
+  | bench(Bench)      // time the integer conversion against the floating reference
 
 data Convert {
   file: cli.FileOrDash?,  // the track, or else standard input
@@ -22,7 +25,13 @@ data Convert {
   y_limit: Text?,  // how far Y can turn either way (default: 85 degrees)
 }
 
+data Bench {
+  file: cli.FileOrDash?,  // the track, or else a million samples of made-up passes
+  degrees: Bool,          // read the track in degrees, not microradians
+}
+
 Command is cli.Cli
+Bench is cli.Cli { file as "TRACK" }
 
 Convert is cli.Cli {
   file as "TRACK",
@@ -55,6 +64,7 @@ fn main() -> u8 {
 fn run(command: Command) -> Outcome {
   match command {
     :convert(options) => convert(options)
+    :bench(options) => time_conversions(options)
   }
 }
 
@@ -76,6 +86,28 @@ fn convert(options: Convert) -> Outcome {
   print(plan.rows)
   io.print_error(plan.summary())
   if plan.flagged_count > 0 { :keyholes } else { :clear }
+}
+
+fn time_conversions(options: Bench) -> Outcome {
+  targets = if options.file is some(file) {
+    read_targets(file.path(), unit_for(options.degrees))
+  } else {
+    passes.generate(samples_per_pass: 100_000)
+  }
+
+  if targets.is_empty() { panic("an empty track is refused as it's read") }
+  report = bench.report(targets) catch e {
+    fail Failure { outcome: :disagreement, message: e.message() }
+  }
+
+  print(report)
+  :clear
+}
+
+fn read_targets(path: Path?, unit: Unit) -> List<Target> {
+  var targets = List<Target>()
+  each_sample(path, unit, (_, sample) => targets.push(sample.target))
+  targets
 }
 
 fn unit_for(is_in_degrees: Bool) -> Unit {

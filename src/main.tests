@@ -87,3 +87,14 @@ test "lost output isn't reported as a converted track" with scenarios {
     expect process.wait_for_exit(1m) == 3
   })
 }
+
+test "bench checks the track, and times both conversions" with scenarios {
+  with_tool(() => {
+    timed = run_command("bench pass")
+    expect timed.exit_code == 0
+    expect timed.stdout.starts_with("4 samples, largest error 0.")
+    expect timed.stdout.contains("\nfloating ") and timed.stdout.contains("\nfixed ")
+    expect run_command("bench --degrees -", input: "0.5 45").stdout.starts_with("1 sample,")
+    expect run_command("bench -", input: "") == refusal("the track has no samples")
+  })
+}
