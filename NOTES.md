@@ -12,3 +12,13 @@
 3. No angle is past its axis's limit unless that sample is flagged as a keyhole, and no other sample is flagged.
 4. Nothing overflows, for any azimuth and any elevation from the horizon to the zenith.
 5. I get every sample of my track, in order, or else none of it and the reason.
+
+## Other rules
+- An angle that equals its limit isn't flagged. The limit is compared with the rounded angle that's printed.
+- Only the samples are judged, and not the path or the axes' speed between them.
+- Consecutive flagged samples share one warning.
+- An elevation below the horizon or past the zenith refuses the whole track. So does a track with no samples, or one in which only some samples have a time.
+- A time has to be printable text. Times needn't be in order.
+- Degrees are read as 64-bit floats and rounded to the nearest microradian, before their range is checked. Rule 1 is about those rounded angles.
+- At azimuth 0 on the horizon, a north-south mount points along its lower axis, where any X would do. X is then 0. Everywhere else on the horizon it's ±90°.
+- `bench` times a north-south mount, and flags nothing.
