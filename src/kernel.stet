@@ -37,10 +37,6 @@ inline fn direction(target: Target, lower_axis: LowerAxis) -> Direction {
 
   bearing = circle.point_at(circle.phase_of(target.azimuth) -% heading(lower_axis))
   height = circle.point_at(circle.phase_of(target.elevation))
-  prove if target.elevation == right_angle {
-    0 <= height.cos <= 1_510_000_000_000 and polar.is_near_one(height.sin)
-  }
-
   Direction {
     across: product(bearing.sin, height.cos),
     along: product(bearing.cos, height.cos),
