@@ -33,7 +33,7 @@ The exit code is 0 for a clear track, 1 if a sample is flagged, 2 for a bad trac
     ./xymount bench
     ./xymount bench --degrees examples/pass.txt
 
-The first times both conversions on a million samples of made-up satellite passes, and the second on a track of yours. On a recent Xeon the integer kernel takes 35 to 60 ns a sample, and the reference a little over twice as long. `convert` gets through 20 million samples in about 5 s. It holds the rows in memory until the end, which for those is 700 MB.
+The first times both conversions on a million samples of made-up satellite passes, and the second on a track of yours. On a recent Xeon the integer kernel takes 35 to 60 ns a sample, and the reference about twice as long. `convert` gets through 20 million samples in about 5 s. It holds the rows in memory until the end, which for those is 700 MB.
 
 The kernel is src/kernel.stet, with its sines in src/circle.stet and its arctangents in src/polar.stet. It uses 7 KB of tables, 128-bit products and two divisions, and no floats or heap.
 

@@ -4,7 +4,6 @@
 // two components that are each about a millionth, and so need some 45 bits.
 must only panic explicitly
 
-import arrays
 import math { tau }
 
 // An angle in Q64 turns, so that it wraps just as a circle does.
@@ -59,7 +58,13 @@ type Unit = Int where -one <= it <= one
 data Spoke { cos: Unit, sin: Unit }
 
 // The build works this out, so the floats below never run with the program.
-const spokes: [Spoke; 256] = arrays.filled_by(index => spoke(index))
+const spokes = all_spokes()
+
+fn all_spokes() -> [Spoke; 256] {
+  var wheel = [Spoke { cos: 0, sin: 0 }; 256]
+  for index in 0..256 { wheel[index] = spoke(index) }
+  wheel
+}
 
 // Mirroring the first quadrant makes the compass points exact.
 fn spoke(index: Int) -> Spoke {

@@ -1,7 +1,6 @@
 // The angle and length of a vector in integers, from one division and two tables of parabolas.
 must only panic explicitly
 
-import arrays
 import ./angles { right_angle }
 
 // Leaves room for a length that's made of two of the kernel's components.
@@ -66,12 +65,13 @@ const arctangents = fit_curve(ratio => ratio.atan() * 1e6 * 1024.0)
 const secants = fit_curve(ratio => (1.0 + ratio * ratio).sqrt() * F64(1 << 30))
 
 fn fit_curve(f: fn(F64) -> F64) -> Curve {
-  Curve {
-    pieces: arrays.filled_by(index => {
-      left = F64(index) / 128.0
-      fit_parabola(f(left), f(left + 1.0 / 256.0), f(left + 1.0 / 128.0))
-    }),
+  var pieces = [Parabola { start: 0, slope: 0, bend: 0 }; 128]
+  for index in 0..128 {
+    left = F64(index) / 128.0
+    pieces[index] = fit_parabola(f(left), f(left + 1.0 / 256.0), f(left + 1.0 / 128.0))
   }
+
+  Curve { pieces }
 }
 
 fn fit_parabola(left: F64, middle: F64, right: F64) -> Parabola {
