@@ -5,6 +5,11 @@ pub const right_angle = 1_570_796
 
 pub type Elevation = Int where 0 <= it <= right_angle
 
+// Angles have 10 bits below the microradian until they're rounded.
+pub const fine_right_angle = 1_608_495_439
+
+pub type FineAngle = Int where 0 <= it <= fine_right_angle
+
 // A place in the sky. Azimuth runs from north through east, and may be any number of turns.
 pub data Target { azimuth: Int, elevation: Elevation }
 

@@ -1,8 +1,10 @@
 // The conversion itself: azimuth and elevation to the two axis angles, in integers alone.
 must only panic explicitly
 
+import hint
 import ./angles { LowerAxis, Target, right_angle }
 import ./circle { Component }
+import ./estimate { Estimate }
 import ./polar
 
 pub type AxisAngle = Int where -right_angle <= it <= right_angle
@@ -10,7 +12,32 @@ pub type AxisAngle = Int where -right_angle <= it <= right_angle
 // The two axis angles in microradians. Both are zero when the mount points straight up.
 pub data Axes { x: AxisAngle, y: AxisAngle }
 
-pub fn convert(target: Target, lower_axis: LowerAxis) -> Axes {
+// Rounds an estimate, unless that's so near a half that the plain conversion could round otherwise.
+pub inline fn convert(target: Target, lower_axis: LowerAxis) -> Axes {
+  tested claim same as plain_convert
+  claim never panics
+  claim never allocates
+  claim if target.elevation == right_angle { result == Axes { x: 0, y: 0 } }
+
+  // The zenith is left to the plain conversion, which is proved to give zero there.
+  if target.elevation < right_angle
+      and estimate.axes(target, lower_axis) is some((x, y))
+      and x.rounds_safely()
+      and y.rounds_safely() {
+    return Axes { x: rounded(x), y: rounded(y) }
+  }
+
+  hint.cold_path()
+  plain_convert(target, lower_axis)
+}
+
+inline fn rounded(angle: Estimate) -> AxisAngle {
+  size = polar.rounded_angle(angle.size)
+  if angle.is_negative { -size } else { size }
+}
+
+// This defines the answers, which each faster conversion has to match.
+pub fn plain_convert(target: Target, lower_axis: LowerAxis) -> Axes {
   claim never panics
   claim never allocates
   claim if target.elevation == right_angle { result == Axes { x: 0, y: 0 } }

@@ -85,3 +85,48 @@ test "a mount at those angles points at the target" (azimuth: u32, elevation: El
   expect (y.sin() - height.cos() * bearing.cos()).abs() < 1e-6
   expect (y.cos() * x.cos() - height.sin()).abs() < 1e-6
 }
+
+// Half are anywhere in the sky, and half are around the keyholes, where the margins are widest.
+fn any_target(edit rng: random.Rng) -> Target {
+  if rng.below(2) == 0 {
+    Target { azimuth: rng.below(17_000_000) - 8_500_000, elevation: rng.below(right_angle + 1) }
+  } else {
+    compass_point = (rng.below(11) - 5) * right_angle
+    Target { azimuth: compass_point + rng.below(400_000) - 200_000, elevation: rng.below(200_000) }
+  }
+}
+
+fn plain_fine_sizes(target: Target, lower_axis: LowerAxis) -> (Int, Int) {
+  Direction { across, along, up } = direction(target, lower_axis)
+  beam = polar.hypotenuse(across.abs(), up.abs())
+  (polar.fine_angle(across.abs(), up.abs()), polar.fine_angle(along.abs(), beam))
+}
+
+// A margin that's too narrow only changes one answer in thousands, so look at the margin itself.
+test "an estimate stays two units inside its margin, and settles most targets" {
+  lower_axis = each(LowerAxis.all)
+  var rng = random.new(2), settled_count = 0
+  for _ in 0..100_000 {
+    target = any_target(edit rng)
+    some((x, y)) = estimate.axes(target, lower_axis) else continue
+    (plain_x, plain_y) = plain_fine_sizes(target, lower_axis)
+    expect (x.size - plain_x).abs() + 2 <= x.margin and (y.size - plain_y).abs() + 2 <= y.margin
+    expect convert(target, lower_axis) == plain_convert(target, lower_axis)
+    settled_count += Int(x.rounds_safely() and y.rounds_safely())
+  }
+
+  expect settled_count > 90_000
+}
+
+test "the estimate agrees at the compass points and at the ends of its tables" {
+  lower_axis = each(LowerAxis.all)
+  for center in [0, 1_570_796, 3_141_593, 4_712_389, 6_283_185, 7_853_982, 1 << 23] {
+    for azimuth in center - 40..=center + 40 {
+      for elevation in [0, 1, 62_000, 63_000, 785_398, right_angle - 1, right_angle] {
+        for target in [Target { azimuth, elevation }, Target { azimuth: -azimuth, elevation }] {
+          expect convert(target, lower_axis) == plain_convert(target, lower_axis)
+        }
+      }
+    }
+  }
+}
