@@ -1,5 +1,6 @@
 // These tests run the real main on a simulated machine.
 import server/scenarios { CommandResult, run_command, start_command }
+import ./model
 
 const pass = """
   # time azimuth elevation
@@ -96,5 +97,23 @@ test "bench checks the track, and times both conversions" with scenarios {
     expect timed.stdout.contains("\nfloating ") and timed.stdout.contains("\nfixed ")
     expect run_command("bench --degrees -", input: "0.5 45").stdout.starts_with("1 sample,")
     expect run_command("bench -", input: "") == refusal("the track has no samples")
+  })
+}
+
+test "any track is printed as the plain model prints it" (seed: u64, unit: Unit) with scenarios {
+  track_text = model.any_track(seed, unit)
+  mount = Mount { lower_axis: :north_south, x_limit: default_limit, y_limit: default_limit }
+  expected = model.convert(track_text, unit, mount)
+  with_tool(() => {
+    scenarios.write_file("track", track_text)
+    printed =
+      run_command(if unit is :degrees { "convert --degrees track" } else { "convert track" })
+    if expected.rows.is_empty() {
+      expect printed == refusal(expected.messages)
+    } else {
+      exit_code = u8(expected.rows.contains("keyhole"))
+      expect printed
+        == CommandResult { exit_code, stdout: expected.rows, stderr: "{expected.messages}\n" }
+    }
   })
 }
