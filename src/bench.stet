@@ -1,29 +1,68 @@
 // Times the integer kernel against the floating reference.
+import hint
 import extra/timing
 import ./accuracy
 import ./angles { Target }
+import ./block { TargetBlock }
+import ./block_kernel
 import ./kernel
 import ./reference
 
 // A round is a whole track, so a long one has no time for the library's usual hundred.
-const options = timing.Options { time_per_case: 2s, rounds: 20 }
+const options = timing.Options { time_per_case: 1s, rounds: 20 }
 
 // Checks every sample, and then times each conversion alone, with no reading or printing.
-pub fn report(targets: [Target]) -> Text {
-  require targets.size >= 1
+pub fn report(blocks: [TargetBlock]) -> Text {
+  require blocks.size >= 1
 
   var worst_error = 0.0
-  for target in targets {
-    error = accuracy.check(target, :north_south, kernel.convert(target, :north_south))
-    worst_error = worst_error.max_ignoring_nan(error)
+  for targets in blocks {
+    for lane in 0..targets.count {
+      error = accuracy.check(
+        targets.at(lane),
+        :north_south,
+        kernel.convert(targets.at(lane), :north_south),
+      )
+      worst_error = worst_error.max_ignoring_nan(error)
+    }
   }
 
-  inputs = timing.inputs(targets)
-  times = timing.run(options, (edit bench) => {
-    bench.time("floating", inputs, target => reference.convert(target, :north_south))
-    bench.time("fixed", inputs, target => kernel.convert(target, :north_south))
+  // The library copies its inputs, so it's given the blocks' positions.
+  inputs = timing.inputs(List.filled_by(blocks.size, index => index))
+  var times = timing.run(options, (edit bench) => {
+    bench.time("floating", inputs, index => one_at_a_time(block_at(blocks, index), floating))
+    bench.time("fixed", inputs, index => one_at_a_time(block_at(blocks, index), fixed))
+    bench.time("block fixed", inputs, index => {
+      block_kernel.convert(block_at(blocks, index), :north_south)
+    })
   })
 
-  "{targets.size.with_noun("sample")}, largest error {worst_error.to_fixed(3)} µrad\n"
-    + "{times.comparison_text("floating")}\n"
+  sample_count = blocks.sum(targets => targets.count)
+  for edit case in times.cases { scale(edit case, F64(blocks.size) / F64(sample_count)) }
+  "{sample_count.with_noun("sample")}, largest error {worst_error.to_fixed(3)} µrad\n"
+    + "{times.comparison_text("floating").replace_first("  a call", "a sample")}\n"
+}
+
+fn block_at(blocks: [TargetBlock], index: Int) -> read TargetBlock {
+  blocks.get(index) else panic("each input is a block's position")
+}
+
+inline fn one_at_a_time<T>(targets: TargetBlock, convert: fn(Target) -> T) -> List<T> {
+  List.filled_by(targets.count, lane => convert(targets.at(lane)))
+}
+
+// Each is a real call, or the compiler would vectorize the loop and time several samples at once.
+fn floating(target: Target) -> reference.Angles {
+  hint.no_inline()
+  reference.convert(target, :north_south)
+}
+
+fn fixed(target: Target) -> kernel.Axes {
+  hint.no_inline()
+  kernel.convert(target, :north_south)
+}
+
+fn scale(edit case: timing.Case, factor: F64) {
+  for edit time in case.samples_ns { time *= factor }
+  case.overhead_ns *= factor
 }

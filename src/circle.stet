@@ -35,6 +35,9 @@ pub inline fn phase_of(microradians: Int) -> Phase {
   phase | u64(microradians != 0)
 }
 
+// A cheaper phase, whose error is under 2^-42 of a turn for any angle that fits in 32 bits.
+pub inline fn rough_phase_of(microradians: Int) -> Phase { u64.wrap(microradians) *% turns_high }
+
 // Each component's relative error is about 1e-9, plus a few units of rounding.
 pub inline fn point_at(phase: Phase) -> Point {
   Spoke { cos, sin } = spokes[Int((phase +% (1 << 55)) >> 56)]

@@ -72,7 +72,7 @@ inline fn direction(target: Target, lower_axis: LowerAxis) -> Direction {
 }
 
 // The azimuth toward which a positive Y leans.
-table heading(lower_axis: LowerAxis) -> circle.Phase {
+pub table heading(lower_axis: LowerAxis) -> circle.Phase {
   :north_south => 0
   :east_west   => circle.quarter_turn
 }

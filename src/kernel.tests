@@ -1,5 +1,6 @@
 import random
 import ./angles { Elevation }
+import ./model
 import ./reference
 
 // Rounding takes 0.5 of this. It's tighter than the 1 that we promise, so that drift shows early.
@@ -86,17 +87,7 @@ test "a mount at those angles points at the target" (azimuth: u32, elevation: El
   expect (y.cos() * x.cos() - height.sin()).abs() < 1e-6
 }
 
-// Half are anywhere in the sky, and half are around the keyholes, where the margins are widest.
-fn any_target(edit rng: random.Rng) -> Target {
-  if rng.below(2) == 0 {
-    Target { azimuth: rng.below(17_000_000) - 8_500_000, elevation: rng.below(right_angle + 1) }
-  } else {
-    compass_point = (rng.below(11) - 5) * right_angle
-    Target { azimuth: compass_point + rng.below(400_000) - 200_000, elevation: rng.below(200_000) }
-  }
-}
-
-fn plain_fine_sizes(target: Target, lower_axis: LowerAxis) -> (Int, Int) {
+pub fn plain_fine_sizes(target: Target, lower_axis: LowerAxis) -> (Int, Int) {
   Direction { across, along, up } = direction(target, lower_axis)
   beam = polar.hypotenuse(across.abs(), up.abs())
   (polar.fine_angle(across.abs(), up.abs()), polar.fine_angle(along.abs(), beam))
@@ -107,7 +98,7 @@ test "an estimate stays two units inside its margin, and settles most targets" {
   lower_axis = each(LowerAxis.all)
   var rng = random.new(2), settled_count = 0
   for _ in 0..100_000 {
-    target = any_target(edit rng)
+    target = model.any_target(edit rng)
     some((x, y)) = estimate.axes(target, lower_axis) else continue
     (plain_x, plain_y) = plain_fine_sizes(target, lower_axis)
     expect (x.size - plain_x).abs() + 2 <= x.margin and (y.size - plain_y).abs() + 2 <= y.margin

@@ -6,6 +6,7 @@ import io
 import system
 import ./angles { LowerAxis, Target }
 import ./bench
+import ./block { TargetBlock }
 import ./passes
 import ./mount { Limit, Mount }
 import ./plan { Plan }
@@ -95,8 +96,9 @@ fn time_conversions(options: Bench) -> Outcome {
     passes.generate(samples_per_pass: 100_000)
   }
 
-  if targets.is_empty() { panic("an empty track is refused as it's read") }
-  report = bench.report(targets) catch e {
+  blocks = targets.chunks(block.lane_count).map(some_targets => TargetBlock.of(some_targets))
+  if blocks.is_empty() { panic("an empty track is refused as it's read") }
+  report = bench.report(blocks) catch e {
     fail Failure { outcome: :disagreement, message: e.message() }
   }
 

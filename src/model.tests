@@ -1,7 +1,7 @@
 // A plain version of `convert`, which takes a track a line at a time, and tracks to try it on.
 import random
 import ./accuracy
-import ./angles { right_angle }
+import ./angles { Target, right_angle }
 import ./kernel { Axes }
 import ./mount { Mount }
 import ./track { Unit }
@@ -58,6 +58,16 @@ fn warning(run: [Flagged], mount: Mount) -> Text {
   if y.abs() > mount.y_limit { overruns.push("Y reaches {y} (limit {mount.y_limit})") }
   lines = if first == last { "line {first}" } else { "lines {first}-{last}" }
   "warning: keyhole at {lines}: {overruns.join(", ")}\n"
+}
+
+// Half are anywhere in the sky, and half are around the keyholes, where the margins are widest.
+pub fn any_target(edit rng: random.Rng) -> Target {
+  if rng.below(2) == 0 {
+    Target { azimuth: rng.below(17_000_000) - 8_500_000, elevation: rng.below(right_angle + 1) }
+  } else {
+    compass_point = (rng.below(11) - 5) * right_angle
+    Target { azimuth: compass_point + rng.below(400_000) - 200_000, elevation: rng.below(200_000) }
+  }
 }
 
 // Returns stretches of smooth or jumping samples, each in a style of its own. In one track of

@@ -1,0 +1,64 @@
+// Samples side by side, one in each lane, so that vector instructions can work on them together.
+must only panic explicitly
+
+import masks
+import ./angles { Target, right_angle }
+import ./kernel { Axes }
+
+// A set of lanes is the bits of a u64.
+pub const lane_count = 64
+
+pub type Lane = masks.Lane64
+pub type Count = Int where 0 <= it <= lane_count
+pub type LaneElevation = u32 where it <= right_angle
+pub type LaneAngle = i32 where -right_angle <= it <= right_angle
+
+// Only the first `count` lanes are samples. The rest are worked on too, and then ignored.
+pub data TargetBlock {
+  count: Count = 0,
+  azimuths: [Int; lane_count] = [0; lane_count],
+  elevations: [LaneElevation; lane_count] = [0; lane_count],
+}
+
+pub data AxesBlock {
+  xs: [LaneAngle; lane_count] = [0; lane_count],
+  ys: [LaneAngle; lane_count] = [0; lane_count],
+}
+
+pub fn TargetBlock.of(targets: [Target]) -> TargetBlock {
+  require targets.size <= lane_count
+
+  var block = TargetBlock { count: targets.size }
+  for lane, target in targets { block.set(lane, target) }
+  block
+}
+
+pub inline fn TargetBlock.at(self, lane: Lane) -> Target {
+  Target { azimuth: @azimuths[lane], elevation: @elevations[lane] }
+}
+
+pub inline fn TargetBlock.set(edit self, lane: Lane, target: Target) {
+  @azimuths[lane] = target.azimuth
+  @elevations[lane] = u32(target.elevation)
+}
+
+pub inline fn AxesBlock.at(self, lane: Lane) -> Axes { Axes { x: @xs[lane], y: @ys[lane] } }
+
+pub inline fn AxesBlock.set(edit self, lane: Lane, axes: Axes) {
+  @xs[lane] = i32(axes.x)
+  @ys[lane] = i32(axes.y)
+}
+
+// The set of the lowest `count` bits.
+pub inline fn first_lanes(count: Count) -> u64 {
+  if count == lane_count { u64.max_value() } else { (u64(1) << count) - 1 }
+}
+
+// Visits a set's lanes in order.
+pub inline fn each_lane<E>(lanes: u64, visit: fn(Lane) fails E) {
+  var left = lanes
+  while left != 0 {
+    visit(masks.first_set_bit(left))
+    left = masks.clear_first_set_bit(left)
+  }
+}
