@@ -1,5 +1,8 @@
 // Checks the integer kernel's answers against the floating reference.
+import masks
 import ./angles { LowerAxis, Target }
+import ./block { AxesBlock, Lane, TargetBlock }
+import ./block_reference { AnglesBlock }
 import ./kernel { Axes }
 import ./reference
 
@@ -26,4 +29,44 @@ pub fn check(target: Target, lower_axis: LowerAxis, axes: Axes) -> F64 {
   }
 
   x_error.max_ignoring_nan(y_error)
+}
+
+pub data LaneDisagreement { lane: Lane, disagreement: Disagreement }
+
+// Checks every sample of a block, and returns the largest error, counting that of earlier blocks.
+// The plain check measures again each sample whose error could be the largest.
+pub simd fn check_block(
+  targets: TargetBlock,
+  lower_axis: LowerAxis,
+  axes: AxesBlock,
+  earlier_error: F64,
+) -> F64 {
+  expected = block_reference.convert(targets, lower_axis)
+  var worst_error = earlier_error
+  suspects = masks.bitmask_x64(lane => not is_closer_than(earlier_error, axes, expected, lane))
+  block.each_lane(suspects & block.first_lanes(targets.count), lane => {
+    if is_closer_than(worst_error, axes, expected, lane) or is_repeat(targets, axes, lane) {
+      return
+    }
+
+    error = check(targets.at(lane), lower_axis, axes.at(lane)) catch disagreement {
+      fail LaneDisagreement { lane, disagreement }
+    }
+
+    worst_error = worst_error.max_ignoring_nan(error)
+  })
+
+  worst_error
+}
+
+// Whether the plain check is sure to pass, and to find less than this error. It's false for a NaN.
+inline fn is_closer_than(error: F64, axes: AxesBlock, expected: AnglesBlock, lane: Lane) -> Bool {
+  bound = error.min_ignoring_nan(tolerance) - block_reference.slack
+  ((F64(axes.xs[lane]) - expected.xs[lane]).abs() < bound)
+    & ((F64(axes.ys[lane]) - expected.ys[lane]).abs() < bound)
+}
+
+// Otherwise each sample of a track that stands still would tie for the largest error.
+inline fn is_repeat(targets: TargetBlock, axes: AxesBlock, lane: Lane) -> Bool {
+  lane > 0 and targets.at(lane) == targets.at(lane - 1) and axes.at(lane) == axes.at(lane - 1)
 }

@@ -1,3 +1,7 @@
+import random
+import ./block_kernel
+import ./model
+
 // The reference gives X = 0 and Y = 570,796.327 here.
 const due_north = Target { azimuth: 0, elevation: 1_000_000 }
 
@@ -21,6 +25,36 @@ test "a disagreement gives both answers" {
   _ = check(due_north, :north_south, Axes { x: 7, y: 8 }) catch disagreement {
     expect disagreement.message()
       == "at azimuth 0 and elevation 1000000, the kernel gave 7 8, but the reference gave 0.000 570796.327"
+    return
+  }
+
+  panic("the check passed")
+}
+
+test "blocks give exactly the largest error that the plain check finds" (seed: u64) {
+  lower_axis = each(LowerAxis.all)
+  var rng = random.new(seed), found = 0.0, plain = 0.0
+  for _ in 0..20 {
+    targets = TargetBlock.of(List.filled_by(rng.below(65), _ => model.any_target(edit rng)))
+    axes = block_kernel.convert(targets, lower_axis)
+    found = check_block(targets, lower_axis, axes, found)
+    for lane in 0..targets.count {
+      plain = plain.max_ignoring_nan(check(targets.at(lane), lower_axis, axes.at(lane)))
+    }
+
+    expect found == plain
+  }
+}
+
+test "a wrong angle fails in any lane, even where only the plain reference covers it" {
+  target =
+    each(due_north, Target { azimuth: 9, elevation: 9 }, Target { ..due_north, azimuth: 1 << 40 })
+  targets = TargetBlock.of([target; 64])
+  var axes = block_kernel.convert(targets, :north_south)
+  lane = each(0, 1, 37, 63)
+  if each(true, false) { axes.xs[lane] += 2 } else { axes.ys[lane] -= 2 }
+  _ = check_block(targets, :north_south, axes, each(0.0, 1.0, 5.0)) catch failure {
+    expect failure.lane == lane and failure.disagreement.axes == axes.at(lane)
     return
   }
 

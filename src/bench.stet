@@ -3,27 +3,23 @@ import hint
 import extra/timing
 import ./accuracy
 import ./angles { Target }
-import ./block { TargetBlock }
+import ./block { AxesBlock, TargetBlock }
 import ./block_kernel
+import ./block_reference
 import ./kernel
 import ./reference
 
 // A round is a whole track, so a long one has no time for the library's usual hundred.
 const options = timing.Options { time_per_case: 1s, rounds: 20 }
 
-// Checks every sample, and then times each conversion alone, with no reading or printing.
+// Checks every sample both ways, and then times each conversion alone, with no reading or printing.
 pub fn report(blocks: [TargetBlock]) -> Text {
   require blocks.size >= 1
 
   var worst_error = 0.0
   for targets in blocks {
-    for lane in 0..targets.count {
-      error = accuracy.check(
-        targets.at(lane),
-        :north_south,
-        kernel.convert(targets.at(lane), :north_south),
-      )
-      worst_error = worst_error.max_ignoring_nan(error)
+    for axes in [fixed_block(targets), block_kernel.convert(targets, :north_south)] {
+      worst_error = accuracy.check_block(targets, :north_south, axes, worst_error)
     }
   }
 
@@ -32,6 +28,10 @@ pub fn report(blocks: [TargetBlock]) -> Text {
   var times = timing.run(options, (edit bench) => {
     bench.time("floating", inputs, index => one_at_a_time(block_at(blocks, index), floating))
     bench.time("fixed", inputs, index => one_at_a_time(block_at(blocks, index), fixed))
+    bench.time("block floating", inputs, index => {
+      block_reference.convert(block_at(blocks, index), :north_south)
+    })
+
     bench.time("block fixed", inputs, index => {
       block_kernel.convert(block_at(blocks, index), :north_south)
     })
@@ -41,6 +41,12 @@ pub fn report(blocks: [TargetBlock]) -> Text {
   for edit case in times.cases { scale(edit case, F64(blocks.size) / F64(sample_count)) }
   "{sample_count.with_noun("sample")}, largest error {worst_error.to_fixed(3)} µrad\n"
     + "{times.comparison_text("floating").replace_first("  a call", "a sample")}\n"
+}
+
+fn fixed_block(targets: TargetBlock) -> AxesBlock {
+  var axes = AxesBlock {}
+  for lane in 0..targets.count { axes.set(lane, fixed(targets.at(lane))) }
+  axes
 }
 
 fn block_at(blocks: [TargetBlock], index: Int) -> read TargetBlock {

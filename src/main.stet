@@ -99,7 +99,7 @@ fn time_conversions(options: Bench) -> Outcome {
   blocks = targets.chunks(block.lane_count).map(some_targets => TargetBlock.of(some_targets))
   if blocks.is_empty() { panic("an empty track is refused as it's read") }
   report = bench.report(blocks) catch e {
-    fail Failure { outcome: :disagreement, message: e.message() }
+    fail Failure { outcome: :disagreement, message: e.disagreement.message() }
   }
 
   print(report)

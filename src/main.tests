@@ -95,7 +95,7 @@ test "bench checks the track, and times both conversions" with scenarios {
     expect timed.exit_code == 0
     expect timed.stdout.starts_with("4 samples, largest error 0.")
     expect timed.stdout.contains("\nfloating ") and timed.stdout.contains("\nfixed ")
-    expect timed.stdout.contains("\nblock fixed ")
+    expect timed.stdout.contains("\nblock floating ") and timed.stdout.contains("\nblock fixed ")
     expect run_command("bench --degrees -", input: "0.5 45").stdout.starts_with("1 sample,")
     expect run_command("bench -", input: "") == refusal("the track has no samples")
   })

@@ -10,7 +10,7 @@ pub data Angles { x: F64, y: F64 }
 const microradians_per_radian = 1e6
 
 // A quarter turn in microradians, as the sum of three floats.
-const quarter_turn = [1570796.3267948965, 1.1159560906804355e-10, 6.428300609896336e-27]
+pub const quarter_turn = [1570796.3267948965, 1.1159560906804355e-10, 6.428300609896336e-27]
 
 pub fn convert(target: Target, lower_axis: LowerAxis) -> Angles {
   Vector { east, north, up } = direction(target)
