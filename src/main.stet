@@ -4,13 +4,15 @@ must only panic explicitly
 import cli
 import io
 import system
-import ./angles { LowerAxis, Target }
+import ./angles { LowerAxis }
 import ./bench
 import ./block { TargetBlock }
 import ./passes
 import ./mount { Limit, Mount }
-import ./plan { Plan }
-import ./track { Sample, Unit }
+import ./pieces
+import ./plan { LineDisagreement, Piece, Plan }
+import ./scanner { BadLine, Tally }
+import ./track { Unit }
 
 // Converts azimuth and elevation to the axis angles of an X-Y mount, in integer microradians.
 // Each line of a track is "[TIME] AZIMUTH ELEVATION".
@@ -72,31 +74,46 @@ fn run(command: Command) -> Outcome {
 // Nothing is printed until the whole track has passed, so that a mount never gets half a pass.
 fn convert(options: Convert) -> Outcome {
   unit = unit_for(options.degrees)
-  var plan = Plan(Mount {
+  mount = Mount {
     lower_axis: options.lower_axis,
     x_limit: parse_limit("--x-limit", options.x_limit, unit),
     y_limit: parse_limit("--y-limit", options.y_limit, unit),
-  })
+  }
 
-  each_sample(options.file?.path(), unit, (line_number, sample) => {
-    plan.add(line_number, sample) catch e {
-      fail Failure { outcome: :disagreement, message: "line {line_number}: {e.message()}" }
-    }
-  })
-
+  plan = read_plan(options.file?.path(), unit, mount)
   print(plan.rows)
   io.print_error(plan.summary())
   if plan.flagged_count > 0 { :keyholes } else { :clear }
 }
 
-fn time_conversions(options: Bench) -> Outcome {
-  targets = if options.file is some(file) {
-    read_targets(file.path(), unit_for(options.degrees))
-  } else {
-    passes.generate(samples_per_pass: 100_000)
+fn read_plan(path: Path?, unit: Unit, mount: Mount) -> Plan {
+  plan = pieces.fold(
+    path,
+    Plan(mount),
+    text => Piece.convert(text, unit, mount),
+    Plan.append,
+  ) catch e {
+    fail match e {
+      io.Error(error) => bad_input("{error}")
+      BadLine(bad_line) => refusal_of(bad_line)
+      LineDisagreement(found) => Failure {
+        outcome: :disagreement,
+        message: "line {found.line_number}: {found.disagreement.message()}",
+      }
+    }
   }
 
-  blocks = targets.chunks(block.lane_count).map(some_targets => TargetBlock.of(some_targets))
+  refuse_if_empty(plan.tally)
+  plan
+}
+
+fn time_conversions(options: Bench) -> Outcome {
+  blocks = if options.file is some(file) {
+    read_targets(file.path(), unit_for(options.degrees))
+  } else {
+    passes.generate(samples_per_pass: 100_000).chunks(block.lane_count).map(TargetBlock.of)
+  }
+
   if blocks.is_empty() { panic("an empty track is refused as it's read") }
   report = bench.report(blocks) catch e {
     fail Failure { outcome: :disagreement, message: e.disagreement.message() }
@@ -106,10 +123,34 @@ fn time_conversions(options: Bench) -> Outcome {
   :clear
 }
 
-fn read_targets(path: Path?, unit: Unit) -> List<Target> {
-  var targets = List<Target>()
-  each_sample(path, unit, (_, sample) => targets.push(sample.target))
-  targets
+data Targets { tally: Tally = Tally(), blocks: List<TargetBlock> = [] }
+
+fn Targets.scan(text: [u8], unit: Unit) -> Targets {
+  var blocks = List<TargetBlock>()
+  tally = scanner.scan(text, unit, samples => blocks.push(samples.targets))
+  Targets { tally, blocks }
+}
+
+fn Targets.append(edit self, take later: Targets) {
+  @tally.append(later.tally)
+  @blocks.extend(later.blocks)
+}
+
+fn read_targets(path: Path?, unit: Unit) -> List<TargetBlock> {
+  targets = pieces.fold(
+    path,
+    Targets {},
+    text => Targets.scan(text, unit),
+    Targets.append,
+  ) catch e {
+    fail match e {
+      io.Error(error) => bad_input("{error}")
+      BadLine(bad_line) => refusal_of(bad_line)
+    }
+  }
+
+  refuse_if_empty(targets.tally)
+  targets.blocks
 }
 
 fn unit_for(is_in_degrees: Bool) -> Unit {
@@ -122,25 +163,13 @@ fn parse_limit(option: Str, given: Str?, unit: Unit) -> Limit {
   Limit.of(angle) else fail bad_input("{option}: a limit can't be negative")
 }
 
-// Passes each sample to `handle` with its line number. With no path, it reads standard input.
-fn each_sample(path: Path?, unit: Unit, handle: fn(Int, Sample) fails Failure) {
-  var parser = track.Parser(unit), line_number = 0, is_empty = true
-  io.reader_or_stdin(path).each_line(line => {
-    line_number += 1
-    if parser.parse(line) is some(sample) {
-      is_empty = false
-      handle(line_number, sample)
-    }
-  }) catch e {
-    match e {
-      track.Problem(problem) => fail bad_input("line {line_number}: {problem.message}")
-      io.Error(error) => fail bad_input("{error}")
-      Failure(failure) => fail failure
-    }
-  }
+fn refusal_of(bad_line: BadLine) -> Failure {
+  bad_input("line {bad_line.line_number}: {bad_line.problem.message}")
+}
 
-  // A planner that died leaves an empty pipe, which mustn't pass for a track with no keyholes.
-  if is_empty { fail bad_input("the track has no samples") }
+// A planner that died leaves an empty pipe, which mustn't pass for a track with no keyholes.
+fn refuse_if_empty(tally: Tally) {
+  if tally.sample_count == 0 { fail bad_input("the track has no samples") }
 }
 
 fn print(bytes: [u8]) {

@@ -1,7 +1,8 @@
-import ./angles { Elevation }
+import ./angles { Elevation, Target }
 
 fn flag_at(azimuth: Int, elevation: Elevation, x_limit: Limit, y_limit: Limit) -> Flag {
-  Mount { lower_axis: :north_south, x_limit, y_limit }.point_at(Target { azimuth, elevation }).flag
+  axes = kernel.convert(Target { azimuth, elevation }, :north_south)
+  Mount { lower_axis: :north_south, x_limit, y_limit }.flag(axes)
 }
 
 // At 1 radian up, one axis is at 570,796 or its negative. Reaching a limit isn't passing it.

@@ -1,16 +1,141 @@
 // A converted track: a row of axis angles for each sample, and the keyholes that it meets.
-import ./accuracy
-import ./kernel { AxisAngle, Axes }
-import ./mount { Mount, Pointing }
-import ./track { Sample }
+import masks
+import ./accuracy { Disagreement }
+import ./block { AxesBlock }
+import ./block_kernel
+import ./kernel { AxisAngle }
+import ./mount { Mount }
+import ./scanner { SampleBlock, Tally }
+import ./track { Unit }
 
 // Consecutive flagged samples. Each peak is the angle that's furthest from zero on that axis.
 data Keyhole { first_line: Int, last_line: Int, x_peak: AxisAngle, y_peak: AxisAngle }
 
+pub data LineDisagreement { line_number: Int, disagreement: Disagreement }
+
+// Some lines of a track, converted without knowing what came before them.
+pub type Piece {
+  tally: Tally = Tally(),
+  rows: List<u8> = [],
+  flagged_count: Int = 0,
+  worst_error: F64 = 0.0,
+  keyholes: List<Keyhole> = [],
+  starts_in_keyhole: Bool? = none,
+  ends_in_keyhole: Bool = false,
+  disagreement: LineDisagreement? = none,
+}
+
+pub fn Piece.convert(text: [u8], unit: Unit, mount: Mount) -> Piece {
+  var piece = Piece {}
+  tally = scanner.scan(text, unit, samples => piece.add(text, samples, mount)) catch disagreement {
+    return Piece { disagreement }
+  }
+
+  piece.tally = tally
+  piece
+}
+
+fn Piece.add(edit self, text: [u8], samples: SampleBlock, mount: Mount) {
+  // No row is written until its angles have passed the check against the reference.
+  tested claim before write_rows(_, _, _, written, _) {
+    accuracy.check_block(samples.targets, mount.lower_axis, written, _) returned _
+  }
+
+  tested claim if succeeds { write_rows.calls.size == 1 }
+
+  axes = block_kernel.convert(samples.targets, mount.lower_axis)
+  @worst_error = accuracy.check_block(
+    samples.targets, mount.lower_axis, axes, @worst_error,
+  ) catch e {
+    fail LineDisagreement {
+      line_number: samples.line_numbers[e.lane],
+      disagreement: e.disagreement,
+    }
+  }
+
+  write_rows(edit @rows, text, samples, axes, mount)
+  @add_keyholes(samples, axes, mount)
+}
+
+fn write_rows(
+  edit rows: List<u8>,
+  text: [u8],
+  samples: SampleBlock,
+  axes: AxesBlock,
+  mount: Mount,
+) {
+  for lane in 0..samples.targets.count {
+    if samples.time_sizes[lane] > 0 {
+      rows.extend(text[samples.time_starts[lane]..][..samples.time_sizes[lane]])
+      rows.push(' ')
+    }
+
+    rows.extend_number(axes.xs[lane], 10)
+    rows.push(' ')
+    rows.extend_number(axes.ys[lane], 10)
+    rows.push(' ')
+    rows.extend(mount.flag(axes.at(lane)).text)
+    rows.push('\n')
+  }
+}
+
+simd fn Piece.add_keyholes(edit self, samples: SampleBlock, axes: AxesBlock, mount: Mount) {
+  count = samples.targets.count
+  if count == 0 { return }
+
+  flagged =
+    block.first_lanes(count) & masks.bitmask_x64(lane => mount.flag(axes.at(lane)) is not :ok)
+  @flagged_count += flagged.count_ones()
+  if @starts_in_keyhole is none { @starts_in_keyhole = (flagged & 1) != 0 }
+
+  // Each run of flagged lanes has a first and a last.
+  var lasts = flagged & ~(flagged >> 1)
+  block.each_lane(flagged & ~(flagged <<% 1), first => {
+    last = masks.first_set_bit(lasts)
+    lasts = masks.clear_first_set_bit(lasts)
+    keyhole = Keyhole {
+      first_line: samples.line_numbers[first],
+      last_line: samples.line_numbers[last],
+      x_peak: peak(axes.xs[first..=last]),
+      y_peak: peak(axes.ys[first..=last]),
+    }
+
+    add_keyhole(edit @keyholes, keyhole, is_continued: first == 0 and @ends_in_keyhole)
+  })
+
+  @ends_in_keyhole = (flagged >> (count - 1)) != 0
+}
+
+// Returns the first of the angles that are furthest from zero.
+inline fn peak(angles: [block.LaneAngle]) -> AxisAngle {
+  var lowest: block.LaneAngle = 0, highest: block.LaneAngle = 0
+  for angle in angles {
+    lowest = min(lowest, angle)
+    highest = max(highest, angle)
+  }
+
+  if highest != -lowest {
+    return if highest > -lowest { highest } else { lowest }
+  }
+
+  angles.first_where(angle => angle.abs() == highest) else panic("the peak is one of the angles")
+}
+
+fn add_keyhole(edit keyholes: List<Keyhole>, keyhole: Keyhole, is_continued: Bool) {
+  if is_continued and edit keyholes.last() is some(earlier) {
+    earlier.last_line = keyhole.last_line
+    if keyhole.x_peak.abs() > earlier.x_peak.abs() { earlier.x_peak = keyhole.x_peak }
+    if keyhole.y_peak.abs() > earlier.y_peak.abs() { earlier.y_peak = keyhole.y_peak }
+  } else {
+    keyholes.push(keyhole)
+  }
+}
+
+// The pieces of a track so far, joined in order.
 pub type Plan {
   mount: Mount,
+  pub readonly tally: Tally = Tally(),
   pub readonly rows: List<u8> = [],
-  pub readonly sample_count: Int = 0,
   pub readonly flagged_count: Int = 0,
   worst_error: F64 = 0.0,
   keyholes: List<Keyhole> = [],
@@ -19,62 +144,37 @@ pub type Plan {
 
 pub fn Plan.new(mount: Mount) -> Plan { Plan { mount } }
 
-pub fn Plan.add(edit self, line_number: Int, sample: Sample) {
-  // No row is written until its angles have passed the check against the reference.
-  claim before write_row(_, _, written) {
-    accuracy.check(sample.target, old @mount.lower_axis, written.axes) returned _
+// Fails if the piece has a bad line, or an angle that disagreed with the reference.
+pub fn Plan.append(edit self, take piece: Piece) {
+  lines_before = @tally.line_count
+  if piece.disagreement is some(found) {
+    fail LineDisagreement { ..found, line_number: lines_before + found.line_number }
   }
 
-  // Its angles and its flag are the mount's answer for this sample.
-  claim before write_row(_, _, written) { written == (old @mount).point_at(sample.target) }
-  claim if succeeds { write_row.calls.size == 1 }
+  @tally.append(piece.tally)
+  starts_in_keyhole = piece.starts_in_keyhole else return
+  for index, found in piece.keyholes {
+    keyhole = Keyhole {
+      ..found,
+      first_line: lines_before + found.first_line,
+      last_line: lines_before + found.last_line,
+    }
 
-  pointing = @mount.point_at(sample.target)
-  error = accuracy.check(sample.target, @mount.lower_axis, pointing.axes)
-  write_row(edit @rows, sample.time, pointing)
-
-  @sample_count += 1
-  @worst_error = @worst_error.max_ignoring_nan(error)
-  is_flagged = pointing.flag is not :ok
-  if is_flagged { @add_to_keyhole(line_number, pointing.axes) }
-  @is_in_keyhole = is_flagged
-}
-
-fn write_row(edit rows: List<u8>, time: Str?, pointing: Pointing) {
-  if time is some(label) {
-    rows.extend(label)
-    rows.push(' ')
+    is_continued = index == 0 and starts_in_keyhole and @is_in_keyhole
+    add_keyhole(edit @keyholes, keyhole, is_continued)
   }
 
-  rows.extend_number(pointing.axes.x, 10)
-  rows.push(' ')
-  rows.extend_number(pointing.axes.y, 10)
-  rows.push(' ')
-  rows.extend(pointing.flag.text)
-  rows.push('\n')
-}
-
-fn Plan.add_to_keyhole(edit self, line_number: Int, axes: Axes) {
-  @flagged_count += 1
-  if @is_in_keyhole and edit @keyholes.last() is some(keyhole) {
-    keyhole.last_line = line_number
-    if axes.x.abs() > keyhole.x_peak.abs() { keyhole.x_peak = axes.x }
-    if axes.y.abs() > keyhole.y_peak.abs() { keyhole.y_peak = axes.y }
-  } else {
-    @keyholes.push(Keyhole {
-      first_line: line_number,
-      last_line: line_number,
-      x_peak: axes.x,
-      y_peak: axes.y,
-    })
-  }
+  @is_in_keyhole = piece.ends_in_keyhole
+  @flagged_count += piece.flagged_count
+  @worst_error = @worst_error.max_ignoring_nan(piece.worst_error)
+  @rows.extend(piece.rows)
 }
 
 // A warning for each keyhole, and then a line about the whole track.
 pub fn Plan.summary(self) -> Text {
   var text = ""
   for keyhole in @keyholes { text.add("warning: {keyhole.describe(@mount)}\n") }
-  text.add("{@sample_count.with_noun("sample")}, {@flagged_count.with_commas()} flagged, ")
+  text.add("{@tally.sample_count.with_noun("sample")}, {@flagged_count.with_commas()} flagged, ")
   text.add("largest error {@worst_error.to_fixed(3)} µrad")
   text
 }

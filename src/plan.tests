@@ -1,11 +1,13 @@
-import ./angles { Elevation, Target }
+import ./angles { Elevation, LowerAxis }
+import ./model { Printed }
+import ./mount { Limit }
+import ./scanner { BadLine }
 
 fn plan_for(targets: [(Int, Elevation)]) -> Plan {
-  var plan = Plan(Mount { lower_axis: :north_south, x_limit: 1_000_000, y_limit: 900_000 })
-  for index, (azimuth, elevation) in targets {
-    plan.add(index + 1, Sample { time: none, target: Target { azimuth, elevation } })
-  }
-
+  mount = Mount { lower_axis: :north_south, x_limit: 1_000_000, y_limit: 900_000 }
+  text = targets.map(((azimuth, elevation)) => "{azimuth} {elevation}\n").join("")
+  var plan = Plan(mount)
+  plan.append(Piece.convert(text, :microradians, mount))
   plan
 }
 
@@ -39,4 +41,42 @@ test "each run of flagged samples gets one warning, with its peaks" {
     warning: keyhole at line 6: Y reaches 1370796 (limit 900000)
     6 samples, 5 flagged, largest error 0.327 µrad
     """
+}
+
+test "of two equal peaks, a warning gives the first" {
+  (east, west) = (1_570_796, 4_712_389)
+  expect plan_for([(east, 9), (west, 9)]).summary().contains("X reaches 1570787 ")
+  expect plan_for([(west, 9), (east, 9)]).summary().contains("X reaches -1570787 ")
+}
+
+fn printed_in_pieces(text: [u8], unit: Unit, mount: Mount, lines_per_piece: Size) -> Printed {
+  var plan = Plan(mount)
+  for lines in (text.strip_prefix("\u{feff}") else text).split_inclusive('\n')
+      .chunks(lines_per_piece) {
+    plan.append(Piece.convert(concat(lines), unit, mount)) catch BadLine(bad) {
+      return Printed { rows: "", messages: "line {bad.line_number}: {bad.problem.message}" }
+    }
+  }
+
+  if plan.tally.sample_count == 0 {
+    return Printed { rows: "", messages: "the track has no samples" }
+  }
+
+  Printed { rows: plan.rows.utf8_lossy(), messages: plan.summary() }
+}
+
+test "tracks give the plain model's rows and warnings, wherever they're cut" {
+  limits: List<Limit> = [1_483_530, 0, 1_520_000, 700_000, 1 << 40]
+  for seed in 0..300 {
+    unit = Unit.all[seed % 2]
+    mount = Mount {
+      lower_axis: LowerAxis.all[seed / 2 % 2],
+      x_limit: limits[seed % 5],
+      y_limit: limits[seed / 5 % 5],
+    }
+
+    text = model.any_track(u64(seed), unit)
+    lines_per_piece = [1, 7, 66, 130, 1000, 1000, 1000][seed % 7]
+    expect printed_in_pieces(text, unit, mount, lines_per_piece) == model.convert(text, unit, mount)
+  }
 }

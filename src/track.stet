@@ -18,7 +18,7 @@ pub table Problem  | message: Str {
 }
 
 // has_times is set by the first sample.
-pub type Parser { unit: Unit, has_times: Bool? }
+pub type Parser { pub readonly unit: Unit, pub readonly has_times: Bool? }
 
 pub fn Parser.new(unit: Unit) -> Parser { Parser { unit, has_times: none } }
 

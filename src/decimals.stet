@@ -1,0 +1,130 @@
+// Turns the digits of a block's lines into targets.
+must only panic explicitly
+
+import masks
+import math { pi }
+import ./angles { right_angle }
+import ./block { Lane, TargetBlock, lane_count }
+import ./layout { digit_count }
+import ./track { Unit }
+
+// Each azimuth's sign is 1 or -1.
+pub data Decimals {
+  digits: [u8; digit_count * lane_count] = [0; digit_count * lane_count],
+  signs: [i32; lane_count] = [1; lane_count],
+}
+
+// Sets every lane, and returns those that the plain parser has to read instead.
+pub simd fn Decimals.to_targets(self, unit: Unit, edit targets: TargetBlock) -> u64 {
+  var azimuths = Numbers {}, elevations = Numbers {}
+  for first in 0..lane_count by 16 {
+    var eights: [EightDigits; 64] = [0; 64]
+    for group in 0..4 {
+      var fours: [FourDigits; 32] = [0; 32]
+      for half in 0..2 {
+        row = fours_from(@digits, digit_count * (first + 4 * group + 2 * half))
+        for k in 0..16 { fours[16 * half + k] = i16(row[k]) }
+      }
+
+      for k in 0..16 {
+        eights[16 * group + k] = i32(fours[2 * k]) * 10_000 + i32(fours[2 * k + 1])
+      }
+    }
+
+    for k in 0..16 {
+      azimuths.wholes[first + k] = eights[4 * k]
+      azimuths.fractions[first + k] = eights[4 * k + 1]
+      elevations.wholes[first + k] = eights[4 * k + 2]
+      elevations.fractions[first + k] = eights[4 * k + 3]
+    }
+  }
+
+  match unit {
+    :microradians => from_microradians(azimuths, @signs, elevations, edit targets)
+    :degrees => from_degrees(azimuths, @signs, elevations, edit targets)
+  }
+}
+
+// These have room for any bytes as digits, since a lane with no layout may hold anything.
+type TwoDigits = i16 where 0 <= it <= 255
+type FourDigits = i16 where 0 <= it <= 255 * 101
+type WideFourDigits = i32 where 0 <= it <= 255 * 101
+type EightDigits = i32 where 0 <= it <= 255 * 101 * 10_001
+
+// The digits before and after the point, for one angle in each lane.
+data Numbers {
+  wholes: [EightDigits; lane_count] = [0; lane_count],
+  fractions: [EightDigits; lane_count] = [0; lane_count],
+}
+
+inline fn fours_from(digits: [u8], start: Size) -> [WideFourDigits; 16] {
+  require start + 64 <= digits.size
+
+  // Multiplying leaves ten times the first digit plus the second in the high byte.
+  var twos: [TwoDigits; 32] = [0; 32], fours: [WideFourDigits; 16] = [0; 16]
+  for k in 0..32 {
+    twos[k] = i16((digits.load_le16(start + 2 * k) *% 0x0a01) >> 8)
+  }
+
+  for k in 0..16 { fours[k] = i32(twos[2 * k]) * 100 + i32(twos[2 * k + 1]) }
+  fours
+}
+
+inline fn from_microradians(
+  azimuths: Numbers,
+  signs: [i32; lane_count],
+  elevations: Numbers,
+  edit targets: TargetBlock,
+) -> u64 {
+  for lane in 0..lane_count {
+    size = azimuths.wholes[lane]
+    targets.azimuths[lane] = Int(if signs[lane] < 0 { -size } else { size })
+    targets.elevations[lane] = u32(min(elevations.wholes[lane], right_angle))
+  }
+
+  masks.bitmask_x64(lane => elevations.wholes[lane] > right_angle)
+}
+
+// Angles are counted here in steps of 1e-8 degrees. Any later digits add less than a step.
+const steps_per_turn = 360e8
+const microradians_per_step = pi / 180.0 / 100.0
+
+// A step is under 0.0002 microradians, so nothing within one of these can round another way.
+const surely_rounds_within = 0.4998
+
+inline fn from_degrees(
+  azimuths: Numbers,
+  signs: [i32; lane_count],
+  elevations: Numbers,
+  edit targets: TargetBlock,
+) -> u64 {
+  var doubts = [0; lane_count]
+  for lane in 0..lane_count {
+    size = azimuths.steps(lane)
+    steps = if signs[lane] < 0 { -1.0 - size } else { size }
+    within_turn = ((steps + 0.5) * (1.0 / steps_per_turn)).floor().mul_add(-steps_per_turn, steps)
+    azimuth = within_turn * microradians_per_step
+    elevation = elevations.steps(lane) * microradians_per_step
+
+    targets.azimuths[lane] = i32(azimuth.round_half_even().to_int_clamped(0, 7_000_000))
+    targets.elevations[lane] = u32(elevation.round_half_even().to_int_clamped(0, right_angle))
+
+    // The last step of a turn could be the first of the next.
+    doubts[lane] = Int(
+      is_near_half(azimuth)
+        | is_near_half(elevation)
+        | (within_turn > steps_per_turn - 2.0)
+        | (elevation > F64(right_angle) + 0.5)
+    )
+  }
+
+  masks.bitmask_x64(lane => doubts[lane] != 0)
+}
+
+inline fn Numbers.steps(self, lane: Lane) -> F64 {
+  F64(@wholes[lane]).mul_add(1e8, F64(@fractions[lane]))
+}
+
+inline fn is_near_half(microradians: F64) -> Bool {
+  (microradians - microradians.round_half_even()).abs() > surely_rounds_within
+}
