@@ -81,7 +81,7 @@ fn convert(options: Convert) -> Outcome {
   }
 
   plan = read_plan(options.file?.path(), unit, mount)
-  print(plan.rows)
+  for rows in plan.rows { print(rows.text(mount)) }
   io.print_error(plan.summary())
   if plan.flagged_count > 0 { :keyholes } else { :clear }
 }

@@ -5,6 +5,7 @@ import ./block { AxesBlock }
 import ./block_kernel
 import ./kernel { AxisAngle }
 import ./mount { Mount }
+import ./rows { Rows }
 import ./scanner { SampleBlock, Tally }
 import ./track { Unit }
 
@@ -16,7 +17,7 @@ pub data LineDisagreement { line_number: Int, disagreement: Disagreement }
 // Some lines of a track, converted without knowing what came before them.
 pub type Piece {
   tally: Tally = Tally(),
-  rows: List<u8> = [],
+  rows: Rows = Rows(),
   flagged_count: Int = 0,
   worst_error: F64 = 0.0,
   keyholes: List<Keyhole> = [],
@@ -32,16 +33,17 @@ pub fn Piece.convert(text: [u8], unit: Unit, mount: Mount) -> Piece {
   }
 
   piece.tally = tally
+  piece.rows.trim()
   piece
 }
 
 fn Piece.add(edit self, text: [u8], samples: SampleBlock, mount: Mount) {
   // No row is written until its angles have passed the check against the reference.
-  tested claim before write_rows(_, _, _, written, _) {
+  tested claim before Rows.add(_, _, _, written) {
     accuracy.check_block(samples.targets, mount.lower_axis, written, _) returned _
   }
 
-  tested claim if succeeds { write_rows.calls.size == 1 }
+  tested claim if succeeds { Rows.add.calls.size == 1 }
 
   axes = block_kernel.convert(samples.targets, mount.lower_axis)
   @worst_error = accuracy.check_block(
@@ -53,30 +55,8 @@ fn Piece.add(edit self, text: [u8], samples: SampleBlock, mount: Mount) {
     }
   }
 
-  write_rows(edit @rows, text, samples, axes, mount)
+  @rows.add(text, samples, axes)
   @add_keyholes(samples, axes, mount)
-}
-
-fn write_rows(
-  edit rows: List<u8>,
-  text: [u8],
-  samples: SampleBlock,
-  axes: AxesBlock,
-  mount: Mount,
-) {
-  for lane in 0..samples.targets.count {
-    if samples.time_sizes[lane] > 0 {
-      rows.extend(text[samples.time_starts[lane]..][..samples.time_sizes[lane]])
-      rows.push(' ')
-    }
-
-    rows.extend_number(axes.xs[lane], 10)
-    rows.push(' ')
-    rows.extend_number(axes.ys[lane], 10)
-    rows.push(' ')
-    rows.extend(mount.flag(axes.at(lane)).text)
-    rows.push('\n')
-  }
 }
 
 simd fn Piece.add_keyholes(edit self, samples: SampleBlock, axes: AxesBlock, mount: Mount) {
@@ -135,7 +115,7 @@ fn add_keyhole(edit keyholes: List<Keyhole>, keyhole: Keyhole, is_continued: Boo
 pub type Plan {
   mount: Mount,
   pub readonly tally: Tally = Tally(),
-  pub readonly rows: List<u8> = [],
+  pub readonly rows: List<Rows> = [],
   pub readonly flagged_count: Int = 0,
   worst_error: F64 = 0.0,
   keyholes: List<Keyhole> = [],
@@ -167,7 +147,7 @@ pub fn Plan.append(edit self, take piece: Piece) {
   @is_in_keyhole = piece.ends_in_keyhole
   @flagged_count += piece.flagged_count
   @worst_error = @worst_error.max_ignoring_nan(piece.worst_error)
-  @rows.extend(piece.rows)
+  @rows.push(take piece.rows)
 }
 
 // A warning for each keyhole, and then a line about the whole track.

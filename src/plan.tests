@@ -11,9 +11,11 @@ fn plan_for(targets: [(Int, Elevation)]) -> Plan {
   plan
 }
 
+fn Plan.rows_text(self) -> Text { @rows.flat_map(rows => rows.text(@mount)).utf8_lossy() }
+
 test "a clear track has no warnings" {
   plan = plan_for([(0, 1_000_000), (9, 1_570_796)])
-  expect plan.rows == "0 570796 ok\n0 0 ok\n".bytes
+  expect plan.rows_text() == "0 570796 ok\n0 0 ok\n"
   expect plan.summary() == "2 samples, 0 flagged, largest error 0.327 µrad"
 }
 
@@ -27,7 +29,7 @@ test "each run of flagged samples gets one warning, with its peaks" {
     (0, 1_000_000),
     (0, 200_000),
   ])
-  expect plan.rows.utf8() == """
+  expect plan.rows_text() == """
     -1070796 0 keyhole-x
     -1470796 0 keyhole-x
     0 970796 keyhole-y
@@ -62,7 +64,7 @@ fn printed_in_pieces(text: [u8], unit: Unit, mount: Mount, lines_per_piece: Size
     return Printed { rows: "", messages: "the track has no samples" }
   }
 
-  Printed { rows: plan.rows.utf8_lossy(), messages: plan.summary() }
+  Printed { rows: plan.rows_text(), messages: plan.summary() }
 }
 
 test "tracks give the plain model's rows and warnings, wherever they're cut" {

@@ -9,8 +9,8 @@ import ./track { Problem, Unit }
 pub data SampleBlock {
   targets: TargetBlock = TargetBlock {},
   line_numbers: [Int; lane_count] = [0; lane_count],
-  time_starts: [Int; lane_count] = [0; lane_count],
-  time_sizes: [Int; lane_count] = [0; lane_count],
+  time_starts: [Size; lane_count] = [0; lane_count],
+  time_sizes: [Size; lane_count] = [0; lane_count],
 }
 
 pub data BadLine { line_number: Int, problem: Problem }

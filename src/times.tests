@@ -1,0 +1,42 @@
+// Packs the times, expects them back, and returns how many bytes they took.
+fn round_trip(words: [Text]) -> Int {
+  var text = "", starts = List<Size>(), packed = Times()
+  for word in words {
+    starts.push(text.size)
+    text.add("{word} 19\n")
+  }
+
+  sizes = words.map(word => Size(word.size))
+  for from in 0..words.size by 64 {
+    packed.add(text, starts[from..].first_items(64), sizes[from..].first_items(64))
+  }
+
+  var cursor = packed.cursor(), out = List.filled(packed.total_size + overrun, u8('9')), at = 0
+  for word in words {
+    size = packed.write_next(edit cursor, edit out, at)
+    expect out[at..at + size] == word.bytes
+    at += size
+  }
+
+  packed.corrections.size
+}
+
+test "any words come back" (words: List<Text>) { _ = round_trip(words) }
+
+test "counts come back, with any stride and at any length" (start: u16, stride: u8) {
+  prefix = "9".repeat(each(0, 1, 26, 27, 28, 29, 40))
+  suffix = each("", "0Z")
+  _ = round_trip(List.filled_by(150, index => "{prefix}{Int(start) + index * stride}{suffix}"))
+}
+
+test "a steady clock is only corrected when its minute changes" {
+  tick = each(10, 20, 50, 100, 1000)
+  stamps = List.filled_by(120_000 / tick, index => {
+    ms = index * tick
+    "2027-01-07T12:0{ms / 60_000}:{(ms / 1000 % 60).zero_pad(2)}.{(ms % 1000).zero_pad(3)}"
+  })
+
+  expect round_trip(stamps) < 70
+}
+
+test "a track with no times takes no bytes" { expect round_trip(List.filled(200, "")) == 0 }
