@@ -2,6 +2,7 @@
 must only panic explicitly
 
 import cli
+import cores
 import io
 import system
 import ./angles { LowerAxis }
@@ -11,6 +12,7 @@ import ./passes
 import ./mount { Limit, Mount }
 import ./pieces
 import ./plan { LineDisagreement, Piece, Plan }
+import ./rows { Rows }
 import ./scanner { BadLine, Tally }
 import ./track { Unit }
 
@@ -81,7 +83,7 @@ fn convert(options: Convert) -> Outcome {
   }
 
   plan = read_plan(options.file?.path(), unit, mount)
-  for rows in plan.rows { print(rows.text(mount)) }
+  print_rows(plan.rows, mount)
   io.print_error(plan.summary())
   if plan.flagged_count > 0 { :keyholes } else { :clear }
 }
@@ -105,6 +107,17 @@ fn read_plan(path: Path?, unit: Unit, mount: Mount) -> Plan {
 
   refuse_if_empty(plan.tally)
   plan
+}
+
+fn print_rows(all_rows: [Rows], mount: Mount) {
+  if all_rows is [rows] { return print(rows.text(mount)) }
+  _ = cores.fold(
+    all_rows,
+    :in_order,
+    0,
+    rows => rows.text(mount),
+    (edit _, take text) => print(text),
+  )
 }
 
 fn time_conversions(options: Bench) -> Outcome {

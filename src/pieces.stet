@@ -1,27 +1,106 @@
-// Reads a track in pieces of whole lines.
+// Reads a track in pieces of whole lines, and works on them on all cores.
+import cores
 import io
-import streams
-import system
 
-const piece_size = 256 * 1024
+// A piece and what's made from it fit in one core's cache.
+const usual_piece_size = 256 * 1024
 
 // Runs `work` on each piece, and passes the results to `add` in order. With no path, it reads
 // standard input.
-pub fn fold<S: Owned, R: Owned, E>(
+pub fn fold<S: Owned, R: Copy + Owned, E: Copy>(
   path: Path?,
   take initial: S,
-  work: fn([u8]) -> R,
-  add: fn(edit S, take R) fails E,
+  work: concurrent fn([u8]) -> R,
+  add: concurrent fn(edit S, take R) fails E,
+  piece_size: PieceSize = usual_piece_size,
 ) -> S {
-  var total = initial, input = io.reader_or_stdin(path), is_first = true
-  var lines = streams.LineReader.new_batching(system.no_limit, piece_size)
-  while lines.next(() => input.next()) catch streams.LineTooLong(_) {
-    panic("lines have no limit")
-  } {
-    text = lines.line_with_ending()
-    add(edit total, work(if is_first { text.strip_prefix("\u{feff}") else text } else { text }))
-    is_first = false
+  opened = if path is some(name) { io.open(name) } else { io.open_stdin() }
+  file = take opened else return fold_stream(io.stdin(), initial, work, add, piece_size)
+  stat = file.stat()
+  if stat.kind != :file or stat.size <= piece_size {
+    return fold_stream(file.into_reader(), initial, work, add, piece_size)
   }
 
-  total
+  // Each core reads its own pieces, up to the size that the file has now.
+  starts = List.filled_by(stat.size.ceil_div(piece_size), index => index * piece_size)
+  cores.fold(starts, :in_order, initial, start => {
+    (bytes, from, to) = read_lines(file, stat.size, start, min(start + piece_size, stat.size))
+    work(without_mark(bytes[from..to], is_first: start == 0))
+  }, add)
+}
+
+pub type PieceSize = Int where 1 <= it <= 1 << 30
+
+// Returns some bytes, and the range of them that has the lines which begin from `start` to `end`.
+fn read_lines(file: io.File, file_size: Int, start: Int, end: Int) -> (List<u8>, Size, Size) {
+  // The byte before a line shows that it begins there, and the last line usually ends soon.
+  offset = max(start - 1, 0)
+  var bytes = read_range(file, offset, min(end + 256, file_size))
+  from = if start == 0 { 0 } else { bytes.find_or_end('\n') + 1 }
+  if offset + from >= end { return ([], 0, 0) }
+
+  var searched = end - 1 - offset
+  loop {
+    if bytes[searched..].find('\n') is some(at) { return (bytes, from, searched + at + 1) }
+    searched = bytes.size
+    if offset + searched == file_size { return (bytes, from, searched) }
+    bytes.extend(read_range(file, offset + searched, min(offset + 2 * searched, file_size)))
+  }
+}
+
+// A file that has become shorter is being changed.
+fn read_range(file: io.File, start: Int, end: Int) -> List<u8> {
+  file.read_exact(start, end - start) else fail file.error(:busy)
+}
+
+fn fold_stream<S: Owned, R: Copy + Owned, E: Copy>(
+  take input: io.Reader,
+  take initial: S,
+  work: concurrent fn([u8]) -> R,
+  add: concurrent fn(edit S, take R) fails E,
+  piece_size: PieceSize,
+) -> S {
+  // A short track is done sooner than other cores could start.
+  var stream = Stream { input, piece_size }, total = initial
+  while stream.size_so_far <= piece_size {
+    is_first = stream.size_so_far == 0
+    lines = stream.next() else return total
+    add(edit total, work(without_mark(lines, is_first)))
+  }
+
+  cores.fold_stream(stream, Stream.next, :in_order, total, (take lines) => work(lines), add).0
+}
+
+type Stream {
+  input: io.Reader,
+  piece_size: PieceSize,
+  unfinished_line: List<u8> = [],
+  size_so_far: Int = 0,
+  has_ended: Bool = false,
+}
+
+// The first pieces are whatever has arrived, so that a line that's typed wrongly is refused at
+// once.
+fn Stream.next(edit self) -> List<u8>? {
+  least_size = min(@size_so_far / 16, @piece_size / 2)
+  var lines = @unfinished_line.take(), whole_size = 0
+  lines.reserve(2 * least_size)
+  while whole_size <= least_size and not @has_ended {
+    if @input.next() is some(chunk) {
+      if chunk.find_last('\n') is some(at) { whole_size = lines.size + at + 1 }
+      lines.extend(chunk)
+    } else {
+      @has_ended = true
+    }
+  }
+
+  if not @has_ended { @unfinished_line = lines.split_off(whole_size) }
+  if lines.is_empty() { return none }
+  @size_so_far += lines.size
+  lines
+}
+
+// A track may start with a byte-order mark.
+fn without_mark(lines: [u8], is_first: Bool) -> [u8] {
+  if is_first { lines.strip_prefix("\u{feff}") else lines } else { lines }
 }

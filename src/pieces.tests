@@ -1,0 +1,67 @@
+import server/scenarios { CommandResult, run_command }
+
+// Prints each piece of a file or of standard input, and then a bar. It fails at a piece with a '!'.
+fn show_pieces() -> u8 {
+  args = Env.args()
+  piece_size = PieceSize.of(args[0].to_int() else 0) else panic("the test gives a size")
+  path: Path? = if args.size > 1 { "{args[1]}" } else { none }
+  shown = fold(
+    path,
+    "",
+    lines => lines.utf8_lossy(),
+    (edit all, take piece) => {
+      if piece.has('!') { fail Stopped { at: all.size } }
+      if not piece.is_empty() { all.add("{piece}|") }
+    },
+    piece_size,
+  ) catch _ {
+    return 1
+  }
+
+  Stdout.write(shown)
+  0
+}
+
+data Stopped { at: Int }
+
+type Part = line_feed | letter | mark | long_run
+
+table part_text(part: Part) -> Text {
+  :line_feed => "\n"
+  :letter    => "a"
+  :mark      => "\u{feff}"
+  :long_run  => "b".repeat(300)
+}
+
+type SmallSize = Int where 1 <= it <= 400
+
+test "the pieces are whole lines, which add up to the text" (parts: List<Part>, size: SmallSize)
+    with scenarios {
+  text = parts.first_items(30).map(part_text).join("")
+  scenarios.run(show_pieces, autostart: false, files: [("track", text)], () => {
+    for shown in [run_command("{size} track"), run_command("{size}", input: text)] {
+      expect shown.exit_code == 0
+      expect shown.stdout.replace("|", "") == text.trim_prefix("\u{feff}")
+      expect not shown.stdout.trim_suffix("|").replace("\n|", "").has('|')
+    }
+  })
+}
+
+test "a line belongs to the piece in which it begins" with scenarios {
+  scenarios.run(
+    show_pieces,
+    autostart: false,
+    files: [("track", "abc\nd\nefghijklm\nn\no")],
+    () => {
+      expect run_command("4 track") == CommandResult { stdout: "abc\n|d\nefghijklm\n|n\no|" }
+    },
+  )
+}
+
+test "a failure in any piece ends the whole fold" with scenarios {
+  text = "{"a\n".repeat(each(0, 7, 60))}!\n{"a\n".repeat(each(0, 60))}"
+  scenarios.run(show_pieces, autostart: false, files: [("track", text)], () => {
+    expect run_command("4 track") == CommandResult { exit_code: 1 }
+    expect run_command("4", input: text) == CommandResult { exit_code: 1 }
+  })
+}
