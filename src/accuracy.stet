@@ -1,8 +1,7 @@
 // Checks the integer kernel's answers against the floating reference.
-import masks
 import ./angles { LowerAxis, Target }
-import ./block { AxesBlock, Lane, TargetBlock }
-import ./block_reference { AnglesBlock }
+import ./block { AxesBlock, Lane, TargetBlock, lane_count }
+import ./block_reference
 import ./kernel { Axes }
 import ./reference
 
@@ -42,12 +41,17 @@ pub simd fn check_block(
   earlier_error: F64,
 ) -> F64 {
   expected = block_reference.convert(targets, lower_axis)
+  var errors = [0.0; lane_count]
+  for lane in 0..lane_count {
+    x_error = (F64(axes.xs[lane]) - expected.xs[lane]).abs()
+    y_error = (F64(axes.ys[lane]) - expected.ys[lane]).abs()
+    errors[lane] = if x_error > y_error { x_error } else { y_error }
+  }
+
   var worst_error = earlier_error
-  suspects = masks.bitmask_x64(lane => not is_closer_than(earlier_error, axes, expected, lane))
+  suspects = block.lanes_where(lane => not is_surely_less(errors[lane], earlier_error))
   block.each_lane(suspects & block.first_lanes(targets.count), lane => {
-    if is_closer_than(worst_error, axes, expected, lane) or is_repeat(targets, axes, lane) {
-      return
-    }
+    if is_surely_less(errors[lane], worst_error) or is_repeat(targets, axes, lane) { return }
 
     error = check(targets.at(lane), lower_axis, axes.at(lane)) catch disagreement {
       fail LaneDisagreement { lane, disagreement }
@@ -60,10 +64,8 @@ pub simd fn check_block(
 }
 
 // Whether the plain check is sure to pass, and to find less than this error. It's false for a NaN.
-inline fn is_closer_than(error: F64, axes: AxesBlock, expected: AnglesBlock, lane: Lane) -> Bool {
-  bound = error.min_ignoring_nan(tolerance) - block_reference.slack
-  ((F64(axes.xs[lane]) - expected.xs[lane]).abs() < bound)
-    & ((F64(axes.ys[lane]) - expected.ys[lane]).abs() < bound)
+inline fn is_surely_less(rough_error: F64, error: F64) -> Bool {
+  rough_error < error.min_ignoring_nan(tolerance) - block_reference.slack
 }
 
 // Otherwise each sample of a track that stands still would tie for the largest error.

@@ -54,6 +54,16 @@ pub inline fn first_lanes(count: Count) -> u64 {
   if count == lane_count { u64.max_value() } else { (u64(1) << count) - 1 }
 }
 
+// Tests 16 lanes at a time, since numbers of 32 bits or more are slow to pack into one mask.
+pub inline fn lanes_where(is_in: fn(Lane) -> Bool) -> u64 {
+  var lanes: u64 = 0
+  for first in 0..lane_count by 16 {
+    lanes |= u64(masks.bitmask_x16(offset => is_in(first + offset))) << first
+  }
+
+  lanes
+}
+
 // Visits a set's lanes in order.
 pub inline fn each_lane<E>(lanes: u64, visit: fn(Lane) fails E) {
   var left = lanes

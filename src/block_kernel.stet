@@ -2,7 +2,6 @@
 // those that could round either way to the plain conversion.
 must only panic explicitly
 
-import masks
 import math { pi }
 import ./angles { LowerAxis, fine_right_angle, right_angle }
 import ./block { AxesBlock, LaneAngle, LaneElevation, TargetBlock, lane_count }
@@ -27,7 +26,7 @@ pub simd fn convert(targets: TargetBlock, lower_axis: LowerAxis) -> AxesBlock {
     axes.ys[lane] = rounded(estimates.y_sizes[lane], is_negative: ((quarter + 1) & 2) != 0)
   }
 
-  doubtful = masks.bitmask_x64(lane => {
+  doubtful = block.lanes_where(lane => {
     is_near_half(estimates.x_sizes[lane], estimates.x_margins[lane])
       | is_near_half(estimates.y_sizes[lane], estimates.y_margins[lane])
       | (estimates.quarters[lane] == unknown_quarter)

@@ -1,7 +1,6 @@
 // Turns the digits of a block's lines into targets.
 must only panic explicitly
 
-import masks
 import math { pi }
 import ./angles { right_angle }
 import ./block { Lane, TargetBlock, lane_count }
@@ -82,7 +81,7 @@ inline fn from_microradians(
     targets.elevations[lane] = u32(min(elevations.wholes[lane], right_angle))
   }
 
-  masks.bitmask_x64(lane => elevations.wholes[lane] > right_angle)
+  block.lanes_where(lane => elevations.wholes[lane] > right_angle)
 }
 
 // Angles are counted here in steps of 1e-8 degrees. Any later digits add less than a step.
@@ -118,7 +117,7 @@ inline fn from_degrees(
     )
   }
 
-  masks.bitmask_x64(lane => doubts[lane] != 0)
+  block.lanes_where(lane => doubts[lane] != 0)
 }
 
 inline fn Numbers.steps(self, lane: Lane) -> F64 {

@@ -1,6 +1,6 @@
 // A mount's mechanical limits, and the keyholes that they leave in the sky.
-import ./angles { LowerAxis }
-import ./kernel { Axes }
+import ./angles { LowerAxis, right_angle }
+import ./kernel { AxisAngle, Axes }
 
 // How far an axis can turn to either side of zero, in microradians.
 pub type Limit = Int where it >= 0
@@ -26,7 +26,12 @@ pub inline fn Mount.flag(self, axes: Axes) -> Flag {
 
   claim never panics
 
-  flag_for(axes.x.abs() > @x_limit, axes.y.abs() > @y_limit)
+  flag_for(is_past(axes.x, @x_limit), is_past(axes.y, @y_limit))
+}
+
+// No angle is past a right angle, so this can compare in 32 bits, which suits a block's lanes.
+inline fn is_past(angle: AxisAngle, limit: Limit) -> Bool {
+  i32(angle).abs() > i32(min(limit, right_angle))
 }
 
 table flag_for(is_x_past: Bool, is_y_past: Bool) -> Flag {

@@ -21,36 +21,60 @@ pub fn fold<S: Owned, R: Copy + Owned, E: Copy>(
     return fold_stream(file.into_reader(), initial, work, add, piece_size)
   }
 
-  // Each core reads its own pieces, up to the size that the file has now.
-  starts = List.filled_by(stat.size.ceil_div(piece_size), index => index * piece_size)
-  cores.fold(starts, :in_order, initial, start => {
-    (bytes, from, to) = read_lines(file, stat.size, start, min(start + piece_size, stat.size))
-    work(without_mark(bytes[from..to], is_first: start == 0))
-  }, add)
+  // Each core reads its own pieces, up to the size that the file has now. It takes several at a
+  // time, to reuse its buffer, unless that would leave other cores idle.
+  share = piece_size * (stat.size / piece_size / 64).clamp(1, 8)
+  cores.fold(
+    List.filled_by(stat.size.ceil_div(share), index => index * share),
+    :in_order,
+    initial,
+    first => {
+      var buffer = List<u8>(), results = List<R>()
+      for start in first..min(first + share, stat.size) by piece_size {
+        (from, to) =
+          read_lines(file, stat.size, start, min(start + piece_size, stat.size), edit buffer)
+        results.push(work(without_mark(buffer[from..to], is_first: start == 0)))
+      }
+
+      results
+    },
+    (edit total, take results) => {
+      for each_result in take results { add(edit total, each_result) }
+    },
+  )
 }
 
 pub type PieceSize = Int where 1 <= it <= 1 << 30
 
-// Returns some bytes, and the range of them that has the lines which begin from `start` to `end`.
-fn read_lines(file: io.File, file_size: Int, start: Int, end: Int) -> (List<u8>, Size, Size) {
+// Reads the lines that begin from `start` to `end`, and returns where they are in the buffer.
+fn read_lines(
+  file: io.File,
+  file_size: Int,
+  start: Int,
+  end: Int,
+  edit buffer: List<u8>,
+) -> (Size, Size) {
   // The byte before a line shows that it begins there, and the last line usually ends soon.
   offset = max(start - 1, 0)
-  var bytes = read_range(file, offset, min(end + 256, file_size))
-  from = if start == 0 { 0 } else { bytes.find_or_end('\n') + 1 }
-  if offset + from >= end { return ([], 0, 0) }
+  var size = min(end + 256, file_size) - offset, searched = end - 1 - offset
+  read_range(file, offset, 0, size, edit buffer)
+  from = if start == 0 { 0 } else { buffer[..size].find_or_end('\n') + 1 }
+  if offset + from >= end { return (0, 0) }
 
-  var searched = end - 1 - offset
   loop {
-    if bytes[searched..].find('\n') is some(at) { return (bytes, from, searched + at + 1) }
-    searched = bytes.size
-    if offset + searched == file_size { return (bytes, from, searched) }
-    bytes.extend(read_range(file, offset + searched, min(offset + 2 * searched, file_size)))
+    if buffer[searched..size].find('\n') is some(at) { return (from, searched + at + 1) }
+    if offset + size == file_size { return (from, size) }
+    (searched, size) = (size, min(size + (end - start), file_size - offset))
+    read_range(file, offset, searched, size, edit buffer)
   }
 }
 
-// A file that has become shorter is being changed.
-fn read_range(file: io.File, start: Int, end: Int) -> List<u8> {
-  file.read_exact(start, end - start) else fail file.error(:busy)
+// Fills a range of a buffer that starts at `offset` in the file.
+fn read_range(file: io.File, offset: Int, from: Size, to: Size, edit buffer: List<u8>) {
+  buffer.grow_to(to, 0)
+
+  // A file that has become shorter is being changed.
+  if file.read_at(offset + from, edit buffer[from..to]) < to - from { fail file.error(:busy) }
 }
 
 fn fold_stream<S: Owned, R: Copy + Owned, E: Copy>(

@@ -64,7 +64,7 @@ simd fn Piece.add_keyholes(edit self, samples: SampleBlock, axes: AxesBlock, mou
   if count == 0 { return }
 
   flagged =
-    block.first_lanes(count) & masks.bitmask_x64(lane => mount.flag(axes.at(lane)) is not :ok)
+    block.first_lanes(count) & block.lanes_where(lane => mount.flag(axes.at(lane)) is not :ok)
   @flagged_count += flagged.count_ones()
   if @starts_in_keyhole is none { @starts_in_keyhole = (flagged & 1) != 0 }
 
@@ -89,9 +89,9 @@ simd fn Piece.add_keyholes(edit self, samples: SampleBlock, axes: AxesBlock, mou
 // Returns the first of the angles that are furthest from zero.
 inline fn peak(angles: [block.LaneAngle]) -> AxisAngle {
   var lowest: block.LaneAngle = 0, highest: block.LaneAngle = 0
-  for angle in angles {
-    lowest = min(lowest, angle)
-    highest = max(highest, angle)
+  for index in 0..angles.size {
+    lowest = min(lowest, angles[index])
+    highest = max(highest, angles[index])
   }
 
   if highest != -lowest {

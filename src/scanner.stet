@@ -46,7 +46,8 @@ pub fn Tally.append(edit self, later: Tally) {
   @sample_count += later.sample_count
 }
 
-// Passes the samples of some whole lines to `handle`, and stops at a bad line. That's only reported
+// Passes the samples of some whole lines to `handle`, in blocks that are full apart from the last.
+// It stops at a bad line. That's only reported
 // when the tally is appended to another, which knows how many lines came before.
 pub fn scan<E>(text: [u8], unit: Unit, handle: fn(SampleBlock) fails E) -> Tally {
   var scanner = Scanner { parser: track.Parser(unit) }

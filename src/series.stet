@@ -1,6 +1,5 @@
 // One axis's angles, packed. A pass is smooth, so each angle is stored as its distance from the
 // line through the two before it, in just as many bits as its block needs.
-import masks
 import ./angles { right_angle }
 import ./block { Count, LaneAngle, lane_count }
 
@@ -21,6 +20,7 @@ type Value = i32 where -5 * right_angle <= it <= 5 * right_angle
 
 pub fn Series.new() -> Series { Series {} }
 
+// Only the last block may have fewer angles than lanes.
 pub simd fn Series.add(edit self, angles: [LaneAngle; lane_count], count: Count) {
   if @widths.is_empty() {
     slope = if count > 1 { angles[1] - angles[0] } else { 0 }
@@ -31,7 +31,7 @@ pub simd fn Series.add(edit self, angles: [LaneAngle; lane_count], count: Count)
   var values: [Value; lane_count + 2] = [0; lane_count + 2]
   (values[0], values[1]) = (@end.earlier, @end.later)
   for lane in 0..lane_count { values[lane + 2] = angles[lane] }
-  @end = Trend { earlier: values[count], later: values[count + 1] }
+  @end = Trend { earlier: values[lane_count], later: values[lane_count + 1] }
 
   // The lowest bit of a code is its sign.
   var codes = [u32(0); lane_count], all_bits: u32 = 0
@@ -45,7 +45,7 @@ pub simd fn Series.add(edit self, angles: [LaneAngle; lane_count], count: Count)
   @widths.push(u8(width))
   for bit in 0..width {
     probe = u32(1) << bit
-    @planes.push(masks.bitmask_x64(lane => (codes[lane] & probe) != 0))
+    @planes.push(block.lanes_where(lane => (codes[lane] & probe) != 0))
   }
 }
 
@@ -65,8 +65,8 @@ pub fn Series.cursor(self) -> Cursor {
   }
 }
 
-// Returns the next block's angles. It needs the count that the block was added with.
-pub simd fn Series.next(self, edit cursor: Cursor, count: Count) -> [LaneAngle; lane_count] {
+// Returns the next block's angles.
+pub inline fn Series.next(self, edit cursor: Cursor) -> [LaneAngle; lane_count] {
   width = @widths[cursor.block_index]
   var codes = [u32(0); lane_count]
   for bit in 0..width {
@@ -79,21 +79,37 @@ pub simd fn Series.next(self, edit cursor: Cursor, count: Count) -> [LaneAngle; 
   var values = [i32(0); lane_count]
   for lane in 0..lane_count { values[lane] = i32(codes[lane] >> 1) ^ -i32(codes[lane] & 1) }
 
-  var last = Int(cursor.last), slope = Int(cursor.slope)
-  for lane in 0..count {
-    slope += values[lane]
-    last += slope
-    values[lane] = i32(last)
-  }
+  slopes = running_sums(values, cursor.slope)
+  sums = running_sums(slopes, cursor.last)
+  cursor.block_index += 1
+  cursor.plane_index += width
+  cursor.slope = slopes[lane_count - 1]
+  cursor.last = sums[lane_count - 1]
 
-  cursor = Cursor {
-    block_index: cursor.block_index + 1,
-    plane_index: cursor.plane_index + width,
-    last: i32(last),
-    slope: i32(slope),
-  }
-
+  // The spare lanes of the last block run on in a straight line, which may leave an angle's range.
   var angles: [LaneAngle; lane_count] = [0; lane_count]
-  for lane in 0..lane_count { angles[lane] = values[lane] }
+  for lane in 0..lane_count { angles[lane] = sums[lane].clamp(-right_angle, right_angle) }
   angles
+}
+
+// Each step doubles how far back a lane's sum reaches.
+inline fn running_sums(values: [i32; lane_count], start: i32) -> [i32; lane_count] {
+  var sums = [i32(0); lane_count], carried = start
+  for first in 0..lane_count by 16 {
+    var row = [i32(0); 16]
+    for k in 0..16 { row[k] = values[first + k] }
+    for step in 0..4 {
+      var earlier = [i32(0); 16]
+      for k in 0..16 {
+        earlier[k] = if k >= 1 << step { row[k - (1 << step)] } else { 0 }
+      }
+
+      for k in 0..16 { row[k] +%= earlier[k] }
+    }
+
+    for k in 0..16 { sums[first + k] = row[k] +% carried }
+    carried +%= row[15]
+  }
+
+  sums
 }

@@ -1,5 +1,6 @@
 // A track's times, packed. A time is any word, but most count up steadily, so a clock guesses each
 // one from the last, and only the corrections to its guesses are stored.
+import hint
 import leb128
 import masks
 
@@ -54,6 +55,7 @@ inline fn Clock.tick(edit self) {
 // guess it keeps, its other bytes, and the clock's new place and stride.
 pub type Times {
   pub readonly total_size: Size = 0,
+  pub readonly longest_size: Size = 0,
   corrections: List<u8> = [],
   right_guesses: Size = 0,
   clock: Clock = Clock {},
@@ -66,37 +68,52 @@ pub fn Times.new() -> Times { Times {} }
 pub simd fn Times.add(edit self, text: [u8], starts: [Size], sizes: [Size]) {
   require starts.size == sizes.size
 
-  var clock = @clock, right_guesses = @right_guesses, last_start = @last_start
-  for index, start in starts {
-    size = sizes[index]
-    clock.tick()
-    wrong = differences(clock.face, face_at(text, start), size)
-    if wrong == 0 and size == clock.size and size <= face_size {
-      right_guesses += 1
-    } else {
-      kept = min(min(wrong.trailing_zeros(), size), clock.size)
-      clock = @correct(text, last_start, start, size, kept, right_guesses)
-      right_guesses = 0
-    }
+  var index: Size = 0
+  while index < starts.size {
+    run = @clock.follow(text, starts[index..], sizes[index..])
+    @right_guesses += run
+    @total_size += run * @clock.size
+    index += run
+    if index > 0 { @last_start = starts[index - 1] }
+    if index == starts.size { break }
 
-    last_start = start
+    @correct(text, starts[index], sizes[index])
+    @last_start = starts[index]
+    index += 1
   }
-
-  (@clock, @right_guesses, @last_start) = (clock, right_guesses, last_start)
-  @total_size += sizes.sum()
 }
 
-// Sets the clock to this time, and to keep on as it went from the last one.
-simd fn Times.correct(
-  edit self,
-  text: [u8],
-  last_start: Size,
-  start: Size,
-  size: Size,
-  kept: Size,
-  right_guesses: Size,
-) -> Clock {
-  (last_face, face) = (face_at(text, last_start), face_at(text, start))
+// Ticks along with the times, and returns how many it guessed. It stops at its first wrong guess,
+// or near the end of the text.
+inline fn Clock.follow(edit self, text: [u8], starts: [Size], sizes: [Size]) -> Size {
+  require starts.size == sizes.size
+
+  var clock = Clock { ..self }, run: Size = 0
+  counted = bytes_within(clock.size)
+  while run < starts.size {
+    clock.tick()
+    start = starts[run]
+    if sizes[run] != clock.size or clock.size > face_size or start + face_size > text.size { break }
+    if (masks.bitmask_x32(at => clock.face[at] != text[start + at]) & counted) != 0 { break }
+    run += 1
+  }
+
+  (@face, @digit) = (clock.face, clock.digit)
+  run
+}
+
+// Unless its guess was right after all, this sets the clock to the time, and to keep on as it went
+// from the last one.
+simd fn Times.correct(edit self, text: [u8], start: Size, size: Size) {
+  hint.no_inline()
+  (last_face, face) = (face_at(text, @last_start), face_at(text, start))
+  kept = min(differences(@clock.face, face, size).trailing_zeros(), min(size, @clock.size))
+  @total_size += size
+  if kept == size and size == @clock.size {
+    @right_guesses += 1
+    return
+  }
+
   place = 31 - (differences(last_face, face, size) | 1).leading_zeros()
   stride = if size > 0 and face[place].is_digit() and last_face[place].is_digit() {
     (face[place] + 10 - last_face[place]) % 10
@@ -104,10 +121,12 @@ simd fn Times.correct(
     0
   }
 
-  for number in [right_guesses, size, kept] { leb128.put(edit @corrections, u64(number)) }
+  for number in [@right_guesses, size, kept] { leb128.put(edit @corrections, u64(number)) }
   @corrections.extend(text[start + kept..start + size])
   @corrections.extend([u8(place), stride])
-  Clock(face, size, place, stride)
+  @clock = Clock(face, size, place, stride)
+  @right_guesses = 0
+  @longest_size = max(@longest_size, size)
 }
 
 pub fn Times.trim(edit self) { @corrections.shrink_to_fit() }
@@ -130,8 +149,10 @@ fn padded_face(text: [u8]) -> Face {
 }
 
 inline fn differences(a: Face, b: Face, size: Size) -> u32 {
-  masks.bitmask_x32(at => a[at] != b[at]) & u32((u64(1) << min(size, face_size)) - 1)
+  masks.bitmask_x32(at => a[at] != b[at]) & bytes_within(size)
 }
+
+inline fn bytes_within(size: Size) -> u32 { u32((u64(1) << min(size, face_size)) - 1) }
 
 pub type Cursor { clock: Clock, right_guesses: Size, at: Int }
 
@@ -160,6 +181,7 @@ pub inline fn Times.write_next(self, edit cursor: Cursor, edit out: [u8], start:
 
 // `out` starts with the clock's guess.
 simd fn Times.apply_correction(self, from: Int, edit out: [u8]) -> Cursor {
+  hint.no_inline()
   var at = from
   size = @read_size(edit at)
   kept = @read_size(edit at)
