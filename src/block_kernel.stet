@@ -15,15 +15,28 @@ pub simd fn convert(targets: TargetBlock, lower_axis: LowerAxis) -> AxesBlock {
     result.at(lane) == kernel.plain_convert(targets.at(lane), lower_axis)
   }
 
+  claim every lane in 0..lane_count {
+    if targets.elevations[lane] == right_angle { result.xs[lane] == 0 and result.ys[lane] == 0 }
+  }
+
   claim never panics
   claim never allocates
 
   estimates = estimate(targets, lower_axis)
   var axes = AxesBlock {}
   for lane in 0..lane_count {
+    invariant every done in 0..lane {
+      if targets.elevations[done] == right_angle { axes.xs[done] == 0 and axes.ys[done] == 0 }
+    }
+
     quarter = estimates.quarters[lane]
-    axes.xs[lane] = rounded(estimates.x_sizes[lane], is_negative: quarter >= 2)
-    axes.ys[lane] = rounded(estimates.y_sizes[lane], is_negative: ((quarter + 1) & 2) != 0)
+    x = rounded(estimates.x_sizes[lane], is_negative: quarter >= 2)
+    y = rounded(estimates.y_sizes[lane], is_negative: ((quarter + 1) & 2) != 0)
+
+    // This way the rule about the zenith doesn't rest on the estimate's margins.
+    is_zenith = targets.elevations[lane] == right_angle
+    axes.xs[lane] = if is_zenith { 0 } else { x }
+    axes.ys[lane] = if is_zenith { 0 } else { y }
   }
 
   doubtful = block.lanes_where(lane => {
@@ -33,6 +46,10 @@ pub simd fn convert(targets: TargetBlock, lower_axis: LowerAxis) -> AxesBlock {
   })
 
   block.each_lane(doubtful & block.first_lanes(targets.count), lane => {
+    invariant every other in 0..lane_count {
+      if targets.elevations[other] == right_angle { axes.xs[other] == 0 and axes.ys[other] == 0 }
+    }
+
     axes.set(lane, kernel.plain_convert(targets.at(lane), lower_axis))
   })
 
@@ -141,7 +158,8 @@ type Doublings = u32 where it <= 4
 
 const doublings: [Doublings; 16] = [4, 4, 3, 3, 2, 2, 2, 2, 1, 1, 1, 1, 1, 1, 1, 1]
 
-// Multiplies a Q31 side by 11/8, so that those up to 45° use all of the arcsine's pieces.
+// Multiplies a Q31 side by 11/8, so that those up to 45° use all of the arcsine's pieces. No
+// side is longer, and the limit here only keeps the sum in range.
 inline fn stretched(side: u32) -> u32 {
   kept = min(side, 1_560_000_000)
   kept * 2 + (kept >> 1) + (kept >> 2)

@@ -1,6 +1,7 @@
 // Reads a track in pieces of whole lines, and works on them on all cores.
 import cores
 import io
+import ./counts
 
 // A piece and what's made from it fit in one core's cache.
 const usual_piece_size = 256 * 1024
@@ -17,22 +18,22 @@ pub fn fold<S: Owned, R: Copy + Owned, E: Copy>(
   opened = if path is some(name) { io.open(name) } else { io.open_stdin() }
   file = take opened else return fold_stream(io.stdin(), initial, work, add, piece_size)
   stat = file.stat()
-  if stat.kind != :file or stat.size <= piece_size {
+  file_size = Size.of(stat.size) else fail file.error(:too_large)
+  if stat.kind != :file or file_size <= piece_size {
     return fold_stream(file.into_reader(), initial, work, add, piece_size)
   }
 
   // Each core reads its own pieces, up to the size that the file has now. It takes several at a
   // time, to reuse its buffer, unless that would leave other cores idle.
-  share = piece_size * (stat.size / piece_size / 64).clamp(1, 8)
+  share = piece_size * (file_size / piece_size / 64).clamp(1, 8)
   cores.fold(
-    List.filled_by(stat.size.ceil_div(share), index => index * share),
+    List<Size>.filled_by(file_size.ceil_div(share), index => index * share),
     :in_order,
     initial,
     first => {
       var buffer = List<u8>(), results = List<R>()
-      for start in first..min(first + share, stat.size) by piece_size {
-        (from, to) =
-          read_lines(file, stat.size, start, min(start + piece_size, stat.size), edit buffer)
+      for start in first..min(first + share, file_size) by piece_size {
+        (from, to) = read_lines(file, file_size, start, piece_size, edit buffer)
         results.push(work(without_mark(buffer[from..to], is_first: start == 0)))
       }
 
@@ -46,14 +47,20 @@ pub fn fold<S: Owned, R: Copy + Owned, E: Copy>(
 
 pub type PieceSize = Int where 1 <= it <= 1 << 30
 
-// Reads the lines that begin from `start` to `end`, and returns where they are in the buffer.
+// Reads the lines that begin in the piece at `start`, and returns where they are in the buffer.
 fn read_lines(
   file: io.File,
-  file_size: Int,
-  start: Int,
-  end: Int,
+  file_size: Size,
+  start: Size,
+  piece_size: PieceSize,
   edit buffer: List<u8>,
 ) -> (Size, Size) {
+  require start < file_size
+
+  claim if succeeds { result.0 <= result.1 <= buffer.size }
+
+  end = min(start + piece_size, file_size)
+
   // The byte before a line shows that it begins there, and the last line usually ends soon.
   offset = max(start - 1, 0)
   var size = min(end + 256, file_size) - offset, searched = end - 1 - offset
@@ -62,15 +69,21 @@ fn read_lines(
   if offset + from >= end { return (0, 0) }
 
   loop {
+    invariant 0 <= from <= searched <= size <= min(buffer.size, file_size - offset)
+
     if buffer[searched..size].find('\n') is some(at) { return (from, searched + at + 1) }
     if offset + size == file_size { return (from, size) }
-    (searched, size) = (size, min(size + (end - start), file_size - offset))
+    (searched, size) = (size, min(size + piece_size, file_size - offset))
     read_range(file, offset, searched, size, edit buffer)
   }
 }
 
 // Fills a range of a buffer that starts at `offset` in the file.
-fn read_range(file: io.File, offset: Int, from: Size, to: Size, edit buffer: List<u8>) {
+fn read_range(file: io.File, offset: Size, from: Size, to: Size, edit buffer: List<u8>) {
+  require from <= to
+
+  claim buffer.size >= to
+
   buffer.grow_to(to, 0)
 
   // A file that has become shorter is being changed.
@@ -99,7 +112,7 @@ type Stream {
   input: io.Reader,
   piece_size: PieceSize,
   unfinished_line: List<u8> = [],
-  size_so_far: Int = 0,
+  size_so_far: Size = 0,
   has_ended: Bool = false,
 }
 
@@ -120,7 +133,7 @@ fn Stream.next(edit self) -> List<u8>? {
 
   if not @has_ended { @unfinished_line = lines.split_off(whole_size) }
   if lines.is_empty() { return none }
-  @size_so_far += lines.size
+  @size_so_far = counts.add(@size_so_far, lines.size)
   lines
 }
 

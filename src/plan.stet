@@ -3,6 +3,7 @@ import masks
 import ./accuracy { Disagreement }
 import ./block { AxesBlock }
 import ./block_kernel
+import ./counts
 import ./kernel { AxisAngle }
 import ./mount { Mount }
 import ./rows { Rows }
@@ -10,15 +11,15 @@ import ./scanner { SampleBlock, Tally }
 import ./track { Unit }
 
 // Consecutive flagged samples. Each peak is the angle that's furthest from zero on that axis.
-data Keyhole { first_line: Int, last_line: Int, x_peak: AxisAngle, y_peak: AxisAngle }
+data Keyhole { first_line: Size, last_line: Size, x_peak: AxisAngle, y_peak: AxisAngle }
 
-pub data LineDisagreement { line_number: Int, disagreement: Disagreement }
+pub data LineDisagreement { line_number: Size, disagreement: Disagreement }
 
 // Some lines of a track, converted without knowing what came before them.
 pub type Piece {
   tally: Tally = Tally(),
   rows: Rows = Rows(),
-  flagged_count: Int = 0,
+  flagged_count: Size = 0,
   worst_error: F64 = 0.0,
   keyholes: List<Keyhole> = [],
   starts_in_keyhole: Bool? = none,
@@ -39,11 +40,16 @@ pub fn Piece.convert(text: [u8], unit: Unit, mount: Mount) -> Piece {
 
 fn Piece.add(edit self, text: [u8], samples: SampleBlock, mount: Mount) {
   // No row is written until its angles have passed the check against the reference.
-  tested claim before Rows.add(_, _, _, written) {
+  claim before Rows.add(_, _, _, written) {
     accuracy.check_block(samples.targets, mount.lower_axis, written, _) returned _
   }
 
-  tested claim if succeeds { Rows.add.calls.size == 1 }
+  // Its angles are the kernel's answer for that sample.
+  claim before Rows.add(_, _, added, written) {
+    added == samples and written == block_kernel.convert(samples.targets, mount.lower_axis)
+  }
+
+  claim if succeeds { Rows.add.calls.size == 1 }
 
   axes = block_kernel.convert(samples.targets, mount.lower_axis)
   @worst_error = accuracy.check_block(
@@ -65,13 +71,14 @@ simd fn Piece.add_keyholes(edit self, samples: SampleBlock, axes: AxesBlock, mou
 
   flagged =
     block.first_lanes(count) & block.lanes_where(lane => mount.flag(axes.at(lane)) is not :ok)
-  @flagged_count += flagged.count_ones()
+  @flagged_count = counts.add(@flagged_count, flagged.count_ones())
   if @starts_in_keyhole is none { @starts_in_keyhole = (flagged & 1) != 0 }
 
   // Each run of flagged lanes has a first and a last.
   var lasts = flagged & ~(flagged >> 1)
   block.each_lane(flagged & ~(flagged <<% 1), first => {
     last = masks.first_set_bit(lasts)
+    if not (first <= last < block.lane_count) { panic("each run has a last lane") }
     lasts = masks.clear_first_set_bit(lasts)
     keyhole = Keyhole {
       first_line: samples.line_numbers[first],
@@ -116,7 +123,7 @@ pub type Plan {
   mount: Mount,
   pub readonly tally: Tally = Tally(),
   pub readonly rows: List<Rows> = [],
-  pub readonly flagged_count: Int = 0,
+  pub readonly flagged_count: Size = 0,
   worst_error: F64 = 0.0,
   keyholes: List<Keyhole> = [],
   is_in_keyhole: Bool = false,
@@ -128,7 +135,7 @@ pub fn Plan.new(mount: Mount) -> Plan { Plan { mount } }
 pub fn Plan.append(edit self, take piece: Piece) {
   lines_before = @tally.line_count
   if piece.disagreement is some(found) {
-    fail LineDisagreement { ..found, line_number: lines_before + found.line_number }
+    fail LineDisagreement { ..found, line_number: counts.add(lines_before, found.line_number) }
   }
 
   @tally.append(piece.tally)
@@ -136,8 +143,8 @@ pub fn Plan.append(edit self, take piece: Piece) {
   for index, found in piece.keyholes {
     keyhole = Keyhole {
       ..found,
-      first_line: lines_before + found.first_line,
-      last_line: lines_before + found.last_line,
+      first_line: counts.add(lines_before, found.first_line),
+      last_line: counts.add(lines_before, found.last_line),
     }
 
     is_continued = index == 0 and starts_in_keyhole and @is_in_keyhole
@@ -145,7 +152,7 @@ pub fn Plan.append(edit self, take piece: Piece) {
   }
 
   @is_in_keyhole = piece.ends_in_keyhole
-  @flagged_count += piece.flagged_count
+  @flagged_count = counts.add(@flagged_count, piece.flagged_count)
   @worst_error = @worst_error.max_ignoring_nan(piece.worst_error)
   @rows.push(take piece.rows)
 }

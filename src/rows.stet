@@ -1,5 +1,6 @@
 // The rows of a piece of a track, which wait packed until the whole track has passed.
 import ./block { AxesBlock, lane_count }
+import ./counts
 import ./kernel { Axes }
 import ./mount { Flag, Mount }
 import ./numerals { Numerals }
@@ -18,10 +19,9 @@ pub fn Rows.new() -> Rows { Rows {} }
 
 // Each call takes the same text, which the samples came from. Only the last block may be short.
 pub fn Rows.add(edit self, text: [u8], samples: SampleBlock, axes: AxesBlock) {
-  require @count % lane_count == 0
-
+  if @count % lane_count != 0 { panic("a short block is the last") }
   count = samples.targets.count
-  @count += count
+  @count = counts.add(@count, count)
   @times.add(text, samples.time_starts[..count], samples.time_sizes[..count])
   @xs.add(axes.xs, count)
   @ys.add(axes.ys, count)
@@ -50,8 +50,9 @@ pub simd fn Rows.text(self, mount: Mount) -> List<u8> {
   var time_cursor = @times.cursor(), x_cursor = @xs.cursor(), y_cursor = @ys.cursor()
   gap = Int(@times.total_size > 0)
   for first in 0..@count by lane_count {
-    x_angles = @xs.next(edit x_cursor)
-    y_angles = @ys.next(edit y_cursor)
+    count = min(@count - first, lane_count)
+    x_angles = @xs.next(edit x_cursor, count)
+    y_angles = @ys.next(edit y_cursor, count)
     (xs, ys) = (Numerals.of(x_angles), Numerals.of(y_angles))
     var flags: [FlagIndex; lane_count] = [0; lane_count]
     for lane in 0..lane_count {
@@ -60,8 +61,9 @@ pub simd fn Rows.text(self, mount: Mount) -> List<u8> {
 
     // Each part is stored at its largest size, and then the next overwrites what it didn't need.
     var at: Size = 0
-    for lane in 0..min(@count - first, lane_count) {
-      at += @times.write_next(edit time_cursor, edit scratch, at)
+    for lane in 0..count {
+      at = @times.write_next(edit time_cursor, edit scratch, at)
+      if at + row_room > scratch.size { panic("the scratch has room for a block") }
       edit row = scratch[at..at + row_room]
       row[0] = ' '
       row.store_le64(gap, xs.words[lane])

@@ -1,5 +1,6 @@
 // One axis's angles, packed. A pass is smooth, so each angle is stored as its distance from the
-// line through the two before it, in just as many bits as its block needs.
+// line through the two before it, in just as many bits as its block needs. The differences
+// are taken modulo 2^32, and the sums that undo them are too.
 import ./angles { right_angle }
 import ./block { Count, LaneAngle, lane_count }
 
@@ -14,9 +15,7 @@ pub type Series {
 type Width = u8 where it <= 32
 
 // The two values that came before. At the start they're made up, to lead straight into the series.
-data Trend { earlier: Value = 0, later: Value = 0 }
-
-type Value = i32 where -5 * right_angle <= it <= 5 * right_angle
+data Trend { earlier: i32 = 0, later: i32 = 0 }
 
 pub fn Series.new() -> Series { Series {} }
 
@@ -28,7 +27,7 @@ pub simd fn Series.add(edit self, angles: [LaneAngle; lane_count], count: Count)
     @end = @start
   }
 
-  var values: [Value; lane_count + 2] = [0; lane_count + 2]
+  var values = [i32(0); lane_count + 2]
   (values[0], values[1]) = (@end.earlier, @end.later)
   for lane in 0..lane_count { values[lane + 2] = angles[lane] }
   @end = Trend { earlier: values[lane_count], later: values[lane_count + 1] }
@@ -36,8 +35,8 @@ pub simd fn Series.add(edit self, angles: [LaneAngle; lane_count], count: Count)
   // The lowest bit of a code is its sign.
   var codes = [u32(0); lane_count], all_bits: u32 = 0
   for lane in 0..lane_count {
-    bend = values[lane + 2] - 2 * values[lane + 1] + values[lane]
-    codes[lane] = if i32(lane) < i32(count) { u32.wrap((bend * 2) ^ (bend >> 31)) } else { 0 }
+    bend = (values[lane + 2] -% values[lane + 1]) -% (values[lane + 1] -% values[lane])
+    codes[lane] = if i32(lane) < i32(count) { u32.wrap((bend <<% 1) ^ (bend >> 31)) } else { 0 }
     all_bits |= codes[lane]
   }
 
@@ -61,13 +60,15 @@ pub fn Series.cursor(self) -> Cursor {
     block_index: 0,
     plane_index: 0,
     last: @start.later,
-    slope: @start.later - @start.earlier,
+    slope: @start.later -% @start.earlier,
   }
 }
 
-// Returns the next block's angles.
-pub inline fn Series.next(self, edit cursor: Cursor) -> [LaneAngle; lane_count] {
-  width = @widths[cursor.block_index]
+// Returns the next block's angles. It needs the count that the block was added with.
+pub inline fn Series.next(self, edit cursor: Cursor, count: Count) -> [LaneAngle; lane_count] {
+  width = @widths.get(cursor.block_index) else panic("the block was added")
+  if cursor.plane_index + width > @planes.size { panic("its planes were stored") }
+
   var codes = [u32(0); lane_count]
   for bit in 0..width {
     (plane, value) = (@planes[cursor.plane_index + bit], u32(1) << bit)
@@ -86,7 +87,10 @@ pub inline fn Series.next(self, edit cursor: Cursor) -> [LaneAngle; lane_count] 
   cursor.slope = slopes[lane_count - 1]
   cursor.last = sums[lane_count - 1]
 
-  // The spare lanes of the last block run on in a straight line, which may leave an angle's range.
+  // The spare lanes of the last block run on in a straight line, so only they may leave the range.
+  strays = block.lanes_where(lane => (sums[lane] < -right_angle) | (sums[lane] > right_angle))
+  if (strays & block.first_lanes(count)) != 0 { panic("an angle comes back as it was stored") }
+
   var angles: [LaneAngle; lane_count] = [0; lane_count]
   for lane in 0..lane_count { angles[lane] = sums[lane].clamp(-right_angle, right_angle) }
   angles

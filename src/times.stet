@@ -3,6 +3,8 @@
 import hint
 import leb128
 import masks
+import ./block
+import ./counts
 
 // A longer time is never guessed.
 const face_size = 32
@@ -64,15 +66,14 @@ pub type Times {
 
 pub fn Times.new() -> Times { Times {} }
 
-// Adds times that are ranges of the text. Each call takes the same text.
+// Adds a block's times, which are ranges of the text. Each call takes the same text.
 pub simd fn Times.add(edit self, text: [u8], starts: [Size], sizes: [Size]) {
-  require starts.size == sizes.size
+  require starts.size == sizes.size <= block.lane_count
 
   var index: Size = 0
   while index < starts.size {
     run = @clock.follow(text, starts[index..], sizes[index..])
-    @right_guesses += run
-    @total_size += run * @clock.size
+    @right_guesses = counts.add(@right_guesses, run)
     index += run
     if index > 0 { @last_start = starts[index - 1] }
     if index == starts.size { break }
@@ -81,6 +82,15 @@ pub simd fn Times.add(edit self, text: [u8], starts: [Size], sizes: [Size]) {
     @last_start = starts[index]
     index += 1
   }
+
+  var added_size = 0
+  for done, size in sizes {
+    invariant 0 <= added_size <= done << 56
+
+    added_size += size
+  }
+
+  @total_size = Size.of(@total_size + added_size) else panic("the times are in the text")
 }
 
 // Ticks along with the times, and returns how many it guessed. It stops at its first wrong guess,
@@ -106,11 +116,11 @@ inline fn Clock.follow(edit self, text: [u8], starts: [Size], sizes: [Size]) -> 
 // from the last one.
 simd fn Times.correct(edit self, text: [u8], start: Size, size: Size) {
   hint.no_inline()
+  if max(@last_start, start + size) > text.size { panic("each time is in the text") }
   (last_face, face) = (face_at(text, @last_start), face_at(text, start))
   kept = min(differences(@clock.face, face, size).trailing_zeros(), min(size, @clock.size))
-  @total_size += size
   if kept == size and size == @clock.size {
-    @right_guesses += 1
+    @right_guesses = counts.add(@right_guesses, 1)
     return
   }
 
@@ -132,6 +142,8 @@ simd fn Times.correct(edit self, text: [u8], start: Size, size: Size) {
 pub fn Times.trim(edit self) { @corrections.shrink_to_fit() }
 
 inline fn face_at(text: [u8], start: Size) -> Face {
+  require start <= text.size
+
   var face = [u8(0); face_size]
   if start + face_size <= text.size {
     for at in 0..face_size { face[at] = text[start + at] }
@@ -143,6 +155,8 @@ inline fn face_at(text: [u8], start: Size) -> Face {
 }
 
 fn padded_face(text: [u8]) -> Face {
+  require text.size <= face_size
+
   var face = [u8(0); face_size]
   face[..text.size].copy_from(text)
   face
@@ -165,8 +179,9 @@ pub fn Times.cursor(self) -> Cursor {
 // The room that `write_next` needs past the end of a time.
 pub const overrun = face_size
 
-// Writes the next time at `start`, and returns its size.
+// Writes the next time at `start`, and returns where it ends.
 pub inline fn Times.write_next(self, edit cursor: Cursor, edit out: [u8], start: Size) -> Size {
+  if start + overrun > out.size { panic("the caller leaves room") }
   cursor.clock.tick()
   edit room = out[start..start + face_size]
   for at in 0..face_size { room[at] = cursor.clock.face[at] }
@@ -176,7 +191,7 @@ pub inline fn Times.write_next(self, edit cursor: Cursor, edit out: [u8], start:
     cursor = @apply_correction(cursor.at, edit out[start..])
   }
 
-  cursor.clock.size
+  counts.add(start, cursor.clock.size)
 }
 
 // `out` starts with the clock's guess.
@@ -185,9 +200,15 @@ simd fn Times.apply_correction(self, from: Int, edit out: [u8]) -> Cursor {
   var at = from
   size = @read_size(edit at)
   kept = @read_size(edit at)
+  if not (kept <= size <= out.size and 0 <= at <= @corrections.size - (size - kept) - 2) {
+    panic("a correction is whole, and its time has room")
+  }
+
   out[kept..size].copy_from(@corrections[at..at + size - kept])
   at += size - kept
-  clock = Clock(face_at(out, 0), size, @corrections[at], @corrections[at + 1])
+  place = Place.of(@corrections[at]) else panic("a place was stored")
+  stride = Digit.of(@corrections[at + 1]) else panic("a stride was stored")
+  clock = Clock(face_at(out, 0), size, place, stride)
   at += 2
   right_guesses = @read_right_guesses(edit at)
   Cursor { clock, right_guesses, at }
@@ -198,5 +219,6 @@ fn Times.read_right_guesses(self, edit at: Int) -> Size {
 }
 
 fn Times.read_size(self, edit at: Int) -> Size {
-  Int(leb128.read(@corrections, edit at) else panic("a correction is whole"))
+  number = leb128.read(@corrections, edit at) else panic("a correction is whole")
+  Size.of(number) else panic("a size was stored")
 }

@@ -13,9 +13,9 @@ fn round_trip(words: [Text]) -> Int {
 
   var cursor = packed.cursor(), out = List.filled(packed.total_size + overrun, u8('9')), at = 0
   for word in words {
-    size = packed.write_next(edit cursor, edit out, at)
-    expect out[at..at + size] == word.bytes
-    at += size
+    end = packed.write_next(edit cursor, edit out, at)
+    expect out[at..end] == word.bytes
+    at = end
   }
 
   packed.corrections.size
