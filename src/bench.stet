@@ -1,5 +1,4 @@
 // Times the integer kernel against the floating reference.
-import hint
 import extra/timing
 import ./accuracy
 import ./angles { Target }
@@ -53,20 +52,16 @@ fn block_at(blocks: [TargetBlock], index: Int) -> read TargetBlock {
   blocks.get(index) else panic("each input is a block's position")
 }
 
+// A counted loop would be vectorized, and so would time several samples at once.
 inline fn one_at_a_time<T>(targets: TargetBlock, convert: fn(Target) -> T) -> List<T> {
-  List.filled_by(targets.count, lane => convert(targets.at(lane)))
+  var results = List<T>()
+  results.reserve(targets.count)
+  block.each_lane(block.first_lanes(targets.count), lane => results.push(convert(targets.at(lane))))
+  results
 }
 
-// Each is a real call, or the compiler would vectorize the loop and time several samples at once.
-fn floating(target: Target) -> reference.Angles {
-  hint.no_inline()
-  reference.convert(target, :north_south)
-}
-
-fn fixed(target: Target) -> kernel.Axes {
-  hint.no_inline()
-  kernel.convert(target, :north_south)
-}
+inline fn floating(target: Target) -> reference.Angles { reference.convert(target, :north_south) }
+inline fn fixed(target: Target) -> kernel.Axes { kernel.convert(target, :north_south) }
 
 fn scale(edit case: timing.Case, factor: F64) {
   for edit time in case.samples_ns { time *= factor }

@@ -1,7 +1,6 @@
 // The conversion itself: azimuth and elevation to the two axis angles, in integers alone.
 must only panic explicitly
 
-import hint
 import ./angles { LowerAxis, Target, right_angle }
 import ./circle { Component }
 import ./estimate { Estimate }
@@ -27,7 +26,6 @@ pub inline fn convert(target: Target, lower_axis: LowerAxis) -> Axes {
     return Axes { x: rounded(x), y: rounded(y) }
   }
 
-  hint.cold_path()
   plain_convert(target, lower_axis)
 }
 

@@ -1,6 +1,5 @@
 // A track's times, packed. A time is any word, but most count up steadily, so a clock guesses each
 // one from the last, and only the corrections to its guesses are stored.
-import hint
 import leb128
 import masks
 import ./block
@@ -115,7 +114,6 @@ inline fn Clock.follow(edit self, text: [u8], starts: [Size], sizes: [Size]) -> 
 // Unless its guess was right after all, this sets the clock to the time, and to keep on as it went
 // from the last one.
 simd fn Times.correct(edit self, text: [u8], start: Size, size: Size) {
-  hint.no_inline()
   if max(@last_start, start + size) > text.size { panic("each time is in the text") }
   (last_face, face) = (face_at(text, @last_start), face_at(text, start))
   kept = min(differences(@clock.face, face, size).trailing_zeros(), min(size, @clock.size))
@@ -196,7 +194,6 @@ pub inline fn Times.write_next(self, edit cursor: Cursor, edit out: [u8], start:
 
 // `out` starts with the clock's guess.
 simd fn Times.apply_correction(self, from: Int, edit out: [u8]) -> Cursor {
-  hint.no_inline()
   var at = from
   size = @read_size(edit at)
   kept = @read_size(edit at)
