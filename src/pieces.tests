@@ -1,3 +1,4 @@
+import system { FakeDisk }
 import server/scenarios { CommandResult, run_command }
 
 // Prints each piece of a file or of standard input, and then a bar. It fails at a piece with a '!'.
@@ -64,4 +65,11 @@ test "a failure in any piece ends the whole fold" with scenarios {
     expect run_command("4 track") == CommandResult { exit_code: 1 }
     expect run_command("4", input: text) == CommandResult { exit_code: 1 }
   })
+}
+
+test "a file that has become shorter is refused"
+    with Fs, Disk, FileInfo, FileControl = FakeDisk.new() {
+  io.save("track", "1 2\n3 4\n")
+  var buffer = List<u8>()
+  expect read_lines(io.open("track"), 9, 4, 4, edit buffer) fails io.Error { reason: :busy, .. }
 }

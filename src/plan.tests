@@ -1,6 +1,7 @@
 import ./angles { Elevation, LowerAxis }
 import ./model { Printed }
 import ./mount { Limit }
+import ./reference
 import ./scanner { BadLine }
 
 fn plan_for(targets: [(Int, Elevation)]) -> Plan {
@@ -81,4 +82,16 @@ test "tracks give the plain model's rows and warnings, wherever they're cut" {
     lines_per_piece = [1, 7, 66, 130, 1000, 1000, 1000][seed % 7]
     expect printed_in_pieces(text, unit, mount, lines_per_piece) == model.convert(text, unit, mount)
   }
+}
+
+test "a disagreement is reported by its line in the whole track" {
+  disagreement = Disagreement {
+    target: angles.Target { azimuth: 0, elevation: 0 },
+    axes: kernel.Axes { x: 7, y: 8 },
+    expected: reference.Angles { x: 0.0, y: 0.0 },
+  }
+
+  var plan = plan_for([(0, 9), (0, 9)])
+  piece = Piece { disagreement: LineDisagreement { line_number: 3, disagreement } }
+  expect plan.append(piece) fails LineDisagreement { line_number: 5, .. }
 }

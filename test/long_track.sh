@@ -25,9 +25,11 @@ paste -d ' ' track rows | awk '
     }
   }'
 
-# Only the built program has a clock that runs, so check here that both times are real.
+# Only the built program has a clock that runs, so check here that the times are real.
 "$PROGRAM" bench > times
 cat times
 grep -q '^1,000,000 samples' times
 grep -Eq '^floating +[1-9][0-9.]* [nu]s' times
 grep -Eq '^fixed +[1-9][0-9.]* [nu]s' times
+grep -Eq '^block floating +[1-9][0-9.]* [nu]s' times
+grep -Eq '^block fixed +[1-9][0-9.]* [nu]s' times
