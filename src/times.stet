@@ -83,11 +83,7 @@ pub simd fn Times.add(edit self, text: [u8], starts: [Size], sizes: [Size]) {
   }
 
   var added_size = 0
-  for done, size in sizes {
-    invariant 0 <= added_size <= done << 56
-
-    added_size += size
-  }
+  for size in sizes { added_size += size }
 
   @total_size = Size.of(@total_size + added_size) else panic("the times are in the text")
 }
