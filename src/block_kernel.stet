@@ -150,8 +150,8 @@ inline fn right_angles(elevation: LaneElevation) -> u32 {
 inline fn ratio(shorter: Fraction, longer: Fraction) -> u32 {
   // Doubling puts the longer side between 1 and 2, and the second doubling drops that 1.
   shift = Int(doublings[sixteenths(longer)])
-  inverse = reciprocals.at((u32(longer) <<% shift) <<% 1)
-  min(high_product(u32(shorter) <<% shift, q32(inverse)), 0x7fff_ffff) * 2
+  inverse = reciprocals.at((u32(longer) << shift) <<% 1)
+  min(high_product(u32(shorter) << shift, q32(inverse)), 0x7fff_ffff) * 2
 }
 
 type Doublings = u32 where it <= 4
