@@ -33,17 +33,24 @@ The exit code is 0 for a clear track, 1 if a sample is flagged, 2 for a bad trac
     ./xymount bench
     ./xymount bench --degrees examples/pass.txt
 
-The first times both conversions on a million samples of made-up satellite passes, and the second on a track of yours. On a recent Xeon the integer kernel takes 35 to 60 ns a sample, and the reference about twice as long. `convert` gets through 20 million samples in about 5 s. It holds the rows in memory until the end, which for those is 700 MB.
+The first times both conversions on a million samples of made-up satellite passes, and the second on a track of yours. Each is timed one sample at a time, as a controller would call it, and in blocks of 64, as `convert` does. On a recent Xeon with AVX-512:
 
-The kernel is src/kernel.stet, with its sines in src/circle.stet and its arctangents in src/polar.stet. It uses 7 KB of tables, 128-bit products and two divisions, and no floats or heap.
+| For each sample | One at a time | In blocks |
+|-|-|-|
+| Integer kernel | 22 ns | 9 ns |
+| Floating reference | 80 ns | 5 ns |
+
+On four cores, `convert` gets through 15 million lines in under 0.2 s, or about 0.35 s if the rows go to a file. It holds the rows until the end, packed into about a byte each if the passes are smooth and the times steady, and needs under 30 MB in all. Lines with a comment, an exponent, text that isn't ASCII or over 64 bytes are read several times more slowly. Set `STET_CORES` to use fewer cores.
+
+The kernel uses no floats or heap. `plain_convert` in src/kernel.stet defines its answers, with 7 KB of tables, 128-bit products and two divisions. Its sines are in src/circle.stet and its arctangents in src/polar.stet. Two faster estimates leave it only the samples that could round either way, which is about one in 20. src/estimate.stet takes one sample, with 66 KB more of tables, and src/block_kernel.stet takes a block.
 
 ## How far it's checked
 **Proved,** for every 64-bit azimuth, every elevation and both kinds of mount:
-- No product or sum in the kernel overflows. (An azimuth's whole turns are dropped by wrapping, on purpose.)
+- No product or sum in the kernel overflows, whether for one sample or a block. (An azimuth's whole turns are dropped by wrapping, on purpose.)
 - The zenith converts to zero on both axes.
-- A sample's flag names exactly the axes that are past their limits, so an `ok` sample is within both.
-- A row is only written with that sample's own angles and flag, and after they've passed the check below.
+- The flag that's worked out for two angles names exactly the axes that are past their limits, so `ok` means within both. Printing it on the right row is only tested.
+- A block's angles are only kept for printing if they're the kernel's answers for its samples, and after they've passed the check below. Packing and unpacking them is only tested.
 
-**Checked on every sample, as it runs:** both angles are within 1 µrad of the reference. That bound isn't proved. The tests hold it to 0.53 µrad, of which rounding is 0.5, over the whole sky, deep in the keyholes and at the hardest azimuths.
+**Checked on every sample, as it runs:** both angles are within 1 µrad of the reference. That bound isn't proved. The tests hold it to 0.53 µrad, of which rounding is 0.5, over the whole sky, deep in the keyholes and at the hardest azimuths. The check uses the reference's block version, and then the plain one wherever the error could be the largest.
 
-**Only tested:** the reference and the comparison with it, reading tracks and options, the text of rows and warnings, exit codes, and timing.
+**Only tested:** that the two estimates lead to exactly the plain conversion's answers, both versions of the reference and the comparison with them, reading tracks and options, the text of rows and warnings, exit codes, and timing. src/model.tests has a plain version of `convert` that the tests compare it with.
