@@ -60,3 +60,10 @@ test "a wrong angle fails in any lane, even where only the plain reference cover
 
   panic("the check passed")
 }
+
+test "a NaN on either axis of the block reference leaves the lane to the plain check" {
+  var rough = AnglesBlock { xs: [0.0; lane_count], ys: [0.0; lane_count] }
+  expect is_surely_less(AxesBlock {}, rough, 5, 0.5)
+  if each(true, false) { rough.xs[5] = F64.nan() } else { rough.ys[5] = F64.nan() }
+  expect not is_surely_less(AxesBlock {}, rough, 5, 0.5)
+}

@@ -56,7 +56,10 @@ fn block_at(blocks: [TargetBlock], index: Int) -> read TargetBlock {
 inline fn one_at_a_time<T>(targets: TargetBlock, convert: fn(Target) -> T) -> List<T> {
   var results = List<T>()
   results.reserve(targets.count)
-  block.each_lane(block.first_lanes(targets.count), lane => results.push(convert(targets.at(lane))))
+  for lane in block.lanes_in(block.first_lanes(targets.count)) {
+    results.push(convert(targets.at(lane)))
+  }
+
   results
 }
 

@@ -51,11 +51,15 @@ pub inline fn AxesBlock.set(edit self, lane: Lane, axes: Axes) {
 
 // The set of the lowest `count` bits.
 pub inline fn first_lanes(count: Count) -> u64 {
+  claim every lane in 0..lane_count { has_bit(result, lane) == (lane < count) }
+
   if count == lane_count { u64.max_value() } else { (u64(1) << count) - 1 }
 }
 
 // Tests 16 lanes at a time, since numbers of 32 bits or more are slow to pack into one mask.
 pub inline fn lanes_where(is_in: fn(Lane) -> Bool) -> u64 {
+  claim every lane in 0..lane_count { has_bit(result, lane) == is_in(lane) }
+
   var lanes: u64 = 0
   for first in 0..lane_count by 16 {
     lanes |= u64(masks.bitmask_x16(offset => is_in(first + offset))) << first
@@ -64,11 +68,16 @@ pub inline fn lanes_where(is_in: fn(Lane) -> Bool) -> u64 {
   lanes
 }
 
-// Visits a set's lanes in order.
-pub inline fn each_lane<E>(lanes: u64, visit: fn(Lane) fails E) {
-  var left = lanes
-  while left != 0 {
-    visit(masks.first_set_bit(left))
-    left = masks.clear_first_set_bit(left)
+// Iterates over a set's lanes in order.
+pub data Lanes { left: u64 }
+
+pub inline fn lanes_in(set: u64) -> Lanes { Lanes { left: set } }
+
+pub Lanes is Iterator {
+  inline fn next(edit self) -> Lane? {
+    if @left == 0 { return none }
+    lane = masks.first_set_bit(@left)
+    @left = masks.clear_first_set_bit(@left)
+    lane
   }
 }

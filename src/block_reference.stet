@@ -1,8 +1,8 @@
 // The floating reference for a whole block at once, with polynomials in place of library calls. It
 // too shares no arithmetic with the integer kernel.
-import ./angles { LowerAxis }
+import ./angles { LowerAxis, Target }
 import ./block { TargetBlock, lane_count }
-import ./reference { quarter_turn }
+import ./reference { Angles, quarter_turn }
 
 // The most that an angle here differs from the plain reference's, in microradians.
 pub const slack = 0.001
@@ -12,36 +12,57 @@ pub const slack = 0.001
 pub data AnglesBlock { xs: [F64; lane_count], ys: [F64; lane_count] }
 
 pub simd fn convert(targets: TargetBlock, lower_axis: LowerAxis) -> AnglesBlock {
+  // A lane's angles depend only on its own target.
+  claim every lane in 0..lane_count {
+    identical(result.xs[lane], convert_one(targets.at(lane), lower_axis).x)
+      and identical(result.ys[lane], convert_one(targets.at(lane), lower_axis).y)
+  }
+
+  var across = [0.0; lane_count], along = [0.0; lane_count], up = [0.0; lane_count]
+  for lane in 0..lane_count {
+    (across[lane], along[lane], up[lane]) = direction(targets.at(lane), lower_axis)
+  }
+
+  var xs = [0.0; lane_count], ys = [0.0; lane_count]
+  for lane in 0..lane_count {
+    angles = angles_of(across[lane], along[lane], up[lane], targets.azimuths[lane])
+    (xs[lane], ys[lane]) = (angles.x, angles.y)
+  }
+
+  AnglesBlock { xs, ys }
+}
+
+pub spec fn convert_one(target: Target, lower_axis: LowerAxis) -> Angles {
+  (across, along, up) = direction(target, lower_axis)
+  angles_of(across, along, up, target.azimuth)
+}
+
+// Returns the components across the lower axis, along it, and up.
+inline fn direction(target: Target, lower_axis: LowerAxis) -> (F64, F64, F64) {
   heading = match lower_axis {
     :north_south => 0.0
     :east_west => 1.0
   }
 
-  var across = [0.0; lane_count], along = [0.0; lane_count], up = [0.0; lane_count]
-  for lane in 0..lane_count {
-    azimuth = F64(i32.wrap(targets.azimuths[lane]))
-    elevation = F64(i32(targets.elevations[lane]))
-    halves = nearest_half_turns(azimuth, heading)
-    bearing = less_quarter_turns(azimuth, halves.mul_add(2.0, heading))
-    level = cosine(elevation)
-    forward = if (halves * 0.5).floor() == halves * 0.5 { level } else { -level }
-    across[lane] = sine(bearing) * forward
-    along[lane] = cosine(bearing) * forward
-    up[lane] = sine(elevation)
-  }
+  azimuth = F64(i32.wrap(target.azimuth))
+  elevation = F64(i32(target.elevation))
+  halves = nearest_half_turns(azimuth, heading)
+  bearing = less_quarter_turns(azimuth, halves.mul_add(2.0, heading))
+  level = cosine(elevation)
+  forward = if (halves * 0.5).floor() == halves * 0.5 { level } else { -level }
+  (sine(bearing) * forward, cosine(bearing) * forward, sine(elevation))
+}
 
-  // The tangent of half of each angle is never more than 1, and the two can share a division.
-  var xs = [0.0; lane_count], ys = [0.0; lane_count]
-  for lane in 0..lane_count {
-    beam = across[lane].mul_add(across[lane], up[lane] * up[lane]).sqrt()
-    inverse = 1.0 / ((beam + up[lane]) * (beam + 1.0))
-    is_covered = (targets.azimuths[lane] == i32.wrap(targets.azimuths[lane])) & (beam > 0.001)
-    y = twice_arctangent(along[lane] * (beam + up[lane]) * inverse)
-    xs[lane] = twice_arctangent(across[lane] * (beam + 1.0) * inverse)
-    ys[lane] = if is_covered { y } else { F64.nan() }
+// The tangent of half of each angle is never more than 1, and the two can share a division.
+inline fn angles_of(across: F64, along: F64, up: F64, azimuth: Int) -> Angles {
+  beam = across.mul_add(across, up * up).sqrt()
+  inverse = 1.0 / ((beam + up) * (beam + 1.0))
+  is_covered = (azimuth == i32.wrap(azimuth)) & (beam > 0.001)
+  y = twice_arctangent(along * (beam + up) * inverse)
+  Angles {
+    x: twice_arctangent(across * (beam + 1.0) * inverse),
+    y: if is_covered { y } else { F64.nan() },
   }
-
-  AnglesBlock { xs, ys }
 }
 
 // Counts them from the lower axis, whose heading is in quarter turns.

@@ -1,5 +1,4 @@
 import random
-import ./angles { Target }
 import ./model
 
 // Returns how many of the targets it covered.

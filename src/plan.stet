@@ -76,7 +76,7 @@ simd fn Piece.add_keyholes(edit self, samples: SampleBlock, axes: AxesBlock, mou
 
   // Each run of flagged lanes has a first and a last.
   var lasts = flagged & ~(flagged >> 1)
-  block.each_lane(flagged & ~(flagged <<% 1), first => {
+  for first in block.lanes_in(flagged & ~(flagged <<% 1)) {
     last = masks.first_set_bit(lasts)
     if not (first <= last < block.lane_count) { panic("each run has a last lane") }
     lasts = masks.clear_first_set_bit(lasts)
@@ -88,7 +88,7 @@ simd fn Piece.add_keyholes(edit self, samples: SampleBlock, axes: AxesBlock, mou
     }
 
     add_keyhole(edit @keyholes, keyhole, is_continued: first == 0 and @ends_in_keyhole)
-  })
+  }
 
   @ends_in_keyhole = (flagged >> (count - 1)) != 0
 }

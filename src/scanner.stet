@@ -90,8 +90,11 @@ fn Scanner.advance(edit self, text: [u8]) -> Bool {
 
   @samples.targets.count = count
   doubtful = @decimals.to_targets(@parser.unit, edit @samples.targets)
-  block.each_lane(doubtful & ~plain_lanes & block.first_lanes(count), lane => @reread(text, lane))
-  block.each_lane(plain_lanes, lane => @samples.targets.set(lane, @plain_targets.at(lane)))
+  for lane in block.lanes_in(doubtful & ~plain_lanes & block.first_lanes(count)) {
+    @reread(text, lane)
+  }
+
+  for lane in block.lanes_in(plain_lanes) { @samples.targets.set(lane, @plain_targets.at(lane)) }
   @tally.sample_count = counts.add(@tally.sample_count, count)
   count > 0
 }
