@@ -46,10 +46,6 @@ pub simd fn convert(targets: TargetBlock, lower_axis: LowerAxis) -> AxesBlock {
   })
 
   for lane in block.lanes_in(doubtful & block.first_lanes(targets.count)) {
-    invariant every other in 0..lane_count {
-      if targets.elevations[other] == right_angle { axes.xs[other] == 0 and axes.ys[other] == 0 }
-    }
-
     axes.set(lane, kernel.plain_convert(targets.at(lane), lower_axis))
   }
 

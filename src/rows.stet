@@ -14,6 +14,7 @@ pub type Rows {
   xs: Series = Series(),
   ys: Series = Series(),
 }
+  claim @xs.angles.size == @count and @ys.angles.size == @count
 
 pub fn Rows.new() -> Rows { Rows {} }
 
@@ -21,6 +22,8 @@ pub fn Rows.new() -> Rows { Rows {} }
 pub fn Rows.add(edit self, text: [u8], samples: SampleBlock, axes: AxesBlock) {
   if @count % lane_count != 0 { panic("a short block is the last") }
   count = samples.targets.count
+  if count == 0 { return }
+
   @count = counts.add(@count, count)
   @times.add(text, samples.time_starts[..count], samples.time_sizes[..count])
   @xs.add(axes.xs, count)
@@ -50,9 +53,11 @@ pub simd fn Rows.text(self, mount: Mount) -> List<u8> {
   var time_cursor = @times.cursor(), x_cursor = @xs.cursor(), y_cursor = @ys.cursor()
   gap = Int(@times.total_size > 0)
   for first in 0..@count by lane_count {
+    invariant x_cursor.position() == first and y_cursor.position() == first
+
     count = min(@count - first, lane_count)
-    x_angles = @xs.next(edit x_cursor, count)
-    y_angles = @ys.next(edit y_cursor, count)
+    x_angles = @xs.next(edit x_cursor)
+    y_angles = @ys.next(edit y_cursor)
     (xs, ys) = (Numerals.of(x_angles), Numerals.of(y_angles))
     var flags: [FlagIndex; lane_count] = [0; lane_count]
     for lane in 0..lane_count {

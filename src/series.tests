@@ -10,7 +10,7 @@ fn round_trip(angles: [LaneAngle]) -> Int {
 
   var cursor = series.cursor()
   for some_angles in angles.chunks(lane_count) {
-    expect series.next(edit cursor, some_angles.size)[..some_angles.size] == some_angles
+    expect series.next(edit cursor)[..some_angles.size] == some_angles
   }
 
   series.planes.size
