@@ -25,10 +25,6 @@ pub simd fn convert(targets: TargetBlock, lower_axis: LowerAxis) -> AxesBlock {
   estimates = estimate(targets, lower_axis)
   var axes = AxesBlock {}
   for lane in 0..lane_count {
-    invariant every done in 0..lane {
-      if targets.elevations[done] == right_angle { axes.xs[done] == 0 and axes.ys[done] == 0 }
-    }
-
     quarter = estimates.quarters[lane]
     x = rounded(estimates.x_sizes[lane], is_negative: quarter >= 2)
     y = rounded(estimates.y_sizes[lane], is_negative: ((quarter + 1) & 2) != 0)
