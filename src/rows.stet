@@ -14,7 +14,7 @@ pub type Rows {
   xs: Series = Series(),
   ys: Series = Series(),
 }
-  claim @xs.angles.size == @count and @ys.angles.size == @count
+  claim @xs.angles.size == @count and @ys.angles.size == @count and @times.words.size == @count
 
 pub fn Rows.new() -> Rows { Rows {} }
 
@@ -45,6 +45,8 @@ const ending_room = 16
 
 // Returns a line of "[TIME] X Y FLAG" for each row.
 pub simd fn Rows.text(self, mount: Mount) -> List<u8> {
+  claim never panics
+
   // Small stores are slow in memory that another core has read, so each block is made in scratch.
   times_room = min(@times.longest_size * lane_count, @times.total_size) + times.overrun
   var text = List<u8>(), scratch = List.filled(times_room + lane_count * row_room, u8(0))
@@ -67,8 +69,11 @@ pub simd fn Rows.text(self, mount: Mount) -> List<u8> {
     // Each part is stored at its largest size, and then the next overwrites what it didn't need.
     var at: Size = 0
     for lane in 0..count {
+      invariant @times.is_valid_cursor(time_cursor) and time_cursor.position == first + lane
+      invariant at <= @times.words[first..first + lane].sum(word => word.size) + lane * row_room
+
+      proof @times.sizes_are_bounded(first, lane + 1)
       at = @times.write_next(edit time_cursor, edit scratch, at)
-      if at + row_room > scratch.size { panic("the scratch has room for a block") }
       edit row = scratch[at..at + row_room]
       row[0] = ' '
       row.store_le64(gap, xs.words[lane])
