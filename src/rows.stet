@@ -1,5 +1,6 @@
 // The rows of a piece of a track, which wait packed until the whole track has passed.
-import ./block { AxesBlock, lane_count }
+import ./angles { Target }
+import ./block { AxesBlock, Lane, lane_count }
 import ./counts
 import ./kernel { Axes }
 import ./mount { Flag, Mount }
@@ -8,18 +9,65 @@ import ./scanner { SampleBlock }
 import ./series { Series }
 import ./times { Times }
 
+// A sample and its angles, for proofs. Its time is empty if it has none.
+pub spec data Row { time: List<u8>, target: Target, axes: Axes }
+
+// What's printed for a row.
+pub spec fn Row.line(self, mount: Mount) -> [u8] {
+  (if @time.is_empty() { [] } else { @time + [' '] }) + angles_and_flag(@axes, mount)
+}
+
+spec fn angles_and_flag(axes: Axes, mount: Mount) -> [u8] {
+  signed_decimal(axes.x) + [' '] + signed_decimal(axes.y) + [' '] + flag_word(axes, mount) + ['\n']
+}
+
+spec fn flag_word(axes: Axes, mount: Mount) -> [u8] {
+  if axes.x.abs() > mount.x_limit {
+    if axes.y.abs() > mount.y_limit { "keyhole-xy".bytes } else { "keyhole-x".bytes }
+  } else {
+    if axes.y.abs() > mount.y_limit { "keyhole-y".bytes } else { "ok".bytes }
+  }
+}
+
+pub spec fn block_rows(text: [u8], samples: SampleBlock, axes: AxesBlock) -> [Row] {
+  range_list(0, samples.targets.count).map(lane => row_in(text, samples, axes, lane))
+}
+
+spec fn row_in(text: [u8], samples: SampleBlock, axes: AxesBlock, index: Int) -> Row {
+  lane = index.clamp(0, lane_count - 1)
+  Row {
+    time: times.word_at(text, samples.time_starts[lane], samples.time_sizes[lane]),
+    target: samples.targets.at(lane),
+    axes: axes.at(lane),
+  }
+}
+
 pub type Rows {
+  pub readonly list: ProofOnly<List<Row>> = proof_only([]),
   count: Size = 0,
   times: Times = Times(),
   xs: Series = Series(),
   ys: Series = Series(),
 }
-  claim @xs.angles.size == @count and @ys.angles.size == @count and @times.words.size == @count
+  // The three columns hold the rows of the list.
+  claim @list.size == @count and @times.words.size == @count
+  claim @xs.angles.size == @count and @ys.angles.size == @count
+  claim every index, row in @list {
+    @times.words[index] == row.time
+      and @xs.angles[index] == row.axes.x
+      and @ys.angles[index] == row.axes.y
+  }
 
-pub fn Rows.new() -> Rows { Rows {} }
+pub fn Rows.new() -> Rows {
+  claim result.list.is_empty()
+
+  Rows {}
+}
 
 // Each call takes the same text, which the samples came from. Only the last block may be short.
 pub fn Rows.add(edit self, text: [u8], samples: SampleBlock, axes: AxesBlock) {
+  claim @list == old @list + block_rows(text, samples, axes)
+
   if @count % lane_count != 0 { panic("a short block is the last") }
   count = samples.targets.count
   if count == 0 { return }
@@ -28,10 +76,13 @@ pub fn Rows.add(edit self, text: [u8], samples: SampleBlock, axes: AxesBlock) {
   @times.add(text, samples.time_starts[..count], samples.time_sizes[..count])
   @xs.add(axes.xs, count)
   @ys.add(axes.ys, count)
+  @list = proof_only(@list + block_rows(text, samples, axes))
 }
 
 // Gives back the room that was kept for more rows.
 pub fn Rows.trim(edit self) {
+  claim @list == old @list
+
   @times.trim()
   @xs.trim()
   @ys.trim()
@@ -39,12 +90,15 @@ pub fn Rows.trim(edit self) {
 
 // Apart from its time, this is the longest that a row is, and the most room that writing it takes.
 const longest_row = " -1570796 -1570796 keyhole-xy\n".size
-const row_room = " -1570796 -1570796".size + ending_room
+const row_room = 1 + angles_room
+
+const angles_room = "-1570796 -1570796".size + ending_room
 
 const ending_room = 16
 
 // Returns a line of "[TIME] X Y FLAG" for each row.
 pub simd fn Rows.text(self, mount: Mount) -> List<u8> {
+  claim result == @list.flat_map(row => row.line(mount))
   claim never panics
 
   // Small stores are slow in memory that another core has read, so each block is made in scratch.
@@ -53,8 +107,8 @@ pub simd fn Rows.text(self, mount: Mount) -> List<u8> {
   text.reserve_exact(@times.total_size + @count * longest_row)
 
   var time_cursor = @times.cursor(), x_cursor = @xs.cursor(), y_cursor = @ys.cursor()
-  gap = Int(@times.total_size > 0)
   for first in 0..@count by lane_count {
+    invariant text == @list[..min(first, @count)].flat_map(row => row.line(mount))
     invariant x_cursor.position() == first and y_cursor.position() == first
 
     count = min(@count - first, lane_count)
@@ -66,24 +120,26 @@ pub simd fn Rows.text(self, mount: Mount) -> List<u8> {
       flags[lane] = index_of(mount.flag(Axes { x: x_angles[lane], y: y_angles[lane] }))
     }
 
-    // Each part is stored at its largest size, and then the next overwrites what it didn't need.
     var at: Size = 0
     for lane in 0..count {
       invariant @times.is_valid_cursor(time_cursor) and time_cursor.position == first + lane
       invariant at <= @times.words[first..first + lane].sum(word => word.size) + lane * row_room
+      invariant at <= scratch.size
+        and scratch[..at] == @list[first..first + lane].flat_map(row => row.line(mount))
 
       proof @times.sizes_are_bounded(first, lane + 1)
-      at = @times.write_next(edit time_cursor, edit scratch, at)
-      edit row = scratch[at..at + row_room]
-      row[0] = ' '
-      row.store_le64(gap, xs.words[lane])
-      y_at = gap + Int(xs.sizes[lane]) + 1
-      row[y_at - 1] = ' '
-      row.store_le64(y_at, ys.words[lane])
-      ending_at = y_at + Int(ys.sizes[lane])
-      ending = endings[Int(flags[lane])]
-      row[ending_at..ending_at + ending_room].copy_from(ending.bytes)
-      at += ending_at + ending.size
+      spec (row, earlier) = (@list[first + lane], scratch[..at])
+      time_end = @times.write_next(edit time_cursor, edit scratch, at)
+      scratch[time_end] = ' '
+      start = time_end + Int(time_end > at)
+      prove scratch[..start] == earlier + (if row.time.is_empty() { [] } else { row.time + [' '] })
+      at = start
+        + write_angles_and_flag(edit scratch[start..start + angles_room], xs, ys, lane, flags[lane])
+      prove scratch[start..at] == angles_and_flag(row.axes, mount) by {
+        ending_is_right(row.axes, mount)
+      }
+
+      prove scratch[..at] == earlier + row.line(mount)
     }
 
     text.extend(scratch[..at])
@@ -92,8 +148,37 @@ pub simd fn Rows.text(self, mount: Mount) -> List<u8> {
   text
 }
 
+// Each part is stored at its largest size, and then the next overwrites what it didn't need.
+// Returns the size of all three.
+inline fn write_angles_and_flag(
+  edit out: [u8],
+  xs: Numerals,
+  ys: Numerals,
+  lane: Lane,
+  flag: FlagIndex,
+) -> Size {
+  require out.size == angles_room
+  claim result <= angles_room
+  claim out[..result] == xs.text(lane) + [' '] + ys.text(lane) + endings[Int(flag)].text()
+
+  out.store_le64(0, xs.words[lane])
+  y_at = Int(xs.sizes[lane]) + 1
+  out[y_at - 1] = ' '
+  out.store_le64(y_at, ys.words[lane])
+  ending_at = y_at + Int(ys.sizes[lane])
+  ending = endings[Int(flag)]
+  out[ending_at..ending_at + ending_room].copy_from(ending.bytes)
+  ending_at + ending.size
+}
+
 // The end of a row, from the space before its flag.
-data Ending { bytes: [u8; ending_room], size: u8 }
+data Ending { bytes: [u8; ending_room], size: u8 } where size <= ending_room
+
+spec fn Ending.text(self) -> [u8] { @bytes[..@size] }
+
+proof fn ending_is_right(axes: Axes, mount: Mount) {
+  claim endings[Int(index_of(mount.flag(axes)))].text() == [' '] + flag_word(axes, mount) + ['\n']
+}
 
 const endings = [ending(:ok), ending(:keyhole_x), ending(:keyhole_y), ending(:keyhole_xy)]
 
