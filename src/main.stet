@@ -12,7 +12,6 @@ import ./passes
 import ./mount { Limit, Mount }
 import ./pieces
 import ./plan { LineDisagreement, Piece, Plan }
-import ./rows { Rows }
 import ./scanner { BadLine, Tally }
 import ./track { Unit }
 
@@ -58,6 +57,22 @@ table Outcome  | exit_code: u8 {
 data Failure { outcome: Outcome, message: Text }
 
 fn main() -> u8 {
+  // The exit code says how a conversion ended, so no failure can pass for a converted track.
+  claim every convert(_) returned outcome {
+    result == if outcome is :clear { 0 } else { 1 }
+  }
+
+  claim every convert(_) failed failure {
+    result
+      == if failure.outcome is :output_lost {
+        3
+      } else if failure.outcome is :bad_input {
+        2
+      } else {
+        4
+      }
+  }
+
   command = cli.read<Command>("xymount") catch e { return cli.report(e) }
   outcome = run(command) catch failure {
     return io.report(failure.outcome.exit_code, "xymount: {system.unquoted_line(failure.message)}")
@@ -75,6 +90,29 @@ fn run(command: Command) -> Outcome {
 
 // Nothing is printed until the whole track has passed, so that a mount never gets half a pass.
 fn convert(options: Convert) -> Outcome {
+  claim never uses Stdout except [print_rows]
+  claim before print_rows(printed) {
+    any read_plan returned plan { identical(plan, printed) }
+  }
+
+  claim if succeeds { print_rows.calls.size == 1 and print_rows returned _ }
+  claim if fails failure {
+    failure.outcome is :output_lost
+      or (failure.outcome is :bad_input | :disagreement and print_rows never called)
+  }
+
+  // The exit code is 0 just if every printed row is within both limits.
+  claim if succeeds {
+    every print_rows(plan) returned _ {
+      result
+        == if (every row in plan.all_rows() { row.is_within_limits(plan.mount) }) {
+          :clear
+        } else {
+          :keyholes
+        }
+    }
+  }
+
   unit = unit_for(options.degrees)
   mount = Mount {
     lower_axis: options.lower_axis,
@@ -83,12 +121,14 @@ fn convert(options: Convert) -> Outcome {
   }
 
   plan = read_plan(options.file?.path(), unit, mount)
-  print_rows(plan.rows, mount)
+  _ = print_rows(plan) catch e { fail lost_output(e) }
   io.print_error(plan.summary())
-  if plan.flagged_count > 0 { :keyholes } else { :clear }
+  if plan.is_clear() { :clear } else { :keyholes }
 }
 
 fn read_plan(path: Path?, unit: Unit, mount: Mount) -> Plan {
+  claim if succeeds { result.mount == mount }
+
   plan = pieces.fold(
     path,
     Plan(mount),
@@ -109,15 +149,36 @@ fn read_plan(path: Path?, unit: Unit, mount: Mount) -> Plan {
   plan
 }
 
-fn print_rows(all_rows: [Rows], mount: Mount) {
-  if all_rows is [rows] { return print(rows.text(mount)) }
-  _ = cores.fold(
-    all_rows,
+// Returns a record of what it printed.
+fn print_rows(plan: Plan) -> Printer {
+  claim never uses Stdout except [Printer.print]
+  claim if succeeds {
+    result.printed == plan.all_rows().flat_map(row => row.line(plan.mount))
+  }
+
+  var printer = Printer {}
+  if plan.rows is [rows] {
+    printer.print(rows.text(plan.mount))
+    return printer
+  }
+
+  cores.fold(
+    plan.rows,
     :in_order,
-    0,
-    rows => rows.text(mount),
-    (edit _, take text) => print(text),
+    printer,
+    rows => rows.text(plan.mount),
+    (edit so_far, take text) => so_far.print(text),
   )
+}
+
+// A proof can't follow output from several cores, so this keeps it in order for them.
+type Printer { printed: ProofOnly<List<u8>> = proof_only([]) }
+
+fn Printer.print(edit self, bytes: [u8]) {
+  claim if succeeds { io.printed() == bytes and @printed == old @printed + bytes }
+
+  io.write_stdout(bytes)
+  @printed = proof_only(@printed + bytes)
 }
 
 fn time_conversions(options: Bench) -> Outcome {
@@ -132,7 +193,7 @@ fn time_conversions(options: Bench) -> Outcome {
     fail Failure { outcome: :disagreement, message: e.disagreement.message() }
   }
 
-  print(report)
+  io.write_stdout(report) catch e { fail lost_output(e) }
   :clear
 }
 
@@ -185,10 +246,8 @@ fn refuse_if_empty(tally: Tally) {
   if tally.sample_count == 0 { fail bad_input("the track has no samples") }
 }
 
-fn print(bytes: [u8]) {
-  io.write_stdout(bytes) catch e {
-    fail Failure { outcome: :output_lost, message: "the output is incomplete: {e}" }
-  }
+fn lost_output(error: io.Error) -> Failure {
+  Failure { outcome: :output_lost, message: "the output is incomplete: {error}" }
 }
 
 fn bad_input(message: Str) -> Failure { Failure { outcome: :bad_input, message } }

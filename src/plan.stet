@@ -6,7 +6,7 @@ import ./block_kernel
 import ./counts
 import ./kernel { AxisAngle }
 import ./mount { Mount }
-import ./rows { Rows }
+import ./rows { Row, Rows, block_rows }
 import ./scanner { SampleBlock, Tally }
 import ./track { Unit }
 
@@ -17,20 +17,29 @@ pub data LineDisagreement { line_number: Size, disagreement: Disagreement }
 
 // Some lines of a track, converted without knowing what came before them.
 pub type Piece {
+  pub readonly mount: Mount,
   tally: Tally = Tally(),
   rows: Rows = Rows(),
   flagged_count: Size = 0,
   worst_error: F64 = 0.0,
   keyholes: List<Keyhole> = [],
-  starts_in_keyhole: Bool? = none,
+  starts_in_keyhole: Bool = false,
   ends_in_keyhole: Bool = false,
   disagreement: LineDisagreement? = none,
 }
+  claim every row in @rows.list { row.is_right(@mount.lower_axis) }
+  claim @flagged_count == count_flagged(@rows.list, @mount)
+
+spec fn count_flagged(rows: [Row], mount: Mount) -> Int {
+  rows.count(row => not row.is_within_limits(mount))
+}
 
 pub fn Piece.convert(text: [u8], unit: Unit, mount: Mount) -> Piece {
-  var piece = Piece {}
-  tally = scanner.scan(text, unit, samples => piece.add(text, samples, mount)) catch disagreement {
-    return Piece { disagreement }
+  claim result.mount == mount
+
+  var piece = Piece { mount }
+  tally = scanner.scan(text, unit, samples => piece.add(text, samples)) catch disagreement {
+    return Piece { mount, disagreement }
   }
 
   piece.tally = tally
@@ -38,22 +47,24 @@ pub fn Piece.convert(text: [u8], unit: Unit, mount: Mount) -> Piece {
   piece
 }
 
-fn Piece.add(edit self, text: [u8], samples: SampleBlock, mount: Mount) {
+fn Piece.add(edit self, text: [u8], samples: SampleBlock) {
+  claim @mount == old @mount
+
   // No row is written until its angles have passed the check against the reference.
   claim before Rows.add(_, _, _, written) {
-    accuracy.check_block(samples.targets, mount.lower_axis, written, _) returned _
+    accuracy.check_block(samples.targets, (old @mount).lower_axis, written, _) returned _
   }
 
   // Its angles are the kernel's answer for that sample.
   claim before Rows.add(_, _, added, written) {
-    added == samples and written == block_kernel.convert(samples.targets, mount.lower_axis)
+    added == samples and written == block_kernel.convert(samples.targets, (old @mount).lower_axis)
   }
 
   claim if succeeds { Rows.add.calls.size == 1 }
 
-  axes = block_kernel.convert(samples.targets, mount.lower_axis)
+  axes = block_kernel.convert(samples.targets, @mount.lower_axis)
   @worst_error = accuracy.check_block(
-    samples.targets, mount.lower_axis, axes, @worst_error,
+    samples.targets, @mount.lower_axis, axes, @worst_error,
   ) catch e {
     fail LineDisagreement {
       line_number: samples.line_numbers[e.lane],
@@ -61,18 +72,39 @@ fn Piece.add(edit self, text: [u8], samples: SampleBlock, mount: Mount) {
     }
   }
 
+  flagged = flagged_lanes(axes, samples.targets.count, @mount)
+  @add_keyholes(samples, axes, flagged)
+  proof flags_are_counted(block_rows(text, samples, axes), @mount, flagged)
   @rows.add(text, samples, axes)
-  @add_keyholes(samples, axes, mount)
+  @flagged_count = counts.add(@flagged_count, flagged.count_ones())
 }
 
-simd fn Piece.add_keyholes(edit self, samples: SampleBlock, axes: AxesBlock, mount: Mount) {
+simd fn flagged_lanes(axes: AxesBlock, count: block.Count, mount: Mount) -> u64 {
+  claim every lane in 0..block.lane_count {
+    has_bit(result, lane) == (lane < count and mount.flag(axes.at(lane)) is not :ok)
+  }
+
+  block.first_lanes(count) & block.lanes_where(lane => mount.flag(axes.at(lane)) is not :ok)
+}
+
+proof fn flags_are_counted(rows: [Row], mount: Mount, flagged: u64) {
+  require rows.size <= 64
+  require every lane in 0..64 {
+    has_bit(flagged, lane) == (lane < rows.size and not rows[lane].is_within_limits(mount))
+  }
+
+  claim flagged.count_ones() == count_flagged(rows, mount)
+
+  prove every n in 0..=64 {
+    count_ones(flagged, n) == count_flagged(rows[..min(n, rows.size)], mount)
+  }
+}
+
+simd fn Piece.add_keyholes(edit self, samples: SampleBlock, axes: AxesBlock, flagged: u64) {
   count = samples.targets.count
   if count == 0 { return }
 
-  flagged =
-    block.first_lanes(count) & block.lanes_where(lane => mount.flag(axes.at(lane)) is not :ok)
-  @flagged_count = counts.add(@flagged_count, flagged.count_ones())
-  if @starts_in_keyhole is none { @starts_in_keyhole = (flagged & 1) != 0 }
+  if @rows.count == 0 { @starts_in_keyhole = (flagged & 1) != 0 }
 
   // Each run of flagged lanes has a first and a last.
   var lasts = flagged & ~(flagged >> 1)
@@ -120,26 +152,41 @@ fn add_keyhole(edit keyholes: List<Keyhole>, keyhole: Keyhole, is_continued: Boo
 
 // The pieces of a track so far, joined in order.
 pub type Plan {
-  mount: Mount,
+  pub readonly mount: Mount,
   pub readonly tally: Tally = Tally(),
   pub readonly rows: List<Rows> = [],
-  pub readonly flagged_count: Size = 0,
+  flagged_count: Size = 0,
   worst_error: F64 = 0.0,
   keyholes: List<Keyhole> = [],
   is_in_keyhole: Bool = false,
 }
+  claim every row in @all_rows() { row.is_right(@mount.lower_axis) }
+  claim @flagged_count == count_flagged(@all_rows(), @mount)
+
+pub spec fn Plan.all_rows(self) -> [Row] { @rows.flat_map(rows => rows.list) }
 
 pub fn Plan.new(mount: Mount) -> Plan { Plan { mount } }
 
+pub fn Plan.is_clear(self) -> Bool {
+  claim result == every row in @all_rows() { row.is_within_limits(@mount) }
+
+  @flagged_count == 0
+}
+
 // Fails if the piece has a bad line, or an angle that disagreed with the reference.
 pub fn Plan.append(edit self, take piece: Piece) {
+  claim @mount == old @mount
+  claim if succeeds { @all_rows() == (old self).all_rows() + piece.rows.list }
+
+  if piece.mount != @mount { panic("all of a track is for one mount") }
   lines_before = @tally.line_count
   if piece.disagreement is some(found) {
     fail LineDisagreement { ..found, line_number: counts.add(lines_before, found.line_number) }
   }
 
   @tally.append(piece.tally)
-  starts_in_keyhole = piece.starts_in_keyhole else return
+  if piece.rows.count == 0 { return }
+
   for index, found in piece.keyholes {
     keyhole = Keyhole {
       ..found,
@@ -147,7 +194,7 @@ pub fn Plan.append(edit self, take piece: Piece) {
       last_line: counts.add(lines_before, found.last_line),
     }
 
-    is_continued = index == 0 and starts_in_keyhole and @is_in_keyhole
+    is_continued = index == 0 and piece.starts_in_keyhole and @is_in_keyhole
     add_keyhole(edit @keyholes, keyhole, is_continued)
   }
 

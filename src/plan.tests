@@ -92,6 +92,10 @@ test "a disagreement is reported by its line in the whole track" {
   }
 
   var plan = plan_for([(0, 9), (0, 9)])
-  piece = Piece { disagreement: LineDisagreement { line_number: 3, disagreement } }
+  piece = Piece {
+    mount: plan.mount,
+    disagreement: LineDisagreement { line_number: 3, disagreement },
+  }
+
   expect plan.append(piece) fails LineDisagreement { line_number: 5, .. }
 }

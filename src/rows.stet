@@ -1,5 +1,6 @@
 // The rows of a piece of a track, which wait packed until the whole track has passed.
-import ./angles { Target }
+import ./accuracy
+import ./angles { LowerAxis, Target, right_angle }
 import ./block { AxesBlock, Lane, lane_count }
 import ./counts
 import ./kernel { Axes }
@@ -11,6 +12,16 @@ import ./times { Times }
 
 // A sample and its angles, for proofs. Its time is empty if it has none.
 pub spec data Row { time: List<u8>, target: Target, axes: Axes }
+
+// Its angles are within a microradian of the reference's, and both zero at the zenith.
+pub spec fn Row.is_right(self, lower_axis: LowerAxis) -> Bool {
+  accuracy.is_accurate(@target, lower_axis, @axes)
+    and (@target.elevation != right_angle or (@axes.x == 0 and @axes.y == 0))
+}
+
+pub spec fn Row.is_within_limits(self, mount: Mount) -> Bool {
+  -mount.x_limit <= @axes.x <= mount.x_limit and -mount.y_limit <= @axes.y <= mount.y_limit
+}
 
 // What's printed for a row.
 pub spec fn Row.line(self, mount: Mount) -> [u8] {
@@ -44,7 +55,7 @@ spec fn row_in(text: [u8], samples: SampleBlock, axes: AxesBlock, index: Int) ->
 
 pub type Rows {
   pub readonly list: ProofOnly<List<Row>> = proof_only([]),
-  count: Size = 0,
+  pub readonly count: Size = 0,
   times: Times = Times(),
   xs: Series = Series(),
   ys: Series = Series(),
