@@ -4,8 +4,9 @@ must only panic explicitly
 
 import math { pi }
 import ./angles { LowerAxis, fine_right_angle, right_angle }
-import ./block { AxesBlock, LaneAngle, LaneElevation, TargetBlock, lane_count }
+import ./block { AxesBlock, Lane, LaneAngle, LaneElevation, TargetBlock, lane_count }
 import ./circle
+import ./estimate as one_sample { Estimate }
 import ./kernel
 import ./polar
 import ./quartic { Curve, Fraction, piece_count }
@@ -13,6 +14,12 @@ import ./quartic { Curve, Fraction, piece_count }
 pub simd fn convert(targets: TargetBlock, lower_axis: LowerAxis) -> AxesBlock {
   tested claim every lane in 0..targets.count {
     result.at(lane) == kernel.plain_convert(targets.at(lane), lower_axis)
+  }
+
+  claim every lane in 0..targets.count {
+    if margins_hold(targets, estimate(targets, lower_axis), lane, lower_axis, spare: 0) {
+      result.at(lane) == kernel.plain_convert(targets.at(lane), lower_axis)
+    }
   }
 
   claim every lane in 0..lane_count {
@@ -42,10 +49,44 @@ pub simd fn convert(targets: TargetBlock, lower_axis: LowerAxis) -> AxesBlock {
   })
 
   for lane in block.lanes_in(doubtful & block.first_lanes(targets.count)) {
+    invariant every other in 0..targets.count {
+      if not has_bit(_rest.left, other)
+          and margins_hold(targets, estimates, other, lower_axis, spare: 0) {
+        axes.at(other) == kernel.plain_convert(targets.at(other), lower_axis)
+      }
+    }
+
     axes.set(lane, kernel.plain_convert(targets.at(lane), lower_axis))
   }
 
   axes
+}
+
+// This is all that's left to tests in showing that a lane gets the plain answer.
+pub fn margins_hold(
+  targets: TargetBlock,
+  estimates: Estimates,
+  lane: Lane,
+  lower_axis: LowerAxis,
+  spare: u8,
+) -> Bool {
+  quarter = estimates.quarters[lane]
+  x = Estimate {
+    size: estimates.x_sizes[lane],
+    is_negative: quarter >= 2,
+    margin: u16(estimates.x_margins[lane]),
+  }
+
+  y = Estimate {
+    size: estimates.y_sizes[lane],
+    is_negative: quarter is 1 | 2,
+    margin: u16(estimates.y_margins[lane]),
+  }
+
+  if quarter == unknown_quarter or x.margin >= 512 { return true }
+
+  (plain_x, plain_y) = kernel.unrounded(targets.at(lane), lower_axis)
+  x.covers(plain_x, spare) and y.covers(plain_y, spare)
 }
 
 inline fn rounded(size: FineSize, is_negative: Bool) -> LaneAngle {
@@ -69,7 +110,7 @@ type Quarter = u32 where it <= unknown_quarter
 const unknown_quarter = 4
 
 // The plain conversion's fine angles are within the margins of these sizes.
-data Estimates {
+pub data Estimates {
   quarters: [Quarter; lane_count] = [0; lane_count],
   x_sizes: [FineSize; lane_count] = [0; lane_count],
   y_sizes: [FineSize; lane_count] = [0; lane_count],
@@ -78,7 +119,7 @@ data Estimates {
 }
 
 // Each step has a loop of its own, so that the processor can overlap several vectors of lanes.
-inline fn estimate(targets: TargetBlock, lower_axis: LowerAxis) -> Estimates {
+pub inline fn estimate(targets: TargetBlock, lower_axis: LowerAxis) -> Estimates {
   var estimates = Estimates {}
 
   // The angles from the lower axis and from the horizon, in Q32 right angles.

@@ -22,12 +22,12 @@ test "an estimate stays two units inside its margin, and settles most lanes" {
   for _ in 0..1_500 {
     targets = List.filled_by(lane_count, _ => model.any_target(edit rng))
     expect_plain_answers(targets, lower_axis)
-    found = estimate(TargetBlock.of(targets), lower_axis)
-    for lane, target in targets {
+    targets_block = TargetBlock.of(targets)
+    found = estimate(targets_block, lower_axis)
+    for lane in 0..lane_count {
       if found.x_margins[lane] >= 512 { continue }
-      (x, y) = kernel.plain_fine_sizes(target, lower_axis)
-      expect (found.x_sizes[lane] - x).abs() + 2 <= found.x_margins[lane]
-      expect (found.y_sizes[lane] - y).abs() + 2 <= found.y_margins[lane]
+      expect found.quarters[lane] != unknown_quarter and found.y_margins[lane] < 512
+      expect margins_hold(targets_block, found, lane, lower_axis, spare: 2)
       settled_count += Int(not is_near_half(found.x_sizes[lane], found.x_margins[lane]))
     }
   }

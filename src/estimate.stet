@@ -14,6 +14,14 @@ pub inline fn Estimate.rounds_safely(self) -> Bool {
   ((@size + 512 + @margin) & 1023) >= 2 * Int(@margin)
 }
 
+// Whether the plain conversion's angle is inside the margin, with some units to spare, and on the
+// same side of zero unless it rounds to zero. A margin of 512 or more promises nothing.
+pub fn Estimate.covers(self, plain: Estimate, spare: u8) -> Bool {
+  @margin >= 512
+    or ((@size - plain.size).abs() + spare <= @margin
+      and (@is_negative == plain.is_negative or plain.size < 512))
+}
+
 // Returns X and Y. Returns none within 3.6° of either end of the lower axis, and for an azimuth
 // that's over 480° from zero.
 pub inline fn axes(target: Target, lower_axis: LowerAxis) -> (Estimate, Estimate)? {

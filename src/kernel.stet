@@ -14,6 +14,10 @@ pub data Axes { x: AxisAngle, y: AxisAngle }
 // Rounds an estimate, unless that's so near a half that the plain conversion could round otherwise.
 pub inline fn convert(target: Target, lower_axis: LowerAxis) -> Axes {
   tested claim same as plain_convert
+  claim if margins_hold(target, lower_axis, spare: 0) {
+    result == plain_convert(target, lower_axis)
+  }
+
   claim never panics
   claim never allocates
   claim if target.elevation == right_angle { result == Axes { x: 0, y: 0 } }
@@ -29,7 +33,14 @@ pub inline fn convert(target: Target, lower_axis: LowerAxis) -> Axes {
   plain_convert(target, lower_axis)
 }
 
-inline fn rounded(angle: Estimate) -> AxisAngle {
+// This is all that's left to tests in showing that `convert` gives the plain answers.
+pub fn margins_hold(target: Target, lower_axis: LowerAxis, spare: u8) -> Bool {
+  some((x, y)) = estimate.axes(target, lower_axis) else return true
+  (plain_x, plain_y) = unrounded(target, lower_axis)
+  x.covers(plain_x, spare) and y.covers(plain_y, spare)
+}
+
+pub inline fn rounded(angle: Estimate) -> AxisAngle {
   size = polar.rounded_angle(angle.size)
   if angle.is_negative { -size } else { size }
 }
@@ -46,6 +57,19 @@ pub fn plain_convert(target: Target, lower_axis: LowerAxis) -> Axes {
   x = polar.angle(across.abs(), up.abs())
   y = polar.angle(along.abs(), polar.hypotenuse(across.abs(), up.abs()))
   Axes { x: x * across.sign(), y: y * along.sign() }
+}
+
+// The plain conversion's angles before they're rounded. Only claims and tests call this.
+pub fn unrounded(target: Target, lower_axis: LowerAxis) -> (Estimate, Estimate) {
+  claim plain_convert(target, lower_axis) == Axes { x: rounded(result.0), y: rounded(result.1) }
+  claim never panics
+
+  Direction { across, along, up } = direction(target, lower_axis)
+  beam = polar.hypotenuse(across.abs(), up.abs())
+  (
+    Estimate { size: polar.fine_angle(across.abs(), up.abs()), is_negative: across < 0, margin: 0 },
+    Estimate { size: polar.fine_angle(along.abs(), beam), is_negative: along < 0, margin: 0 },
+  )
 }
 
 // A unit vector in Q62, measured from the lower axis. It can't be `is vector`, which is for floats.

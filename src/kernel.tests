@@ -87,12 +87,6 @@ test "a mount at those angles points at the target" (azimuth: u32, elevation: El
   expect (y.cos() * x.cos() - height.sin()).abs() < 1e-6
 }
 
-pub fn plain_fine_sizes(target: Target, lower_axis: LowerAxis) -> (Int, Int) {
-  Direction { across, along, up } = direction(target, lower_axis)
-  beam = polar.hypotenuse(across.abs(), up.abs())
-  (polar.fine_angle(across.abs(), up.abs()), polar.fine_angle(along.abs(), beam))
-}
-
 // A margin that's too narrow only changes one answer in thousands, so look at the margin itself.
 test "an estimate stays two units inside its margin, and settles most targets" {
   lower_axis = each(LowerAxis.all)
@@ -100,8 +94,7 @@ test "an estimate stays two units inside its margin, and settles most targets" {
   for _ in 0..100_000 {
     target = model.any_target(edit rng)
     some((x, y)) = estimate.axes(target, lower_axis) else continue
-    (plain_x, plain_y) = plain_fine_sizes(target, lower_axis)
-    expect (x.size - plain_x).abs() + 2 <= x.margin and (y.size - plain_y).abs() + 2 <= y.margin
+    expect x.margin < 512 and y.margin < 512 and margins_hold(target, lower_axis, spare: 2)
     expect convert(target, lower_axis) == plain_convert(target, lower_axis)
     settled_count += Int(x.rounds_safely() and y.rounds_safely())
   }
