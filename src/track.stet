@@ -17,6 +17,26 @@ pub table Problem  | message: Str {
   past_zenith      | "the elevation is past the zenith"
 }
 
+// The words of a line, up to any comment.
+pub spec data Columns { words: List<List<u8>> }
+
+pub spec fn columns_of(line: [u8]) -> Columns { Columns { words: line.cut('#').0.word_list() } }
+
+pub spec fn Columns.time(self) -> [u8] {
+  if @words.size == 3 { @words[0] } else { [] }
+}
+
+pub spec fn Columns.azimuth(self) -> [u8] { @words.get(@words.size - 2) else [] }
+pub spec fn Columns.elevation(self) -> [u8] { @words.last() else [] }
+
+pub spec fn Columns.parses_as(self, target: Target, unit: Unit) -> Bool {
+  (azimuth, elevation) = (@azimuth(), @elevation())
+  azimuth.size <= Size.max_items()
+    and elevation.size <= Size.max_items()
+    and parse_target(azimuth, elevation, unit) returns parsed
+    and parsed == target
+}
+
 // has_times is set by the first sample.
 pub type Parser { pub readonly unit: Unit, pub readonly has_times: Bool? }
 
@@ -24,6 +44,19 @@ pub fn Parser.new(unit: Unit) -> Parser { Parser { unit, has_times: none } }
 
 // Returns none for a blank line or a comment.
 pub fn Parser.parse(edit self, line: [u8]) -> Sample? {
+  spec columns = columns_of(line)
+
+  // Only a line with no words is skipped, and none is read by the wrong columns.
+  claim if succeeds { (result is none) == columns.words.is_empty() }
+  claim if succeeds and result is some(sample) {
+    2 <= columns.words.size <= 3
+      and @has_times == (columns.words.size == 3)
+      and (sample.time?.bytes else []) == columns.time()
+      and columns.parses_as(sample.target, @unit)
+  }
+
+  claim @unit == old @unit and (old @has_times is none or @has_times == old @has_times)
+
   content = line.cut('#').0.utf8() else fail Problem.not_text
   var words = content.words()
   first = try words.next()
@@ -41,7 +74,7 @@ pub fn Parser.parse(edit self, line: [u8]) -> Sample? {
   Sample { time: first, target: parse_target(second, last, @unit) }
 }
 
-fn parse_target(azimuth_text: Str, elevation_text: Str, unit: Unit) -> Target {
+pub fn parse_target(azimuth_text: [u8], elevation_text: [u8], unit: Unit) -> Target {
   azimuth = match unit {
     :microradians => parse_angle(azimuth_text, unit)
     // Whole turns come off first, because only in degrees is a turn an exact number.
@@ -55,14 +88,14 @@ fn parse_target(azimuth_text: Str, elevation_text: Str, unit: Unit) -> Target {
 }
 
 // Returns the angle to the nearest microradian.
-pub fn parse_angle(text: Str, unit: Unit) -> Int {
+pub fn parse_angle(text: [u8], unit: Unit) -> Int {
   match unit {
     :microradians => text.to_int() else fail Problem.bad_microradians
     :degrees => from_degrees(parse_degrees(text))
   }
 }
 
-fn parse_degrees(text: Str) -> F64 { text.to_float() else fail Problem.bad_degrees }
+fn parse_degrees(text: [u8]) -> F64 { text.to_float() else fail Problem.bad_degrees }
 
 fn from_degrees(degrees: F64) -> Int {
   (degrees.to_radians() * 1e6).round().to_int() else fail Problem.too_large
