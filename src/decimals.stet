@@ -5,12 +5,39 @@ import math { pi }
 import ./angles { right_angle }
 import ./block { Lane, TargetBlock, lane_count }
 import ./layout { digit_count }
-import ./track { Unit }
+import ./track { Columns, Unit }
 
 // Each azimuth's sign is 1 or -1.
 pub data Decimals {
   digits: [u8; digit_count * lane_count] = [0; digit_count * lane_count],
   signs: [i32; lane_count] = [1; lane_count],
+}
+
+// Both angles are plain decimals, only the azimuth may have a sign, and these are their digits.
+pub spec fn are_digits_of(columns: Columns, unit: Unit, digits: [u8], is_negative: Bool) -> Bool {
+  (azimuth, elevation) = (columns.azimuth(), columns.elevation())
+  is_decimal(azimuth, unit)
+    and is_decimal(elevation, unit)
+    and is_negative == (azimuth[0] == '-')
+    and elevation[0] != '-'
+    and digits.size == digit_count
+    and every index in 0..16 {
+      digits[index] == digit_in(azimuth, index) and digits[16 + index] == digit_in(elevation, index)
+    }
+}
+
+// It may have a minus sign, and in degrees a fraction. Its whole part is short enough to read here.
+pub spec fn is_decimal(word: [u8], unit: Unit) -> Bool {
+  (start, point) = (Int(word.first() == '-'), word.find_or_end('.'))
+  1 <= point - start <= (if unit is :degrees { 4 } else { 8 })
+    and (point == word.size or (unit is :degrees and point + 1 < word.size))
+    and every at in start..word.size { at == point or word[at].is_digit() }
+}
+
+// The first eight are before the point, and the next eight after it.
+pub spec fn digit_in(word: [u8], index: Int) -> u8 {
+  at = word.find_or_end('.') + index - (if index < 8 { 8 } else { 7 })
+  if word.get(at) is some(byte) and byte.is_digit() { byte - '0' } else { 0 }
 }
 
 // Sets every lane, and returns those that the plain parser has to read instead.

@@ -4,8 +4,11 @@
 // and one shuffle can collect its digits.
 must only panic explicitly
 
+part proofs/layout
+
 import masks
-import ./track { Unit }
+import ./decimals { digit_in, is_decimal }
+import ./track { Unit, columns_of }
 
 // A line with a layout is at most this long, with its line feed.
 pub const window_size = 64
@@ -25,10 +28,23 @@ pub type Layout {
   lowest: Window,
   spans: Window,
   digit_offsets: [u8; digit_count],
+  pub readonly unit: ProofOnly<Unit>,
+  form: ProofOnly<Form>,
+  first_line: ProofOnly<Window>,
 }
+  // The limits were made from a line that has the form, and only let its time and digits differ.
+  claim has_form(@first_line, @form, @unit) and has_limits(@first_line, @form, @lowest, @spans)
+  claim has_offsets(@form, @digit_offsets)
+  claim @size == @form.line_feed + 1 and @is_azimuth_negative == @form.azimuth.is_negative
+  claim @time_start == @form.time.start and @time_size == @form.time.end - @form.time.start
+
+// With no time, its word is empty.
+data Form { time: Word, azimuth: Number, elevation: Number, line_feed: Offset }
 
 // Returns none unless the window starts with a sample in ASCII, with no comment and plain decimals.
 pub inline fn Layout.of(window: Window, unit: Unit, has_time: Bool) -> Layout? {
+  claim if result is some(found) { found.unit == unit and (found.time_size > 0) == has_time }
+
   line_feed = masks.first_set_bit(masks.bitmask_x64(at => window[at] == '\n'))
   if line_feed == window_size { return none }
 
@@ -38,14 +54,17 @@ pub inline fn Layout.of(window: Window, unit: Unit, has_time: Bool) -> Layout? {
     masks.bitmask_x64(at => (window[at] == ' ') | (window[at] == '\t') | (window[at] == '\r'))
   if ink != (line & ~blanks) { return none }
 
-  // Each word starts at one edge and ends at the next.
-  var edges = ink ^ (ink <<% 1)
-  if edges.count_ones() != (if has_time { 6 } else { 4 }) { return none }
-  time = if has_time { next_word(edit edges) } else { Word { start: 0, end: 0 } }
+  words = try words_in(ink, has_time)
+  prove has_bit(ink, words.elevation.end - 1)
+
+  time = words.time
   digits = masks.bitmask_x64(at => window[at] -% '0' <= 9)
-  azimuth = try number_in(window, digits, next_word(edit edges), unit)
-  elevation = try number_in(window, digits, next_word(edit edges), unit)
+  azimuth = try number_in(window, digits, words.azimuth, unit)
+  elevation = try number_in(window, digits, words.elevation, unit)
   if elevation.is_negative { return none }
+
+  spec form = Form { time, azimuth, elevation, line_feed }
+  prove has_form(window, form, unit)
 
   var lowest = [u8(0); window_size], spans = [u8(0); window_size]
   for at in 0..window_size {
@@ -56,16 +75,6 @@ pub inline fn Layout.of(window: Window, unit: Unit, has_time: Bool) -> Layout? {
     spans[at] = if u8(at) > u8(line_feed) { 255 } else { span }
   }
 
-  // A digit that's left out is read from the line feed, which is always at its lowest value.
-  var digit_offsets = [u8(0); digit_count]
-  for index in 0..digit_count {
-    start = if index < 16 { u8(azimuth.start) } else { u8(elevation.start) }
-    point = if index < 16 { u8(azimuth.point) } else { u8(elevation.point) }
-    end = if index < 16 { u8(azimuth.end) } else { u8(elevation.end) }
-    at = point +% from_point[index]
-    digit_offsets[index] = if (at >= start) & (at < end) { at } else { u8(line_feed) }
-  }
-
   Layout {
     size: line_feed + 1,
     time_start: time.start,
@@ -73,8 +82,38 @@ pub inline fn Layout.of(window: Window, unit: Unit, has_time: Bool) -> Layout? {
     is_azimuth_negative: azimuth.is_negative,
     lowest,
     spans,
-    digit_offsets,
+    digit_offsets: digit_offsets(azimuth, elevation, line_feed),
+    unit: proof_only(unit),
+    form: proof_only(form),
+    first_line: proof_only(window),
   }
+}
+
+// A digit that's left out is read from the line feed, which is always at its lowest value.
+inline fn digit_offsets(
+  azimuth: Number,
+  elevation: Number,
+  line_feed: Offset,
+) -> [u8; digit_count] {
+  claim every index in 0..digit_count {
+    result[index]
+      == if index < 16 {
+        offset_in(azimuth, index, line_feed)
+      } else {
+        offset_in(elevation, index - 16, line_feed)
+      }
+  }
+
+  var offsets = [u8(0); digit_count]
+  for index in 0..digit_count {
+    start = if index < 16 { u8(azimuth.start) } else { u8(elevation.start) }
+    point = if index < 16 { u8(azimuth.point) } else { u8(elevation.point) }
+    end = if index < 16 { u8(azimuth.end) } else { u8(elevation.end) }
+    at = point +% from_point[index]
+    offsets[index] = if (at >= start) & (at < end) { at } else { u8(line_feed) }
+  }
+
+  offsets
 }
 
 // The printable characters after '#'.
@@ -88,8 +127,37 @@ const from_point: [u8; digit_count] = [
 ]
 
 data Word { start: Offset, end: Offset }
+data Words { time: Word, azimuth: Word, elevation: Word }
+
+// Returns none unless the ink makes just the right number of words.
+inline fn words_in(ink: u64, has_time: Bool) -> Words? {
+  claim if result is some(words) {
+    words.are_in_order()
+      and (words.time.end > 0) == has_time
+      and every at in 0..window_size { has_bit(ink, at) == words.cover(at) }
+  }
+
+  // Each word starts at one edge and ends at the next.
+  var edges = ink ^ (ink <<% 1)
+  time = if has_time { next_word(edit edges) } else { Word { start: 0, end: 0 } }
+  azimuth = next_word(edit edges)
+  elevation = next_word(edit edges)
+  if elevation.start == window_size or edges != 0 { return none }
+
+  words = Words { time, azimuth, elevation }
+  proof words_are_the_ink(ink, words)
+  words
+}
 
 inline fn next_word(edit edges: u64) -> Word {
+  claim result.start < result.end or result.start == window_size
+  claim result.start == masks.first_set_bit(old edges)
+    and (edges == 0 or masks.first_set_bit(edges) > result.end)
+  claim every at in 0..window_size {
+    has_bit(old edges, at) == (at == result.start or at == result.end or has_bit(edges, at))
+      and (at > result.end or not has_bit(edges, at))
+  }
+
   start = masks.first_set_bit(edges)
   edges = masks.clear_first_set_bit(edges)
   end = masks.first_set_bit(edges)
@@ -101,6 +169,13 @@ inline fn next_word(edit edges: u64) -> Word {
 data Number { is_negative: Bool, start: Offset, point: Offset, end: Offset }
 
 inline fn number_in(window: Window, digits: u64, word: Word, unit: Unit) -> Number? {
+  proved require every at in 0..window_size { has_bit(digits, at) == window[at].is_digit() }
+  proved require word.start < word.end or word.start == window_size
+  proved require word.end == window_size or not window[word.end].is_digit()
+  claim if result is some(number) {
+    number.first() == word.start and number.end == word.end and is_number(window, number, unit)
+  }
+
   is_negative = try window.get(word.start) == '-'
   start = word.start + Int(is_negative)
   point = end_of_digits(digits, start)
@@ -115,23 +190,56 @@ inline fn number_in(window: Window, digits: u64, word: Word, unit: Unit) -> Numb
 }
 
 inline fn end_of_digits(digits: u64, from: Offset) -> Offset {
+  claim from <= result
+    and not has_bit(digits, result)
+    and every at in from..result { has_bit(digits, at) }
+
   if from == window_size { from } else { masks.first_set_bit(~digits & (u64.max_value() <<% from)) }
+}
+
+// The bytes are one whole line, whose columns are a time at the layout's offset, if it has one, and
+// two plain decimals with these digits.
+pub spec fn Layout.describes(self, bytes: [u8], digits: [u8]) -> Bool {
+  opaque
+
+  line = bytes[..bytes.find_or_end('\n')]
+  columns = columns_of(line)
+  bytes.size == @size == line.size + 1
+    and @time_start + @time_size <= line.size
+    and columns.words.size == (if @time_size > 0 { 3 } else { 2 })
+    and columns.time() == bytes[@time_start..@time_start + @time_size]
+    and decimals.are_digits_of(columns, @unit, digits, @is_azimuth_negative)
 }
 
 // If the line fits, this stores the values of its digits and returns true.
 pub inline fn Layout.read(self, window: Window, edit digits: [u8]) -> Bool {
   require digits.size == digit_count
+  claim if result { @describes(window[..@size], digits) } else { digits == old digits }
 
   var values = [u8(0); window_size]
   for at in 0..window_size { values[at] = window[at] -% @lowest[at] }
   if masks.bitmask_x64(at => values[at] > @spans[at]) != 0 { return false }
 
   for index in 0..digit_count { digits[index] = values[Int(@digit_offsets[index] & 63)] }
+  prove every at in 0..window_size { window[at] -% @lowest[at] <= @spans[at] }
+  proof fitting_line_has_form(window, @first_line, @form, @unit, @lowest, @spans)
+  proof columns_of_form(window, @form, @unit)
+  proof digits_of_number(window, @form.azimuth, @unit, @form.line_feed)
+  proof digits_of_number(window, @form.elevation, @unit, @form.line_feed)
+  prove every index in 0..16 {
+    digits[index] == digit_at(window, offset_in(@form.azimuth, index, @form.line_feed))
+  }
+
+  prove every index in 0..16 {
+    digits[16 + index] == digit_at(window, offset_in(@form.elevation, index, @form.line_feed))
+  }
+
   true
 }
 
 pub inline fn window_at(text: [u8], start: Size) -> Window {
   require start + window_size <= text.size
+  claim result[..] == text[start..start + window_size]
 
   var window = [u8(0); window_size]
   for at in 0..window_size { window[at] = text[start + at] }
