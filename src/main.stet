@@ -12,7 +12,7 @@ import ./passes
 import ./mount { Limit, Mount }
 import ./pieces
 import ./plan { LineDisagreement, Piece, Plan }
-import ./scanner { BadLine, Tally }
+import ./scanner { BadLine, Scanner, Tally }
 import ./track { Unit }
 
 // Converts azimuth and elevation to the axis angles of an X-Y mount, in integer microradians.
@@ -200,9 +200,9 @@ fn time_conversions(options: Bench) -> Outcome {
 data Targets { tally: Tally = Tally(), blocks: List<TargetBlock> = [] }
 
 fn Targets.scan(text: [u8], unit: Unit) -> Targets {
-  var blocks = List<TargetBlock>()
-  tally = scanner.scan(text, unit, samples => blocks.push(samples.targets))
-  Targets { tally, blocks }
+  var scanner = Scanner(unit), blocks = List<TargetBlock>()
+  while scanner.advance(text) { blocks.push(scanner.samples.targets) }
+  Targets { tally: scanner.tally, blocks }
 }
 
 fn Targets.append(edit self, take later: Targets) {

@@ -7,7 +7,7 @@ import ./counts
 import ./kernel { AxisAngle }
 import ./mount { Mount }
 import ./rows { Row, Rows, block_rows }
-import ./scanner { SampleBlock, Tally }
+import ./scanner { SampleBlock, Scanner, Tally }
 import ./track { Unit }
 
 // Consecutive flagged samples. Each peak is the angle that's furthest from zero on that axis.
@@ -37,12 +37,12 @@ spec fn count_flagged(rows: [Row], mount: Mount) -> Int {
 pub fn Piece.convert(text: [u8], unit: Unit, mount: Mount) -> Piece {
   claim result.mount == mount
 
-  var piece = Piece { mount }
-  tally = scanner.scan(text, unit, samples => piece.add(text, samples)) catch disagreement {
-    return Piece { mount, disagreement }
+  var piece = Piece { mount }, scanner = Scanner(unit)
+  while scanner.advance(text) {
+    piece.add(text, scanner.samples) catch disagreement { return Piece { mount, disagreement } }
   }
 
-  piece.tally = tally
+  piece.tally = scanner.tally
   piece.rows.trim()
   piece
 }

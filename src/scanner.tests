@@ -1,13 +1,12 @@
-import ./angles { Target }
-
 data Found { line_number: Int, time: Text, target: Target }
 
 // The samples, or else the first bad line.
 type Reading = samples(List<Found>) | refused(BadLine)
 
 fn scanned(text: [u8], unit: Unit) -> Reading {
-  var found = List<Found>(), total = Tally()
-  tally = scan(text, unit, samples => {
+  var found = List<Found>(), total = Tally(), scanner = Scanner(unit)
+  while scanner.advance(text) {
+    samples = scanner.samples
     for lane in 0..samples.targets.count {
       time = text[samples.time_starts[lane]..][..samples.time_sizes[lane]].utf8_lossy()
       found.push(Found {
@@ -16,9 +15,9 @@ fn scanned(text: [u8], unit: Unit) -> Reading {
         target: samples.targets.at(lane),
       })
     }
-  })
+  }
 
-  total.append(tally) catch bad_line { return :refused(bad_line) }
+  total.append(scanner.tally) catch bad_line { return :refused(bad_line) }
   :samples(found)
 }
 

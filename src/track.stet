@@ -22,6 +22,11 @@ pub spec data Columns { words: List<List<u8>> }
 
 pub spec fn columns_of(line: [u8]) -> Columns { Columns { words: line.cut('#').0.word_list() } }
 
+// A track's samples, before they're parsed. Every line that has a word is one.
+pub spec fn samples_in(text: [u8]) -> [Columns] {
+  text.parts('\n').map(line => columns_of(line)).filter(columns => not columns.words.is_empty())
+}
+
 pub spec fn Columns.time(self) -> [u8] {
   if @words.size == 3 { @words[0] } else { [] }
 }
