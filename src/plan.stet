@@ -8,7 +8,7 @@ import ./kernel { AxisAngle }
 import ./mount { Mount }
 import ./rows { Row, Rows, block_rows }
 import ./scanner { SampleBlock, Scanner, Tally }
-import ./track { Unit }
+import ./track { Unit, samples_in }
 
 // Consecutive flagged samples. Each peak is the angle that's furthest from zero on that axis.
 data Keyhole { first_line: Size, last_line: Size, x_peak: AxisAngle, y_peak: AxisAngle }
@@ -34,11 +34,26 @@ spec fn count_flagged(rows: [Row], mount: Mount) -> Int {
   rows.count(row => not row.is_within_limits(mount))
 }
 
+pub spec fn Piece.is_refused(self) -> Bool {
+  @tally.bad_line is not none or @disagreement is not none
+}
+
 pub fn Piece.convert(text: [u8], unit: Unit, mount: Mount) -> Piece {
+  spec samples = samples_in(text)
   claim result.mount == mount
+
+  // Unless it's refused, each of its samples has a row, in order, and there's no other row.
+  claim result.is_refused()
+    or (result.rows.list.size == samples.size
+      and every index, row in result.rows.list { row.is_from(samples[index], unit) })
 
   var piece = Piece { mount }, scanner = Scanner(unit)
   while scanner.advance(text) {
+    invariant piece.rows.count <= samples.size
+      and scanner.unread(text) == samples[piece.rows.count..]
+    invariant piece.rows.count % block.lane_count == 0 or scanner.unread(text).is_empty()
+    invariant every index, row in piece.rows.list { row.is_from(samples[index], unit) }
+
     piece.add(text, scanner.samples) catch disagreement { return Piece { mount, disagreement } }
   }
 
@@ -48,19 +63,21 @@ pub fn Piece.convert(text: [u8], unit: Unit, mount: Mount) -> Piece {
 }
 
 fn Piece.add(edit self, text: [u8], samples: SampleBlock) {
+  proved require @rows.count % block.lane_count == 0
   claim @mount == old @mount
+
+  // Its angles are the kernel's answers for the samples. The type's claim says that they're
+  // checked.
+  claim if succeeds {
+    @rows.list
+      == old @rows.list
+        + block_rows(text, samples, block_kernel.convert(samples.targets, @mount.lower_axis))
+  }
 
   // No row is written until its angles have passed the check against the reference.
   claim before Rows.add(_, _, _, written) {
     accuracy.check_block(samples.targets, (old @mount).lower_axis, written, _) returned _
   }
-
-  // Its angles are the kernel's answer for that sample.
-  claim before Rows.add(_, _, added, written) {
-    added == samples and written == block_kernel.convert(samples.targets, (old @mount).lower_axis)
-  }
-
-  claim if succeeds { Rows.add.calls.size == 1 }
 
   axes = block_kernel.convert(samples.targets, @mount.lower_axis)
   @worst_error = accuracy.check_block(
@@ -176,6 +193,7 @@ pub fn Plan.is_clear(self) -> Bool {
 // Fails if the piece has a bad line, or an angle that disagreed with the reference.
 pub fn Plan.append(edit self, take piece: Piece) {
   claim @mount == old @mount
+  claim if piece.is_refused() { fails }
   claim if succeeds { @all_rows() == (old self).all_rows() + piece.rows.list }
 
   if piece.mount != @mount { panic("all of a track is for one mount") }

@@ -3,12 +3,14 @@ import ./accuracy
 import ./angles { LowerAxis, Target, right_angle }
 import ./block { AxesBlock, Lane, lane_count }
 import ./counts
+import ./decimals
 import ./kernel { Axes }
 import ./mount { Flag, Mount }
 import ./numerals { Numerals }
 import ./scanner { SampleBlock }
 import ./series { Series }
 import ./times { Times }
+import ./track { Columns, Unit }
 
 // A sample and its angles, for proofs. Its time is empty if it has none.
 pub spec data Row { time: List<u8>, target: Target, axes: Axes }
@@ -17,6 +19,12 @@ pub spec data Row { time: List<u8>, target: Target, axes: Axes }
 pub spec fn Row.is_right(self, lower_axis: LowerAxis) -> Bool {
   accuracy.is_accurate(@target, lower_axis, @axes)
     and (@target.elevation != right_angle or (@axes.x == 0 and @axes.y == 0))
+}
+
+pub spec fn Row.is_from(self, columns: Columns, unit: Unit) -> Bool {
+  2 <= columns.words.size <= 3
+    and @time == columns.time()
+    and decimals.is_reading(columns, unit, @target)
 }
 
 pub spec fn Row.is_within_limits(self, mount: Mount) -> Bool {
@@ -77,9 +85,9 @@ pub fn Rows.new() -> Rows {
 
 // Each call takes the same text, which the samples came from. Only the last block may be short.
 pub fn Rows.add(edit self, text: [u8], samples: SampleBlock, axes: AxesBlock) {
+  proved require @count % lane_count == 0
   claim @list == old @list + block_rows(text, samples, axes)
 
-  if @count % lane_count != 0 { panic("a short block is the last") }
   count = samples.targets.count
   if count == 0 { return }
 

@@ -212,10 +212,8 @@ inline fn Scanner.read_alike_lines(edit self, text: [u8], first: Count) -> Count
       )
     }
 
-    spec before = @decimals
     is_alike =
       shape.read(window_at(text, at), edit @decimals.digits.chunk(count, layout.digit_count))
-    prove every lane in 0..count { digits_of(@decimals, lane) == digits_of(before, lane) }
     if not is_alike { break }
 
     proof ordinary_line_comes_next(shape, text, at, digits_of(@decimals, count))

@@ -27,6 +27,17 @@ pub spec fn samples_in(text: [u8]) -> [Columns] {
   text.parts('\n').map(line => columns_of(line)).filter(columns => not columns.words.is_empty())
 }
 
+// So a track can be read in pieces of whole lines.
+pub proof fn samples_of_pieces_add_up(first: [u8], rest: [u8]) {
+  require first.is_empty() or first.last() == '\n'
+  claim samples_in(first + rest) == samples_in(first) + samples_in(rest)
+
+  if not first.is_empty() {
+    parts_join(first[..first.size - 1], '\n', rest)
+    parts_join(first[..first.size - 1], '\n', [])
+  }
+}
+
 pub spec fn Columns.time(self) -> [u8] {
   if @words.size == 3 { @words[0] } else { [] }
 }
