@@ -68,6 +68,14 @@ pub inline fn lanes_where(is_in: fn(Lane) -> Bool) -> u64 {
   lanes
 }
 
+// The first lane from `from` on that isn't in the set, or the count of lanes if there's none.
+pub inline fn end_of_run(set: u64, from: Count) -> Count {
+  claim from <= result and not has_bit(set, result)
+  claim every lane in from..result { has_bit(set, lane) }
+
+  if from == lane_count { from } else { masks.first_set_bit(~set & (u64.max_value() <<% from)) }
+}
+
 // Iterates over a set's lanes in order.
 pub data Lanes { left: u64 }
 

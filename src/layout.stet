@@ -7,6 +7,7 @@ must only panic explicitly
 part proofs/layout
 
 import masks
+import ./block { end_of_run }
 import ./decimals { digit_in, is_decimal }
 import ./track { Unit, columns_of }
 
@@ -178,23 +179,15 @@ inline fn number_in(window: Window, digits: u64, word: Word, unit: Unit) -> Numb
 
   is_negative = try window.get(word.start) == '-'
   start = word.start + Int(is_negative)
-  point = end_of_digits(digits, start)
+  point = end_of_run(digits, start)
   if not (1 <= point - start <= (if unit is :degrees { 4 } else { 8 })) { return none }
 
   if point < word.end {
     if unit is :microradians or window[point] != '.' { return none }
-    if point + 1 == word.end or end_of_digits(digits, point + 1) != word.end { return none }
+    if point + 1 == word.end or end_of_run(digits, point + 1) != word.end { return none }
   }
 
   Number { is_negative, start, point, end: word.end }
-}
-
-inline fn end_of_digits(digits: u64, from: Offset) -> Offset {
-  claim from <= result
-    and not has_bit(digits, result)
-    and every at in from..result { has_bit(digits, at) }
-
-  if from == window_size { from } else { masks.first_set_bit(~digits & (u64.max_value() <<% from)) }
 }
 
 // The bytes are one whole line, whose columns are a time at the layout's offset, if it has one, and

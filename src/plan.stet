@@ -1,5 +1,4 @@
 // A converted track: a row of axis angles for each sample, and the keyholes that it meets.
-import masks
 import ./accuracy { Disagreement }
 import ./block { AxesBlock }
 import ./block_kernel
@@ -118,17 +117,20 @@ proof fn flags_are_counted(rows: [Row], mount: Mount, flagged: u64) {
 }
 
 simd fn Piece.add_keyholes(edit self, samples: SampleBlock, axes: AxesBlock, flagged: u64) {
+  claim never panics
+
   count = samples.targets.count
   if count == 0 { return }
 
   if @rows.count == 0 { @starts_in_keyhole = (flagged & 1) != 0 }
 
-  // Each run of flagged lanes has a first and a last.
-  var lasts = flagged & ~(flagged >> 1)
+  // Each run of flagged lanes lasts until the next that's clear.
   for first in block.lanes_in(flagged & ~(flagged <<% 1)) {
-    last = masks.first_set_bit(lasts)
-    if not (first <= last < block.lane_count) { panic("each run has a last lane") }
-    lasts = masks.clear_first_set_bit(lasts)
+    invariant every lane in 0..block.lane_count {
+      has_bit(flagged, lane) or not has_bit(_rest.left, lane)
+    }
+
+    last = block.end_of_run(flagged, first) - 1
     keyhole = Keyhole {
       first_line: samples.line_numbers[first],
       last_line: samples.line_numbers[last],
@@ -144,8 +146,16 @@ simd fn Piece.add_keyholes(edit self, samples: SampleBlock, axes: AxesBlock, fla
 
 // Returns the first of the angles that are furthest from zero.
 inline fn peak(angles: [block.LaneAngle]) -> AxisAngle {
+  require not angles.is_empty()
+  claim angles.any(angle => angle == result) and angles.all(angle => angle.abs() <= result.abs())
+  claim never panics
+
   var lowest: block.LaneAngle = 0, highest: block.LaneAngle = 0
   for index in 0..angles.size {
+    invariant lowest <= 0 <= highest
+      and every done in 0..index { lowest <= angles[done] <= highest }
+    invariant (lowest == 0 or angles.has(lowest)) and (highest == 0 or angles.has(highest))
+
     lowest = min(lowest, angles[index])
     highest = max(highest, angles[index])
   }
@@ -154,7 +164,7 @@ inline fn peak(angles: [block.LaneAngle]) -> AxisAngle {
     return if highest > -lowest { highest } else { lowest }
   }
 
-  angles.first_where(angle => angle.abs() == highest) else panic("the peak is one of the angles")
+  angles.first_where(angle => angle.abs() == highest) else never
 }
 
 fn add_keyhole(edit keyholes: List<Keyhole>, keyhole: Keyhole, is_continued: Bool) {

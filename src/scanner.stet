@@ -234,7 +234,6 @@ inline fn Scanner.read_alike_lines(edit self, text: [u8], first: Count) -> Count
 
   @at = at
   prove every lane in 0..first { @holds(text, lane) }
-  prove every lane in first..count { @holds(text, lane) }
   count
 }
 
