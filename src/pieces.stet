@@ -47,6 +47,17 @@ pub fn fold<S: Owned, R: Copy + Owned, E: Copy>(
 
 pub type PieceSize = Int where 1 <= it <= 1 << 30
 
+// Where the first line begins that isn't before `at`, or else the end of the text.
+spec fn next_line(text: [u8], at: Int) -> Int {
+  if at <= 0 {
+    0
+  } else if at > text.size {
+    text.size
+  } else {
+    min(at + text[at - 1..].find_or_end('\n'), text.size)
+  }
+}
+
 // Reads the lines that begin in the piece at `start`, and returns where they are in the buffer.
 fn read_lines(
   file: io.File,
@@ -59,6 +70,15 @@ fn read_lines(
 
   claim if succeeds { result.0 <= result.1 <= buffer.size }
 
+  // So each piece ends just where the next one starts, as long as the file doesn't change.
+  claim never uses files except [files.read]
+  claim every contents: List<u8> {
+    if succeeds and contents.size == file_size and io.holds(file.name, contents) {
+      buffer[result.0..result.1]
+        == contents[next_line(contents, start)..next_line(contents, start + piece_size)]
+    }
+  }
+
   end = min(start + piece_size, file_size)
 
   // The byte before a line shows that it begins there, and the last line usually ends soon.
@@ -70,6 +90,14 @@ fn read_lines(
 
   loop {
     invariant 0 <= from <= searched <= size <= min(buffer.size, file_size - offset)
+    invariant every contents: List<u8> {
+      if contents.size == file_size and io.holds(file.name, contents) {
+        buffer[..size] == contents[offset..offset + size]
+          and offset + from == next_line(contents, start)
+          and offset + searched >= end - 1
+          and every at in end - 1..offset + searched { contents[at] != '\n' }
+      }
+    }
 
     if buffer[searched..size].find('\n') is some(at) { return (from, searched + at + 1) }
     if offset + size == file_size { return (from, size) }
@@ -83,6 +111,12 @@ fn read_range(file: io.File, offset: Size, from: Size, to: Size, edit buffer: Li
   require from <= to
 
   claim buffer.size >= to
+  claim from > (old buffer).size or buffer[..from] == (old buffer)[..from]
+  claim every contents: List<u8> {
+    if succeeds and from < to and io.holds(file.name, contents) {
+      offset + to <= contents.size and buffer[from..to] == contents[offset + from..offset + to]
+    }
+  }
 
   buffer.grow_to(to, 0)
 
@@ -114,11 +148,23 @@ type Stream {
   unfinished_line: List<u8> = [],
   size_so_far: Size = 0,
   has_ended: Bool = false,
+  received: ProofOnly<List<u8>> = proof_only([]),  // during the last call of `next`
 }
 
 // The first pieces are whatever has arrived, so that a line that's typed wrongly is refused at
 // once.
 fn Stream.next(edit self) -> List<u8>? {
+  // No byte is lost or moved, and no line is cut or left behind.
+  claim if succeeds {
+    (result else []) + @unfinished_line == old @unfinished_line + @received
+      and if @has_ended {
+        @unfinished_line.is_empty()
+      } else {
+        result is some(lines) and lines.last() == '\n'
+      }
+  }
+
+  @received = proof_only([])
   least_size = min(@size_so_far / 16, @piece_size / 2)
   var lines = @unfinished_line.take(), whole_size = 0
   lines.reserve(2 * least_size)
@@ -126,6 +172,7 @@ fn Stream.next(edit self) -> List<u8>? {
     if @input.next() is some(chunk) {
       if chunk.find_last('\n') is some(at) { whole_size = lines.size + at + 1 }
       lines.extend(chunk)
+      @received = proof_only(@received + chunk)
     } else {
       @has_ended = true
     }
