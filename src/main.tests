@@ -118,3 +118,17 @@ test "any track is printed as the plain model prints it" (seed: u64, unit: Unit)
     }
   })
 }
+
+test "whichever read or write fails, the exit code says whether the rows are all there"
+    with scenarios {
+  with_tool(() => {
+    whole = run_command("convert pass").stdout
+    printed = simulate(only: [:error], () => run_command("convert pass"))
+    match printed.exit_code {
+      1 => expect printed.stdout == whole
+      2 => expect printed.stdout.is_empty() and printed.stderr.starts_with("xymount: \"pass\": ")
+      else => expect printed.exit_code == 3
+        and printed.stderr.starts_with("xymount: the output is incomplete")
+    }
+  })
+}

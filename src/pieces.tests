@@ -1,5 +1,6 @@
 import system { FakeDisk }
-import server/scenarios { CommandResult, run_command }
+import tasks
+import server/scenarios { CommandResult, run_command, start_command }
 
 // Prints each piece of a file or of standard input, and then a bar. It fails at a piece with a '!'.
 fn show_pieces() -> u8 {
@@ -19,7 +20,7 @@ fn show_pieces() -> u8 {
     return 1
   }
 
-  Stdout.write(shown)
+  io.write_stdout(shown) catch _ { return 3 }
   0
 }
 
@@ -44,6 +45,41 @@ test "the pieces are whole lines, which add up to the text" (parts: List<Part>, 
       expect shown.exit_code == 0
       expect shown.stdout.replace("|", "") == text.trim_prefix("\u{feff}")
       expect not shown.stdout.trim_suffix("|").replace("\n|", "").has('|')
+    }
+  })
+}
+
+test "so are those of a pipe, however its bytes arrive" (
+  parts: List<Part>,
+  size: SmallSize,
+  burst: SmallSize,
+) with scenarios {
+  text = parts.first_items(30).map(part_text).join("")
+  scenarios.run(show_pieces, autostart: false, () => {
+    process = start_command("{size}")
+    for bytes in text.bytes.chunks(burst) {
+      process.type_bytes(bytes)
+      _ = tasks.sleep(1ms)
+    }
+
+    process.close_input()
+    expect process.wait_for_exit(1m) == 0
+    expect process.stdout().replace("|", "") == text.trim_prefix("\u{feff}")
+    expect not process.stdout().trim_suffix("|").replace("\n|", "").has('|')
+  })
+}
+
+test "whichever read fails or core runs first, it's the whole file in order or nothing"
+    with scenarios {
+  text = List.filled_by(8, index => "{index}\n").join("")
+  scenarios.run(show_pieces, autostart: false, files: [("track", text)], () => {
+    shown = simulate(only: [:error], () => run_command("3 track"))
+    whole = "0\n1\n|2\n|3\n4\n|5\n|6\n7\n|"
+    match shown.exit_code {
+      0 => expect shown.stdout == whole
+      1 => expect shown.stdout.is_empty()
+      else =>
+        expect shown.exit_code == 3 and whole.starts_with(shown.stdout) and shown.stdout != whole
     }
   })
 }

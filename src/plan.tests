@@ -99,3 +99,10 @@ test "a disagreement is reported by its line in the whole track" {
 
   expect plan.append(piece) fails LineDisagreement { line_number: 5, .. }
 }
+
+test "a track that loses or gains its times is refused, though each piece is consistent" {
+  (earlier, later) = each(("t 1 2\n", "1 2\n"), ("1 2\n", "t 1 2\n"))
+  mount = Mount { lower_axis: :north_south, x_limit: 0, y_limit: 0 }
+  expect printed_in_pieces("{earlier}{earlier}\n{later}", :microradians, mount, each(1, 2, 3, 4))
+    == Printed { rows: "", messages: "line 4: either every sample has a time, or none has" }
+}
