@@ -73,6 +73,10 @@ fn main() -> u8 {
       }
   }
 
+  claim after cli.read<Command>(_, _, _, _, _) returned asked {
+    asked is not :convert(_) or convert called
+  }
+
   command = cli.read<Command>("xymount") catch e { return cli.report(e) }
   outcome = run(command) catch failure {
     return io.report(failure.outcome.exit_code, "xymount: {system.unquoted_line(failure.message)}")
@@ -171,7 +175,7 @@ fn print_rows(plan: Plan) -> Printer {
   )
 }
 
-// A proof can't follow output from several cores, so this keeps it in order for them.
+// A proof can't follow standard output across cores, so this notes each write for it.
 type Printer { printed: ProofOnly<List<u8>> = proof_only([]) }
 
 fn Printer.print(edit self, bytes: [u8]) {

@@ -65,8 +65,7 @@ fn Piece.add(edit self, text: [u8], samples: SampleBlock) {
   proved require @rows.count % block.lane_count == 0
   claim @mount == old @mount
 
-  // Its angles are the kernel's answers for the samples. The type's claim says that they're
-  // checked.
+  // The new rows' angles are the kernel's answers for their samples.
   claim if succeeds {
     @rows.list
       == old @rows.list
@@ -187,6 +186,7 @@ pub type Plan {
   keyholes: List<Keyhole> = [],
   is_in_keyhole: Bool = false,
 }
+  // Every row is accurate, and the count that sets the exit code is of these same rows.
   claim every row in @all_rows() { row.is_right(@mount.lower_axis) }
   claim @flagged_count == count_flagged(@all_rows(), @mount)
 
