@@ -19,6 +19,7 @@
 - Consecutive flagged samples share one warning.
 - An elevation below the horizon or past the zenith refuses the whole track. So does a track with no samples, or one in which only some samples have a time.
 - The first bad line is the one that's reported. In a long track from a pipe, that can wait until another 128 KB has arrived, or the pipe has closed.
+- Exit code 3 is about the rows. If only the warnings and the summary can't be written, the code is still 0 or 1.
 - A time has to be printable text. Times needn't be in order.
 - Degrees are read as 64-bit floats and rounded to the nearest microradian, before their range is checked. Rule 1 is about those rounded angles.
 - At azimuth 0 on the horizon, a north-south mount points along its lower axis, where any X would do. X is then 0. Everywhere else on the horizon it's ±90°.

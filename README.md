@@ -45,12 +45,27 @@ On four cores, `convert` gets through 15 million lines in under 0.2 s, or about 
 The kernel uses no floats or heap. `plain_convert` in src/kernel.stet defines its answers, with 7 KB of tables, 128-bit products and two divisions. Its sines are in src/circle.stet and its arctangents in src/polar.stet. Two faster estimates leave it only the samples that could round either way, which is about one in 20. src/estimate.stet takes one sample, with 66 KB more of tables, and src/block_kernel.stet takes a block.
 
 ## How far it's checked
-**Proved,** for every 64-bit azimuth, every elevation and both kinds of mount:
-- No product or sum in the kernel overflows, whether for one sample or a block. (An azimuth's whole turns are dropped by wrapping, on purpose.)
+**Proved of the kernel,** for every 64-bit azimuth, every elevation and both kinds of mount:
+- No product or sum overflows, whether for one sample or a block. (An azimuth's whole turns are dropped by wrapping, on purpose.)
 - The zenith converts to zero on both axes.
-- The flag that's worked out for two angles names exactly the axes that are past their limits, so `ok` means within both. Printing it on the right row is only tested.
-- A block's angles are only kept for printing if they're the kernel's answers for its samples, and after they've passed the check below. Packing and unpacking them is only tested.
+- Each estimate leads to exactly the plain conversion's answer wherever it has the right sign and is inside its margin. Only tests show that it always does.
 
-**Checked on every sample, as it runs:** both angles are within 1 µrad of the reference. That bound isn't proved. The tests hold it to 0.53 µrad, of which rounding is 0.5, over the whole sky, deep in the keyholes and at the hardest azimuths. The check uses the reference's block version, and then the plain one wherever the error could be the largest.
+**Proved of `convert`,** for any track:
+- A printed row has its own sample's time and angles, exactly as they were before they were packed. Its flag names exactly the axes whose printed angles are past their limits.
+- The exit code is 0 only if every row was printed and is within both limits, and 1 only if every row was printed and one isn't. With 2 or 4, no row is printed. Making the rows' text never panics.
+- A file or a pipe is cut into pieces of whole lines, with no byte lost, provided that the file doesn't change. Unless a piece is refused, each of its lines that isn't blank or a comment gets one row, in order, and there's no other row. A refused piece refuses the track, and the others' rows are joined and printed in the order that they're given. The loops in `pieces.fold`, which ask for each piece and pass it on, are only tested.
+- A line that's read the fast way has the columns that the plain parser would find, and in microradians the same angles. In degrees its angles come from its own digits, but that they round as the plain parser's do is only tested.
 
-**Only tested:** that the two estimates lead to exactly the plain conversion's answers, both versions of the reference and the comparison with them, reading tracks and options, the text of rows and warnings, exit codes, and timing. src/model.tests has a plain version of `convert` that the tests compare it with.
+These proofs don't say that a good track is accepted, or that the limits are the ones on the command line. Tests do. They take for granted that work on several cores has a plain loop's result, and that memory doesn't run out.
+
+**Checked on every sample, as it runs:** both angles are within 1 µrad of the reference. That the kernel always meets this bound isn't proved, but it's proved that no row is printed that doesn't. Each row is within 1 µrad of the plain reference, or within 0.999 of its block version, and a NaN passes neither. That the two versions are within 0.001 of each other is only tested.
+
+A few assumptions are checked by explicit panics, all before the first row: that a track is under 2^56 bytes, that each time lies inside the text, that every piece is for the same mount, and that the reference can count an azimuth's quarter turns.
+
+**Only tested:**
+- The kernel's accuracy, the estimates' margins and the block reference. test/sweep.stet tries every elevation and every azimuth within 480° of zero, though not every pair. It holds the error to 0.53 µrad, of which rounding is 0.5. Other tests go deep into the keyholes, and to the hardest azimuths.
+- The plain reference, against exact arithmetic and, for both mounts, against awk's floats.
+- Turning a word into an angle. test/degrees.stet compares the fast way with the plain one on both sides of every half microradian in a turn.
+- Which lines and options are refused, the warnings, the line numbers and the summary, and `bench`. src/model.tests has a plain version of `convert` that the tests compare it with.
+
+The longer proofs are in src/proofs/. `stet prove --list-claims` lists every claim.
