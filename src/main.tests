@@ -1,4 +1,5 @@
 // These tests run the real main on a simulated machine.
+import sim
 import server/scenarios { CommandResult, run_command, start_command }
 import ./model
 
@@ -130,5 +131,20 @@ test "whichever read or write fails, the exit code says whether the rows are all
       else => expect printed.exit_code == 3
         and printed.stderr.starts_with("xymount: the output is incomplete")
     }
+  })
+}
+
+test "a track that's planned again while it's read isn't cut to its old size" with scenarios {
+  with_tool(() => {
+    scenarios.write_file("track", "0 1000000\n")
+    (printed, _) = sim.pause_at_file_operation(
+      each(1..=8),
+      1m,
+      () => run_command("convert track"),
+      _ => scenarios.write_file("track", "100 1200000\n"),
+    )
+
+    expect printed.stdout is "0 570796 ok\n" | "39 370796 ok\n"
+      or printed == refusal("\"track\": it has changed since it was read")
   })
 }
