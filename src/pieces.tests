@@ -1,3 +1,4 @@
+import sim
 import system { FakeDisk }
 import tasks
 import server/scenarios { CommandResult, run_command, start_command }
@@ -108,4 +109,52 @@ test "a file that has become shorter is refused"
   io.save("track", "1 2\n3 4\n")
   var buffer = List<u8>()
   expect read_lines(io.open("track"), 9, 4, 4, edit buffer) fails io.Error { reason: :busy, .. }
+}
+
+type LineSize = Int where 0 <= it <= 6
+type TinySize = Int where 1 <= it <= 20
+type Change = rewritten | replaced(List<LineSize>) | added_to(List<LineSize>) | cut_short
+
+fn lines_of(letter: Str, sizes: [LineSize]) -> Text {
+  sizes.first_items(4).map(size => "{letter.repeat(size)}\n").join("")
+}
+
+// Returns the text that was read, or none if it was refused, for a change before each of the file
+// operations in turn. Answers that repeat are left out.
+fn readings(before: Str, after: Str, piece_size: Int) -> List<Text?> {
+  var found = List<Text?>(), operation = 1
+  loop {
+    scenarios.write_file("track", before)
+    (shown, change) = sim.pause_at_file_operation(
+      operation,
+      1m,
+      () => run_command("{piece_size} track"),
+      _ => scenarios.write_file("track", after),
+    )
+
+    found.push(if shown.exit_code == 0 { shown.stdout.replace("|", "") } else { none })
+    if change is none { break }
+    operation += 1
+  }
+
+  found.dedup()
+  found
+}
+
+test "a file that changes in any way is refused, unless that's before or after all of its reading" (
+  sizes: List<LineSize>,
+  change: Change,
+  piece_size: TinySize,
+) with scenarios {
+  before = "{lines_of("a", sizes)}a"
+  after = match change {
+    :rewritten => before.replace("a", "b")
+    :replaced(others) => lines_of("b", others)
+    :added_to(more) => "{before}a{lines_of("a", more)}"
+    :cut_short => before.first_bytes(before.size / 2)
+  }
+
+  scenarios.run(show_pieces, autostart: false, () => {
+    expect readings(before, after, piece_size) == [some(copy after), none, some(copy before)]
+  })
 }
