@@ -7,8 +7,9 @@ import ./counts
 const usual_piece_size = 256 * 1024
 
 // Runs `work` on each piece, and passes the results to `add` in order. With no path, it reads
-// standard input.
-pub fn fold<S: Owned, R: Copy + Owned, E: Copy>(
+// standard input. It fails if a file changes meanwhile, since its pieces might then not fit
+// together.
+pub fn fold<S: Copy + Owned, R: Copy + Owned, E: Copy>(
   path: Path?,
   take initial: S,
   work: concurrent fn([u8]) -> R,
@@ -17,10 +18,23 @@ pub fn fold<S: Owned, R: Copy + Owned, E: Copy>(
 ) -> S {
   opened = if path is some(name) { io.open(name) } else { io.open_stdin() }
   file = take opened else return fold_stream(io.stdin(), initial, work, add, piece_size)
-  stat = file.stat()
-  file_size = Size.of(stat.size) else fail file.error(:too_large)
-  if stat.kind != :file or file_size <= piece_size {
+  if file.stat().kind != :file {
     return fold_stream(file.into_reader(), initial, work, add, piece_size)
+  }
+
+  file.fail_if_changed(() => fold_file(file, initial, work, add, piece_size))
+}
+
+fn fold_file<S: Owned, R: Copy + Owned, E: Copy>(
+  file: io.File,
+  take initial: S,
+  work: concurrent fn([u8]) -> R,
+  add: concurrent fn(edit S, take R) fails E,
+  piece_size: PieceSize,
+) -> S {
+  file_size = file.size()
+  if file_size <= piece_size {
+    return fold_stream(file.reader(), initial, work, add, piece_size)
   }
 
   // Each core reads its own pieces, up to the size that the file has now. It takes several at a
