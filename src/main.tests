@@ -148,3 +148,10 @@ test "a track that's planned again while it's read isn't cut to its old size" wi
       or printed == refusal("\"track\": it has changed since it was read")
   })
 }
+
+test "a comment doesn't swallow the samples after a carriage return" with scenarios {
+  with_tool(() => {
+    expect run_command("convert", input: "0 1000000 # rising\r0 50000\r0 40000\r")
+      == refusal("line 1: a line ends in a carriage return with no line feed")
+  })
+}
