@@ -155,3 +155,40 @@ test "a comment doesn't swallow the samples after a carriage return" with scenar
       == refusal("line 1: a line ends in a carriage return with no line feed")
   })
 }
+
+table Line   | text: Str {
+  blank      | ""
+  comment    | "# 0 50000"
+  clear      | "0 1000000"
+  commented  | "0 1200000 # rising"
+  in_keyhole | " 0 50000"
+}
+
+table Ending | text: Str {
+  lf         | "\n"
+  cr_lf      | "\r\n"
+  cr_cr_lf   | "\r\r\n"
+  cr         | "\r"
+}
+
+test "however its lines end, each sample gets its row or the track is refused" (
+  lines: List<(Line, Ending)>,
+) with scenarios {
+  all_lines = [(Line.clear, Ending.lf)] + lines
+  rows = all_lines.map(((line, _)) => match line {
+    :blank | :comment => ""
+    :clear => "0 570796 ok\n"
+    :commented => "0 370796 ok\n"
+    :in_keyhole => "0 1520796 keyhole-y\n"
+  })
+
+  text = all_lines.map(((line, ending)) => "{line.text}{ending.text}").join("")
+  with_tool(() => {
+    printed = run_command("convert", input: text)
+    if printed.exit_code == 2 {
+      expect printed.stdout.is_empty() and lines.any(((_, ending)) => ending is :cr)
+    } else {
+      expect printed.stdout == rows.join("")
+    }
+  })
+}
