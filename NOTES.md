@@ -18,6 +18,7 @@
 - Only the samples are judged, and not the path or the axes' speed between them.
 - Consecutive flagged samples share one warning.
 - An elevation below the horizon or past the zenith refuses the whole track. So does a track with no samples, or one in which only some samples have a time.
+- A line ends in LF or CR LF. Any other carriage return is a blank, so a track whose lines end in CR alone is refused, even where a comment would hide them.
 - A file is refused if its size or its modification time changes while it's read. One that's replaced by a rename is read as it was. Standard input that's already partly read counts as a pipe, so a change to it isn't noticed.
 - The first bad line is the one that's reported. In a long track from a pipe, that can wait until another 128 KB has arrived, or the pipe has closed.
 - Exit code 3 is about the rows. If only the warnings and the summary can't be written, the code is still 0 or 1.

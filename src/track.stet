@@ -8,6 +8,7 @@ pub type Unit = microradians | degrees
 
 pub table Problem  | message: Str {
   not_text         | "the line isn't printable UTF-8 text"
+  bare_return      | "a line ends in a carriage return with no line feed"
   bad_columns      | "expected an azimuth and an elevation, with or without a time before them"
   mixed_columns    | "either every sample has a time, or none has"
   bad_microradians | "an angle isn't a whole number of microradians that fits 64 bits (for degrees, pass --degrees)"
@@ -73,7 +74,10 @@ pub fn Parser.parse(edit self, line: [u8]) -> Sample? {
 
   claim @unit == old @unit and (old @has_times is none or @has_times == old @has_times)
 
-  content = line.cut('#').0.utf8() else fail Problem.not_text
+  (before_comment, comment) = line.cut('#')
+  if hides_a_line(comment else []) { fail Problem.bare_return }
+
+  content = before_comment.utf8() else fail Problem.not_text
   var words = content.words()
   first = try words.next()
   second = words.next() else fail Problem.bad_columns
@@ -88,6 +92,12 @@ pub fn Parser.parse(edit self, line: [u8]) -> Sample? {
   last = third else return Sample { time: none, target: parse_target(first, second, @unit) }
   if first.chars.any(char => char.is_unsafe_to_print()) { fail Problem.not_text }
   Sample { time: first, target: parse_target(second, last, @unit) }
+}
+
+// A comment runs to the line feed, so it would swallow any sample that follows a carriage return.
+fn hides_a_line(comment: [u8]) -> Bool {
+  rest = comment.cut('\r').1 else return false
+  rest.split('\r').any(line => not line.cut('#').0.trim().is_empty())
 }
 
 pub fn parse_target(azimuth_text: [u8], elevation_text: [u8], unit: Unit) -> Target {

@@ -19,6 +19,14 @@ test "blank lines and comments hold no sample" {
   expect parsed(each("", " \t", "# 1 2", "  # note")) is none
 }
 
+test "a carriage return is only a blank, unless it would hide a sample in a comment" {
+  // `paste` makes these of two files whose lines end in CR LF.
+  expect parsed("# azimuth\r\t# elevation\r") is none
+  expect parsed("1\r\t2 # rising\r") == untimed(1, 2)
+
+  expect parsed(each("# pass\r1 2", "# pass\r# rising\r\r1 2 # low\r")) fails :bare_return
+}
+
 test "degrees are rounded to the nearest microradian" {
   expect parsed("180 90", :degrees) == untimed(3_141_593, right_angle)
   expect parsed("0.00003 45.0", :degrees) == untimed(1, 785_398)
