@@ -5,6 +5,9 @@
 - **Is "nears a keyhole" a margin before the limit?** We read it as one condition with "would pass its mechanical limit". An operator who wants earlier warning sets smaller limits.
 - **Should a flagged angle be held at the limit?** It isn't. The output is the angle that the track asks for, so that the operator sees how far past the limit it goes.
 - **Which way does the lower axis lie?** Both usual mounts are offered, and north-south is the default.
+- **Should a last line with no line feed be refused?** It's accepted, as in a file written by hand. But a planner that dies partway leaves one too: `10 45` cut to `10 4` gives a row that's 41° off, marked ok. Refusing it would catch most such tracks, and only an end marker would catch them all.
+- **Should a limit over 90° be refused?** It's accepted, and then that axis is never flagged. So `--degrees --y-limit 1483530`, a limit in the wrong unit, passes a track that goes through a keyhole.
+- **Should the 1 µrad bound hold for degrees as they're written?** It holds once they're rounded to microradians. README.md shows what that does to X near a keyhole. Closing the gap would take finer input to the kernel.
 
 ## Rules that must always hold
 1. Each axis angle is within 1 microradian of the floating reference, even deep in a keyhole.

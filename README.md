@@ -16,7 +16,9 @@ That prints a row of `[TIME] X Y FLAG` for each sample, and then warnings and a 
     5 samples, 2 flagged, largest error 0.478 µrad
 
 ## Converting
-Each line of a track is `[TIME] AZIMUTH ELEVATION`, separated by spaces or tabs, and `#` starts a comment. TIME is any one word, and is copied to the row. Azimuth runs from north through east, and may be negative or many turns. Elevation runs from 0 to the zenith, 1570796 µrad. With no file, the track is read from standard input.
+Each line of a track is `[TIME] AZIMUTH ELEVATION`, separated by spaces or tabs, and `#` starts a comment. TIME is any one word, and is copied to the row. Azimuth runs from north through east, and may be negative or many turns. Elevation runs from 0 to the zenith, 1570796 µrad. With no file, the track is read from standard input. Check that its planner finished, since a track that's cut short, even inside its last number, can look like a whole one.
+
+Degrees are first rounded to whole µrad, and the 1 µrad bound is for those rounded angles. Near a keyhole X magnifies that rounding, though the beam hardly moves. Due south, where X should be 0, it's -4 µrad at 5° up and -1979 at 0.01°.
 
 | Option | Meaning |
 |-|-|
@@ -53,10 +55,10 @@ The kernel uses no floats or heap. `plain_convert` in src/kernel.stet defines it
 **Proved of `convert`,** for any track:
 - A printed row has its own sample's time and angles, exactly as they were before they were packed. Its flag names exactly the axes whose printed angles are past their limits.
 - The exit code is 0 only if every row was printed and is within both limits, and 1 only if every row was printed and one isn't. With 2 or 4, no row is printed. Making the rows' text never panics.
-- A file or a pipe is cut into pieces of whole lines, with no byte lost, provided that the file doesn't change. Unless a piece is refused, each of its lines that isn't blank or a comment gets one row, in order, and there's no other row. A refused piece refuses the track, and the others' rows are joined and printed in the order that they're given. The loops in `pieces.fold`, which ask for each piece and pass it on, are only tested.
+- A file or a pipe is cut into pieces of whole lines, with no byte lost, provided that the file doesn't change. (Refusing one that does is only tested.) Unless a piece is refused, each of its lines that isn't blank or a comment gets one row, in order, and there's no other row. A refused piece refuses the track, and the others' rows are joined and printed in the order that they're given.
 - A line that's read the fast way has the columns that the plain parser would find, and in microradians the same angles. In degrees its angles come from its own digits, but that they round as the plain parser's do is only tested.
 
-These proofs don't say that a good track is accepted, or that the limits are the ones on the command line. Tests do. They take for granted that work on several cores has a plain loop's result, and that memory doesn't run out.
+These proofs are about each step. Only tests show that every piece is passed whole from one step to the next (in `pieces.fold` and `read_plan`), that a good track is accepted, and that the unit, the lower axis and the limits are the ones on the command line. The proofs take for granted that work on several cores has a plain loop's result, and that memory doesn't run out.
 
 **Checked on every sample, as it runs:** both angles are within 1 µrad of the reference. That the kernel always meets this bound isn't proved, but it's proved that no row is printed that doesn't. Each row is within 1 µrad of the plain reference, or within 0.999 of its block version, and a NaN passes neither. That the two versions are within 0.001 of each other is only tested.
 
