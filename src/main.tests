@@ -192,3 +192,24 @@ test "however its lines end, each sample gets its row or the track is refused" (
     }
   })
 }
+
+fn cut_short_at(line_number: Int) -> CommandResult {
+  refusal("line {line_number}: the last line has no line feed, so the track may be cut short")
+}
+
+test "a track that stops in the middle of a line is refused" with scenarios {
+  with_tool(() => {
+    expect run_command("convert --degrees", input: "12:00:00 10 44\n12:00:01 10 4")
+      == cut_short_at(2)
+
+    scenarios.write_file("pass.txt", "12:00:00 10 44\n12:00:01 10 45\n# second pa")
+    expect run_command("bench --degrees pass.txt") == cut_short_at(3)
+  })
+}
+
+test "a bad line before the cut is still the one that's reported" with scenarios {
+  with_tool(() => {
+    expect run_command("convert --degrees", input: "10 -1\n10 4")
+      == refusal("line 1: the elevation is below the horizon")
+  })
+}
