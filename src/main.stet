@@ -204,6 +204,8 @@ fn time_conversions(options: Bench) -> Outcome {
 data Targets { tally: Tally = Tally(), blocks: List<TargetBlock> = [] }
 
 fn Targets.scan(text: [u8], unit: Unit) -> Targets {
+  claim result.tally.bad_line is not none or track.is_whole_lines(text)
+
   var scanner = Scanner(unit), blocks = List<TargetBlock>()
   while scanner.advance(text) { blocks.push(scanner.samples.targets) }
   Targets { tally: scanner.tally, blocks }

@@ -213,3 +213,22 @@ test "a bad line before the cut is still the one that's reported" with scenarios
       == refusal("line 1: the elevation is below the horizon")
   })
 }
+
+test "wherever a line is cut, either command refuses the track by that line's number" (
+  earlier: List<Line>,
+  last: Line,
+  has_returns: Bool,
+) with scenarios {
+  ending = if has_returns { "\r" } else { "" }
+  whole_lines = earlier.map(line => "{line.text}{ending}\n").join("")
+  last_line = "{last.text}{ending}"
+  with_tool(() => {
+    for size in 1..=last_line.size {
+      text = "{whole_lines}{last_line.first_bytes(size)}"
+      scenarios.write_file("track", text)
+      for command in ["convert track", "convert -", "bench track", "bench -"] {
+        expect run_command(command, input: text) == cut_short_at(earlier.size + 1)
+      }
+    }
+  })
+}

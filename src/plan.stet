@@ -7,7 +7,7 @@ import ./kernel { AxisAngle }
 import ./mount { Mount }
 import ./rows { Row, Rows, block_rows }
 import ./scanner { SampleBlock, Scanner, Tally }
-import ./track { Unit, samples_in }
+import ./track { Unit, is_whole_lines, samples_in }
 
 // Consecutive flagged samples. Each peak is the angle that's furthest from zero on that axis.
 data Keyhole { first_line: Size, last_line: Size, x_peak: AxisAngle, y_peak: AxisAngle }
@@ -45,6 +45,9 @@ pub fn Piece.convert(text: [u8], unit: Unit, mount: Mount) -> Piece {
   claim result.is_refused()
     or (result.rows.list.size == samples.size
       and every index, row in result.rows.list { row.is_from(samples[index], unit) })
+
+  // A track that stops in the middle of a line never gives a row.
+  claim result.is_refused() or is_whole_lines(text)
 
   var piece = Piece { mount }, scanner = Scanner(unit)
   while scanner.advance(text) {

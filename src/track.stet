@@ -28,9 +28,11 @@ pub spec fn samples_in(text: [u8]) -> [Columns] {
   text.parts('\n').map(line => columns_of(line)).filter(columns => not columns.words.is_empty())
 }
 
+pub spec fn is_whole_lines(text: [u8]) -> Bool { text.is_empty() or text.last() == '\n' }
+
 // So a track can be read in pieces of whole lines.
 pub proof fn samples_of_pieces_add_up(first: [u8], rest: [u8]) {
-  require first.is_empty() or first.last() == '\n'
+  require is_whole_lines(first)
   claim samples_in(first + rest) == samples_in(first) + samples_in(rest)
 
   if not first.is_empty() {
