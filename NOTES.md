@@ -5,7 +5,6 @@
 - **Is "nears a keyhole" a margin before the limit?** We read it as one condition with "would pass its mechanical limit". An operator who wants earlier warning sets smaller limits.
 - **Should a flagged angle be held at the limit?** It isn't. The output is the angle that the track asks for, so that the operator sees how far past the limit it goes.
 - **Which way does the lower axis lie?** Both usual mounts are offered, and north-south is the default.
-- **Should a last line with no line feed be refused?** It's accepted, as in a file written by hand. But a planner that dies partway leaves one too: `10 45` cut to `10 4` gives a row that's 41° off, marked ok. Refusing it would catch most such tracks, and only an end marker would catch them all.
 - **Should a limit over 90° be refused?** It's accepted, and then that axis is never flagged. So `--degrees --y-limit 1483530`, a limit in the wrong unit, passes a track that goes through a keyhole.
 - **Should the 1 µrad bound hold for degrees as they're written?** It holds once they're rounded to microradians. README.md shows what that does to X near a keyhole. Closing the gap would take finer input to the kernel.
 
@@ -15,6 +14,7 @@
 3. No angle is past its axis's limit unless that sample is flagged as a keyhole, and no other sample is flagged.
 4. Nothing overflows, for any azimuth and any elevation from the horizon to the zenith.
 5. I get every sample of my track, in order, or else none of it and the reason.
+6. A track that stops in the middle of a line never gives a row.
 
 ## Other rules
 - An angle that equals its limit isn't flagged. The limit is compared with the rounded angle that's printed.
@@ -22,6 +22,7 @@
 - Consecutive flagged samples share one warning.
 - An elevation below the horizon or past the zenith refuses the whole track. So does a track with no samples, or one in which only some samples have a time.
 - A line ends in LF or CR LF. Any other carriage return is a blank, so a track whose lines end in CR alone is refused, even where a comment would hide them.
+- A last line with no line feed is reported as cut short, whatever else is wrong with it. So is a track that's only a byte-order mark. A file that changed while it was read is reported as changed instead.
 - A file is refused if its size or its modification time changes while it's read. One that's replaced by a rename is read as it was. Standard input that's already partly read counts as a pipe, so a change to it isn't noticed.
 - The first bad line is the one that's reported. In a long track from a pipe, that can wait until another 128 KB has arrived, or the pipe has closed.
 - Exit code 3 is about the rows. If only the warnings and the summary can't be written, the code is still 0 or 1.

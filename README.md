@@ -16,7 +16,9 @@ That prints a row of `[TIME] X Y FLAG` for each sample, and then warnings and a 
     5 samples, 2 flagged, largest error 0.478 µrad
 
 ## Converting
-Each line of a track is `[TIME] AZIMUTH ELEVATION`, separated by spaces or tabs, and `#` starts a comment. TIME is any one word, and is copied to the row. Azimuth runs from north through east, and may be negative or many turns. Elevation runs from 0 to the zenith, 1570796 µrad. With no file, the track is read from standard input. Check that its planner finished, since a track that's cut short, even inside its last number, can look like a whole one.
+Each line of a track is `[TIME] AZIMUTH ELEVATION`, separated by spaces or tabs, and `#` starts a comment. TIME is any one word, and is copied to the row. Azimuth runs from north through east, and may be negative or many turns. Elevation runs from 0 to the zenith, 1570796 µrad. With no file, the track is read from standard input.
+
+Every line has to end in a line feed, even a last one that's a comment or only blanks. Otherwise the track may be cut short, and it's refused. A track that's cut exactly at the end of a line still looks whole, so check that its planner finished.
 
 Degrees are first rounded to whole µrad, and the 1 µrad bound is for those rounded angles. Near a keyhole X magnifies that rounding, though the beam hardly moves. Due south, where X should be 0, it's -4 µrad at 5° up and -1979 at 0.01°.
 
@@ -56,6 +58,7 @@ The kernel uses no floats or heap. `plain_convert` in src/kernel.stet defines it
 - A printed row has its own sample's time and angles, exactly as they were before they were packed. Its flag names exactly the axes whose printed angles are past their limits.
 - The exit code is 0 only if every row was printed and is within both limits, and 1 only if every row was printed and one isn't. With 2 or 4, no row is printed. Making the rows' text never panics.
 - A file or a pipe is cut into pieces of whole lines, with no byte lost, provided that the file doesn't change. (Refusing one that does is only tested.) Unless a piece is refused, each of its lines that isn't blank or a comment gets one row, in order, and there's no other row. A refused piece refuses the track, and the others' rows are joined and printed in the order that they're given.
+- A piece that stops in the middle of a line is refused. That holds for `bench` too.
 - A line that's read the fast way has the columns that the plain parser would find, and in microradians the same angles. In degrees its angles come from its own digits, but that they round as the plain parser's do is only tested.
 
 These proofs are about each step. Only tests show that every piece is passed whole from one step to the next (in `pieces.fold` and `read_plan`), that a good track is accepted, and that the unit, the lower axis and the limits are the ones on the command line. The proofs take for granted that work on several cores has a plain loop's result, and that memory doesn't run out.

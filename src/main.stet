@@ -131,7 +131,7 @@ fn convert(options: Convert) -> Outcome {
 }
 
 fn read_plan(path: Path?, unit: Unit, mount: Mount) -> Plan {
-  claim if succeeds { result.mount == mount }
+  claim if succeeds { result.mount == mount and result.tally.bad_line is none }
 
   plan = pieces.fold(
     path,
@@ -149,7 +149,7 @@ fn read_plan(path: Path?, unit: Unit, mount: Mount) -> Plan {
     }
   }
 
-  refuse_if_empty(plan.tally)
+  refuse_if_unfinished(plan.tally)
   plan
 }
 
@@ -229,7 +229,7 @@ fn read_targets(path: Path?, unit: Unit) -> List<TargetBlock> {
     }
   }
 
-  refuse_if_empty(targets.tally)
+  refuse_if_unfinished(targets.tally)
   targets.blocks
 }
 
@@ -247,8 +247,9 @@ fn refusal_of(bad_line: BadLine) -> Failure {
   bad_input("line {bad_line.line_number}: {bad_line.problem.message}")
 }
 
-// A planner that died leaves an empty pipe, which mustn't pass for a track with no keyholes.
-fn refuse_if_empty(tally: Tally) {
+// A planner that died leaves half a line or an empty pipe, which mustn't pass for a whole track.
+fn refuse_if_unfinished(tally: Tally) {
+  if tally.bad_line is some(bad_line) { fail refusal_of(bad_line) }
   if tally.sample_count == 0 { fail bad_input("the track has no samples") }
 }
 

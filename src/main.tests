@@ -10,6 +10,7 @@ const pass = """
 
   12:05:00 2000000 1570796
   12:09:00 4712389 50000
+
   """
 
 fn with_tool(scene: fn()) {
@@ -52,13 +53,13 @@ test "a clear track on standard input exits with 0" with scenarios {
 
 test "each option reaches the mount" with scenarios {
   with_tool(() => {
-    expect run_command("convert --lower-axis east-west", input: "0 1000000").stdout
+    expect run_command("convert --lower-axis east-west", input: "0 1000000\n").stdout
       == "-570796 0 ok\n"
-    expect run_command("convert --x-limit 0 --y-limit 570796", input: "0 1000000").stdout
+    expect run_command("convert --x-limit 0 --y-limit 570796", input: "0 1000000\n").stdout
       == "0 570796 ok\n"
-    expect run_command("convert --y-limit 570795", input: "0 1000000").stdout
+    expect run_command("convert --y-limit 570795", input: "0 1000000\n").stdout
       == "0 570796 keyhole-y\n"
-    expect run_command("convert --degrees --x-limit 59.9", input: "90 30\n0 30\n77 90").stdout
+    expect run_command("convert --degrees --x-limit 59.9", input: "90 30\n0 30\n77 90\n").stdout
       == "1047197 0 keyhole-x\n0 1047197 ok\n0 0 ok\n"
   })
 }
@@ -97,7 +98,7 @@ test "bench checks the track, and times both conversions" with scenarios {
     expect timed.stdout.starts_with("4 samples, largest error 0.")
     expect timed.stdout.contains("\nfloating ") and timed.stdout.contains("\nfixed ")
     expect timed.stdout.contains("\nblock floating ") and timed.stdout.contains("\nblock fixed ")
-    expect run_command("bench --degrees -", input: "0.5 45").stdout.starts_with("1 sample,")
+    expect run_command("bench --degrees -", input: "0.5 45\n").stdout.starts_with("1 sample,")
     expect run_command("bench -", input: "") == refusal("the track has no samples")
   })
 }
@@ -151,7 +152,7 @@ test "a track that's planned again while it's read isn't cut to its old size" wi
 
 test "a comment doesn't swallow the samples after a carriage return" with scenarios {
   with_tool(() => {
-    expect run_command("convert", input: "0 1000000 # rising\r0 50000\r0 40000\r")
+    expect run_command("convert", input: "0 1000000 # rising\r0 50000\r0 40000\r\n")
       == refusal("line 1: a line ends in a carriage return with no line feed")
   })
 }
@@ -204,6 +205,16 @@ test "a track that stops in the middle of a line is refused" with scenarios {
 
     scenarios.write_file("pass.txt", "12:00:00 10 44\n12:00:01 10 45\n# second pa")
     expect run_command("bench --degrees pass.txt") == cut_short_at(3)
+  })
+}
+
+test "an empty track has no samples, but one that stops after its byte-order mark is cut short"
+    with scenarios {
+  command = each("convert -", "bench -")
+  with_tool(() => {
+    expect run_command(command, input: "") == refusal("the track has no samples")
+    expect run_command(command, input: "\u{feff}\n") == refusal("the track has no samples")
+    expect run_command(command, input: "\u{feff}") == cut_short_at(1)
   })
 }
 

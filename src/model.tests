@@ -14,7 +14,8 @@ data Flagged { line_number: Int, axes: Axes }
 pub fn convert(text: [u8], unit: Unit, mount: Mount) -> Printed {
   var parser = track.Parser(unit), rows = "", sample_count = 0, worst_error = 0.0
   var runs: List<List<Flagged>> = [[]]
-  for index, line in (text.strip_prefix("\u{feff}") else text).lines() {
+  lines = (text.strip_prefix("\u{feff}") else text).split('\n').list()
+  for index, line in lines[..lines.size - 1] {
     parsed = parser.parse(line) catch problem {
       return Printed { rows: "", messages: "line {index + 1}: {problem.message}" }
     }
@@ -35,6 +36,11 @@ pub fn convert(text: [u8], unit: Unit, mount: Mount) -> Printed {
       rows.add("{axes.x} {axes.y} keyhole-{past}\n")
       runs[runs.size - 1].push(Flagged { line_number: index + 1, axes })
     }
+  }
+
+  if not text.is_empty() and text.last() != '\n' {
+    reason = "the last line has no line feed, so the track may be cut short"
+    return Printed { rows: "", messages: "line {lines.size}: {reason}" }
   }
 
   if sample_count == 0 {
@@ -78,7 +84,7 @@ pub fn any_track(seed: u64, unit: Unit) -> List<u8> {
   for _ in 0..1 + rng.below(4) { add_stretch(edit text, edit rng, unit, has_times) }
 
   var bytes = text.into_bytes()
-  if rng.below(4) == 0 { bytes.pop() }
+  if rng.below(12) == 0 { bytes.pop() }
   if rng.below(3) == 0 and not bytes.is_empty() {
     damage = concat(["\n \t\r#.-+e09:/~\u{7f}\u{0}\u{b}\u{c}", [0xff]])
     for _ in 0..1 + rng.below(3) {

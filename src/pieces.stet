@@ -198,7 +198,12 @@ fn Stream.next(edit self) -> List<u8>? {
   lines
 }
 
-// A track may start with a byte-order mark.
+// A track may start with a byte-order mark. One with nothing after it is kept, so that a track
+// that's cut short there doesn't pass for an empty one.
 fn without_mark(lines: [u8], is_first: Bool) -> [u8] {
-  if is_first { lines.strip_prefix("\u{feff}") else lines } else { lines }
+  if is_first and lines.strip_prefix("\u{feff}") is some(rest) and not rest.is_empty() {
+    rest
+  } else {
+    lines
+  }
 }

@@ -36,6 +36,10 @@ table part_text(part: Part) -> Text {
   :long_run  => "b".repeat(300)
 }
 
+fn unmarked(text: Str) -> Str {
+  if text == "\u{feff}" { text } else { text.trim_prefix("\u{feff}") }
+}
+
 type SmallSize = Int where 1 <= it <= 400
 
 test "the pieces are whole lines, which add up to the text" (parts: List<Part>, size: SmallSize)
@@ -44,7 +48,7 @@ test "the pieces are whole lines, which add up to the text" (parts: List<Part>, 
   scenarios.run(show_pieces, autostart: false, files: [("track", text)], () => {
     for shown in [run_command("{size} track"), run_command("{size}", input: text)] {
       expect shown.exit_code == 0
-      expect shown.stdout.replace("|", "") == text.trim_prefix("\u{feff}")
+      expect shown.stdout.replace("|", "") == unmarked(text)
       expect not shown.stdout.trim_suffix("|").replace("\n|", "").has('|')
     }
   })
@@ -65,7 +69,7 @@ test "so are those of a pipe, however its bytes arrive" (
 
     process.close_input()
     expect process.wait_for_exit(1m) == 0
-    expect process.stdout().replace("|", "") == text.trim_prefix("\u{feff}")
+    expect process.stdout().replace("|", "") == unmarked(text)
     expect not process.stdout().trim_suffix("|").replace("\n|", "").has('|')
   })
 }

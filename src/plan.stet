@@ -203,10 +203,14 @@ pub fn Plan.is_clear(self) -> Bool {
   @flagged_count == 0
 }
 
-// Fails if the piece has a bad line, or an angle that disagreed with the reference.
+// Fails if the piece has a bad line, or an angle that disagreed with the reference. But a line
+// that's cut short is left in the tally.
 pub fn Plan.append(edit self, take piece: Piece) {
   claim @mount == old @mount
-  claim if piece.is_refused() { fails }
+  claim if piece.is_refused() or old @tally.bad_line is not none {
+    fails or @tally.bad_line is not none
+  }
+
   claim if succeeds { @all_rows() == (old self).all_rows() + piece.rows.list }
 
   if piece.mount != @mount { panic("all of a track is for one mount") }

@@ -52,15 +52,20 @@ test "of two equal peaks, a warning gives the first" {
   expect plan_for([(west, 9), (east, 9)]).summary().contains("X reaches -1570787 ")
 }
 
+fn refusal(bad: BadLine) -> Printed {
+  Printed { rows: "", messages: "line {bad.line_number}: {bad.problem.message}" }
+}
+
 fn printed_in_pieces(text: [u8], unit: Unit, mount: Mount, lines_per_piece: Size) -> Printed {
   var plan = Plan(mount)
   for lines in (text.strip_prefix("\u{feff}") else text).split_inclusive('\n')
       .chunks(lines_per_piece) {
     plan.append(Piece.convert(concat(lines), unit, mount)) catch BadLine(bad) {
-      return Printed { rows: "", messages: "line {bad.line_number}: {bad.problem.message}" }
+      return refusal(bad)
     }
   }
 
+  if plan.tally.bad_line is some(bad) { return refusal(bad) }
   if plan.tally.sample_count == 0 {
     return Printed { rows: "", messages: "the track has no samples" }
   }

@@ -8,7 +8,7 @@ import ./counts
 import ./decimals { Decimals }
 import ./layout { Layout, window_at, window_size }
 import ./times
-import ./track { Columns, Problem, Unit, columns_of, samples_in }
+import ./track { Columns, Problem, Unit, columns_of, is_whole_lines, samples_in }
 
 // A sample's time is a range of the text, which is empty if it has none.
 pub data SampleBlock {
@@ -40,9 +40,13 @@ pub type Tally {
 
 pub fn Tally.new() -> Tally { Tally {} }
 
-// Adds the lines that come next, or fails with the first of them that's bad.
+// Adds the lines that come next, or fails with the first of them that's bad. A line that's cut
+// short is kept in `bad_line` instead, since a file that grows as it's read seems to end in one,
+// and that only shows once it's all read.
 pub fn Tally.append(edit self, later: Tally) {
-  claim if later.bad_line is not none { fails }
+  claim if later.bad_line is not none or old @bad_line is not none {
+    fails or @bad_line is not none
+  }
 
   if later.first_sample is some(FirstSample { line_number, has_time }) {
     if @first_sample is none {
@@ -53,7 +57,9 @@ pub fn Tally.append(edit self, later: Tally) {
   }
 
   if later.bad_line is some(BadLine { line_number, problem }) {
-    fail BadLine { line_number: counts.add(@line_count, line_number), problem }
+    bad_line = BadLine { line_number: counts.add(@line_count, line_number), problem }
+    if problem is not :cut_short { fail bad_line }
+    @bad_line = bad_line
   }
 
   @line_count = counts.add(@line_count, later.line_count)
@@ -80,22 +86,26 @@ pub fn Scanner.new(unit: Unit) -> Scanner { Scanner { parser: track.Parser(unit)
 
 pub spec fn Scanner.unread(self, text: [u8]) -> [Columns] { samples_from(text, @at) }
 
+pub spec fn Scanner.is_between_lines(self, text: [u8]) -> Bool { starts_line(text, @at) }
+
 // Puts the next samples in `samples`. Returns false at the end, or at a bad line. Each call takes
 // the same text.
 pub fn Scanner.advance(edit self, text: [u8]) -> Bool {
   spec unread = (old self).unread(text)
+  proved require @is_between_lines(text)
   claim @parser.unit == old @parser.unit
 
   // No sample is skipped, repeated or moved, and only the last block is short.
   claim if result {
     count = @samples.targets.count
     0 < count <= unread.size
+      and @is_between_lines(text)
       and @unread(text) == unread[count..]
       and (count == lane_count or @unread(text).is_empty())
       and every lane in 0..count { @samples.has(lane, unread[lane], text, @parser.unit) }
   }
 
-  claim result or unread.is_empty() or @tally.bad_line is not none
+  claim result or (unread.is_empty() and is_whole_lines(text)) or @tally.bad_line is not none
 
   @read_block(text) catch bad_line {
     @tally.bad_line = bad_line
@@ -106,6 +116,7 @@ pub fn Scanner.advance(edit self, text: [u8]) -> Bool {
 }
 
 fn Scanner.read_block(edit self, text: [u8]) {
+  proved require @is_between_lines(text)
   claim @parser.unit == old @parser.unit
   claim if succeeds {
     @pending == (old self).unread(text)
@@ -200,7 +211,7 @@ inline fn Scanner.read_alike_lines(edit self, text: [u8], first: Count) -> Count
   var count = first, at = start
   while count < lane_count and at + window_size <= text.size {
     invariant first <= count <= @pending.size and at == start + (count - first) * shape.size
-    invariant samples_from(text, at) == @pending[count..]
+    invariant starts_line(text, at) and samples_from(text, at) == @pending[count..]
 
     invariant every lane in first..count {
       fits(
@@ -244,8 +255,8 @@ fn Scanner.read_plain_line(edit self, text: [u8], lane: Lane) -> Bool {
   claim if succeeds and result { @is_filled(text, lane + 1) } else { @is_filled(text, lane) }
   claim @pending == old @pending and @parser.unit == old @parser.unit
 
-  line = text[@at..].cut('\n').0
   line_number = counts.add(@tally.line_count, 1)
+  (line, some(_)) = text[@at..].cut('\n') else fail BadLine { line_number, problem: :cut_short }
   parsed = @parser.parse(line) catch problem {
     @note_first_sample(line_number)
     fail BadLine { line_number, problem }
@@ -263,7 +274,7 @@ fn Scanner.read_plain_line(edit self, text: [u8], lane: Lane) -> Bool {
     prove @holds(text, lane)
   }
 
-  @at = min(@at + line.size + 1, text.size)
+  @at += line.size + 1
   @tally.line_count = line_number
   parsed is not none
 }

@@ -9,6 +9,7 @@ pub type Unit = microradians | degrees
 pub table Problem  | message: Str {
   not_text         | "the line isn't printable UTF-8 text"
   bare_return      | "a line ends in a carriage return with no line feed"
+  cut_short        | "the last line has no line feed, so the track may be cut short"
   bad_columns      | "expected an azimuth and an elevation, with or without a time before them"
   mixed_columns    | "either every sample has a time, or none has"
   bad_microradians | "an angle isn't a whole number of microradians that fits 64 bits (for degrees, pass --degrees)"

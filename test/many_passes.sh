@@ -51,3 +51,17 @@ convert damaged > rows
 [ "$(cat code)" = 2 ]
 [ ! -s rows ]
 grep -x 'xymount: line 700001: either every sample has a time, or none has' summary
+
+# A long track that stops in its last number is refused, however it's read.
+is_cut_short() {
+  [ "$(cat code)" = 2 ]
+  [ ! -s rows ]
+  grep -x 'xymount: line 1200000: the last line has no line feed, so the track may be cut short' \
+    summary
+}
+
+head -c "$(($(wc -c < track) - 3))" track > damaged
+convert damaged > rows
+is_cut_short
+cat damaged | convert > rows
+is_cut_short

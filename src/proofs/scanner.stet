@@ -7,12 +7,16 @@ spec fn samples_from(text: [u8], at: Size) -> [Columns] {
   samples_in(text[min(at, text.size)..])
 }
 
+spec fn starts_line(text: [u8], at: Size) -> Bool {
+  at == 0 or (at <= text.size and text[at - 1] == '\n')
+}
+
 spec fn columns_at(text: [u8], at: Int) -> Columns {
   columns_of(text[at.clamp(0, text.size)..].cut('\n').0)
 }
 
 spec fn Scanner.has_reached(self, text: [u8], count: Count) -> Bool {
-  count <= @pending.size and @unread(text) == @pending[count..]
+  @is_between_lines(text) and count <= @pending.size and @unread(text) == @pending[count..]
 }
 
 spec fn Scanner.is_filled(self, text: [u8], count: Count) -> Bool {
@@ -66,7 +70,7 @@ proof fn ordinary_line_comes_next(shape: Layout, text: [u8], at: Size, digits: [
   require at + shape.size <= text.size <= Size.max_items(),
     shape.describes(text[at..at + shape.size], digits)
   claim samples_from(text, at) == [columns_at(text, at)] + samples_from(text, at + shape.size)
-  claim fits(shape, text, at, digits, columns_at(text, at))
+  claim fits(shape, text, at, digits, columns_at(text, at)) and starts_line(text, at + shape.size)
 
   prove text[at..].find_or_end('\n') == shape.size - 1
 }
