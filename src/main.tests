@@ -243,3 +243,23 @@ test "wherever a line is cut, either command refuses the track by that line's nu
     }
   })
 }
+
+fn over_half_a_turn(option: Str) -> CommandResult {
+  refusal("{option}: a limit can't be over 180 degrees")
+}
+
+test "a limit in the wrong unit is refused, and doesn't turn its flags off" with scenarios {
+  with_tool(() => {
+    expect run_command("convert --degrees --y-limit 1483530", input: "0 2\n0 45\n")
+      == over_half_a_turn("--y-limit")
+    expect run_command("convert --x-limit 3141594", input: "0 1000000\n")
+      == over_half_a_turn("--x-limit")
+  })
+}
+
+test "a mount may travel past the horizon" with scenarios {
+  with_tool(() => {
+    printed = run_command("convert --degrees --x-limit 180 --y-limit 92", input: "90 0\n0 2\n")
+    expect printed.exit_code == 0 and printed.stdout == "1570796 0 ok\n0 1535889 ok\n"
+  })
+}
