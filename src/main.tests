@@ -1,4 +1,5 @@
 // These tests run the real main on a simulated machine.
+import random
 import sim
 import server/scenarios { CommandResult, run_command, start_command }
 import ./model
@@ -261,5 +262,55 @@ test "a mount may travel past the horizon" with scenarios {
   with_tool(() => {
     printed = run_command("convert --degrees --x-limit 180 --y-limit 92", input: "90 0\n0 2\n")
     expect printed.exit_code == 0 and printed.stdout == "1570796 0 ok\n0 1535889 ok\n"
+  })
+}
+
+type DigitCount = Int where 1 <= it <= 400
+
+// Returns a whole number with that many digits.
+fn any_number(seed: u64, digit_count: DigitCount) -> Text {
+  var rng = random.new(seed), number = "{1 + rng.below(9)}"
+  for _ in 1..digit_count { number.add_int(rng.below(10)) }
+  number
+}
+
+test "a limit of any size is either applied, or refused for being over 180 degrees" (
+  seed: u64,
+  longest: DigitCount,
+) with scenarios {
+  // Each sample takes its axis to 88°.
+  (option, sample) = each(("--x-limit", "90 2\n"), ("--y-limit", "0 2\n"))
+  with_tool(() => {
+    for digit_count in [1, 2, 3, 4, 7, 19, 20, longest] {
+      limit = any_number(seed, digit_count)
+      printed = run_command("convert --degrees {option} {limit}", input: sample)
+      if limit.to_int() is some(degrees) and degrees <= 180 {
+        expect printed.exit_code == u8(degrees < 88)
+      } else {
+        expect printed == over_half_a_turn(option)
+      }
+
+      // At the zenith, both axes are at zero.
+      at_zenith = run_command("convert {option} {limit}", input: "0 1570796\n")
+      if limit.to_int() is some(microradians) and microradians <= 3_141_593 {
+        expect at_zenith.stdout == "0 0 ok\n"
+      } else {
+        expect at_zenith == over_half_a_turn(option)
+      }
+    }
+  })
+}
+
+test "a limit is rounded to whole microradians before it's compared with 180 degrees"
+    with scenarios {
+  with_tool(() => {
+    for limit in ["3141593", "180.00004 --degrees"] {
+      expect run_command("convert --y-limit {limit}", input: "0 0\n").stdout == "0 1570796 ok\n"
+    }
+
+    for limit in ["3141594", "180.00005 --degrees", "1e300 --degrees", "1e999 --degrees"] {
+      expect run_command("convert --y-limit {limit}", input: "0 0\n")
+        == over_half_a_turn("--y-limit")
+    }
   })
 }
