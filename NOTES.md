@@ -5,7 +5,6 @@
 - **Is "nears a keyhole" a margin before the limit?** We read it as one condition with "would pass its mechanical limit". An operator who wants earlier warning sets smaller limits.
 - **Should a flagged angle be held at the limit?** It isn't. The output is the angle that the track asks for, so that the operator sees how far past the limit it goes.
 - **Which way does the lower axis lie?** Both usual mounts are offered, and north-south is the default.
-- **Should a limit over 90° be refused?** It's accepted, and then that axis is never flagged. So `--degrees --y-limit 1483530`, a limit in the wrong unit, passes a track that goes through a keyhole.
 - **Should the 1 µrad bound hold for degrees as they're written?** It holds once they're rounded to microradians. README.md shows what that does to X near a keyhole. Closing the gap would take finer input to the kernel.
 
 ## Rules that must always hold
@@ -18,6 +17,7 @@
 
 ## Other rules
 - An angle that equals its limit isn't flagged. The limit is compared with the rounded angle that's printed.
+- A limit from 90° to 180° never flags its axis, since no angle is past 90°.
 - Only the samples are judged, and not the path or the axes' speed between them.
 - Consecutive flagged samples share one warning.
 - An elevation below the horizon or past the zenith refuses the whole track. So does a track with no samples, or one in which only some samples have a time.

@@ -25,7 +25,7 @@ Degrees are first rounded to whole µrad, and the 1 µrad bound is for those rou
 | Option | Meaning |
 |-|-|
 | `--degrees` | The track and the limits are in decimal degrees, not whole µrad. The output is still in µrad. |
-| `--x-limit ANGLE`, `--y-limit ANGLE` | How far each axis can turn to either side of zero. The default is 85°, so set your mount's own. |
+| `--x-limit ANGLE`, `--y-limit ANGLE` | How far each axis can turn to either side of zero. The default is 85°, so set your mount's own. A limit over 180° (3141593 µrad, once it's rounded) is refused, since it's probably in the wrong unit. |
 | `--lower-axis north-south` | The default. Positive X tilts east, and positive Y north. |
 | `--lower-axis east-west` | Positive X tilts south, and positive Y east. |
 

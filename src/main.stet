@@ -9,7 +9,7 @@ import ./angles { LowerAxis }
 import ./bench
 import ./block { TargetBlock }
 import ./passes
-import ./mount { Limit, Mount }
+import ./mount { Limit, Mount, largest_limit }
 import ./pieces
 import ./plan { LineDisagreement, Piece, Plan }
 import ./scanner { BadLine, Scanner, Tally }
@@ -239,8 +239,19 @@ fn unit_for(is_in_degrees: Bool) -> Unit {
 
 fn parse_limit(option: Str, given: Str?, unit: Unit) -> Limit {
   text = given else return default_limit
-  angle = track.parse_angle(text, unit) catch e { fail bad_input("{option}: {e.message}") }
-  Limit.of(angle) else fail bad_input("{option}: a limit can't be negative")
+  too_large = bad_input("{option}: a limit can't be over 180 degrees")
+  angle = track.parse_angle(text, unit) catch e {
+    fail if is_huge(text) { too_large } else { bad_input("{option}: {e.message}") }
+  }
+
+  if angle < 0 { fail bad_input("{option}: a limit can't be negative") }
+  Limit.of(angle) else fail too_large
+}
+
+// Whether it's a number that's over 180° in either unit, even one that doesn't fit in 64 bits.
+fn is_huge(text: Str) -> Bool {
+  number = text.parse_float() catch e { return e is :too_large and not text.starts_with("-") }
+  number > F64(largest_limit)
 }
 
 fn refusal_of(bad_line: BadLine) -> Failure {

@@ -258,6 +258,15 @@ test "a limit in the wrong unit is refused, and doesn't turn its flags off" with
   })
 }
 
+test "a huge negative limit isn't said to be over 180 degrees" with scenarios {
+  with_tool(() => {
+    expect run_command("convert pass --degrees --x-limit=-1e300")
+      == refusal("--x-limit: an angle is too large")
+    expect run_command("convert pass --degrees --x-limit=-1e999")
+      == refusal("--x-limit: an angle isn't a number of degrees")
+  })
+}
+
 test "a mount may travel past the horizon" with scenarios {
   with_tool(() => {
     printed = run_command("convert --degrees --x-limit 180 --y-limit 92", input: "90 0\n0 2\n")

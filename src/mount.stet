@@ -2,8 +2,11 @@
 import ./angles { LowerAxis, right_angle }
 import ./kernel { AxisAngle, Axes }
 
+// 180°. Some mounts travel past the horizon, but a limit that's larger is in the wrong unit.
+pub const largest_limit = 3_141_593
+
 // How far an axis can turn to either side of zero, in microradians.
-pub type Limit = Int where it >= 0
+pub type Limit = Int where 0 <= it <= largest_limit
 
 pub data Mount { lower_axis: LowerAxis, x_limit: Limit, y_limit: Limit }
 

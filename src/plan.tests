@@ -74,7 +74,7 @@ fn printed_in_pieces(text: [u8], unit: Unit, mount: Mount, lines_per_piece: Size
 }
 
 test "tracks give the plain model's rows and warnings, wherever they're cut" {
-  limits: List<Limit> = [1_483_530, 0, 1_520_000, 700_000, 1 << 40]
+  limits: List<Limit> = [1_483_530, 0, 1_520_000, 700_000, 3_141_593]
   for seed in 0..300 {
     unit = Unit.all[seed % 2]
     mount = Mount {
