@@ -323,3 +323,24 @@ test "a limit is rounded to whole microradians before it's compared with 180 deg
     }
   })
 }
+
+fn stray_mark_at(line_number: Int) -> CommandResult {
+  refusal("line {line_number}: a byte-order mark can only be at the very start of a track")
+}
+
+test "two tracks that were joined with their byte-order marks are refused" with scenarios {
+  with_tool(() => {
+    scenarios.write_file("joined.txt", "\u{feff}12:00:00 10 44\n\u{feff}12:00:01 10 45\n")
+    expect run_command("convert --degrees joined.txt") == stray_mark_at(2)
+  })
+}
+
+test "a byte-order mark may start a track, or be in a comment" with scenarios {
+  with_tool(() => {
+    text = "\u{feff}12:00:00 10 44 # from \u{feff}plan A\r\n12:00:01 10 45\r\n"
+    scenarios.write_file("pass.txt", text)
+    printed = run_command("convert --degrees pass.txt")
+    expect printed.exit_code == 0
+    expect printed.stdout == "12:00:00 177917 787245 ok\n12:00:01 171934 770319 ok\n"
+  })
+}
