@@ -344,3 +344,34 @@ test "a byte-order mark may start a track, or be in a comment" with scenarios {
     expect printed.stdout == "12:00:00 177917 787245 ok\n12:00:01 171934 770319 ok\n"
   })
 }
+
+test "wherever else a byte-order mark is put, either command refuses its line" (
+  lines: List<Line>,
+  has_times: Bool,
+  starts_with_mark: Bool,
+) with scenarios {
+  var text = if starts_with_mark { "\u{feff}" } else { "" }
+  start = text.size
+  for line in lines.first_items(2) + [Line.commented] {
+    if has_times and line is not :blank | :comment { text.add("t1 ") }
+    text.add("{line.text}\n")
+  }
+
+  with_tool(() => {
+    unmarked = run_command("convert", input: text)
+    expect unmarked.exit_code <= 1
+    for at in start..text.size {
+      (before, after) = (text[..at], text[at..])
+      marked = "{before}\u{feff}{after}"
+      scenarios.write_file("track", marked)
+      is_in_comment = before.split('\n').last()?.has('#') else false
+      if at == 0 or is_in_comment {
+        expect run_command("convert track") == unmarked
+      } else {
+        for command in ["convert track", "bench -"] {
+          expect run_command(command, input: marked) == stray_mark_at(before.count("\n") + 1)
+        }
+      }
+    }
+  })
+}
