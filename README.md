@@ -20,6 +20,8 @@ Each line of a track is `[TIME] AZIMUTH ELEVATION`, separated by spaces or tabs,
 
 Every line has to end in a line feed, even a last one that's a comment or only blanks. Otherwise the track may be cut short, and it's refused. A track that's cut exactly at the end of a line still looks whole, so check that its planner finished.
 
+A byte-order mark is ignored at the very start of a track and in a comment. Anywhere else it refuses the track, so take it off a track that you add to another.
+
 Degrees are first rounded to whole µrad, and the 1 µrad bound is for those rounded angles. Near a keyhole X magnifies that rounding, though the beam hardly moves. Due south, where X should be 0, it's -4 µrad at 5° up and -1979 at 0.01°.
 
 | Option | Meaning |

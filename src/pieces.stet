@@ -2,6 +2,7 @@
 import cores
 import io
 import ./counts
+import ./track { byte_order_mark }
 
 // A piece and what's made from it fit in one core's cache.
 const usual_piece_size = 256 * 1024
@@ -201,7 +202,7 @@ fn Stream.next(edit self) -> List<u8>? {
 // A track may start with a byte-order mark. One with nothing after it is kept, so that a track
 // that's cut short there doesn't pass for an empty one.
 fn without_mark(lines: [u8], is_first: Bool) -> [u8] {
-  if is_first and lines.strip_prefix("\u{feff}") is some(rest) and not rest.is_empty() {
+  if is_first and lines.strip_prefix(byte_order_mark) is some(rest) and not rest.is_empty() {
     rest
   } else {
     lines

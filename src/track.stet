@@ -6,10 +6,14 @@ pub data Sample { time: Str?, target: Target }
 
 pub type Unit = microradians | degrees
 
+// One at the very start of a track is dropped before its lines are parsed.
+pub const byte_order_mark = "\u{feff}"
+
 pub table Problem  | message: Str {
   not_text         | "the line isn't printable UTF-8 text"
   bare_return      | "a line ends in a carriage return with no line feed"
   cut_short        | "the last line has no line feed, so the track may be cut short"
+  stray_mark       | "a byte-order mark can only be at the very start of a track"
   bad_columns      | "expected an azimuth and an elevation, with or without a time before them"
   mixed_columns    | "either every sample has a time, or none has"
   bad_microradians | "an angle isn't a whole number of microradians that fits 64 bits (for degrees, pass --degrees)"
@@ -78,6 +82,7 @@ pub fn Parser.parse(edit self, line: [u8]) -> Sample? {
   claim @unit == old @unit and (old @has_times is none or @has_times == old @has_times)
 
   (before_comment, comment) = line.cut('#')
+  if has_mark(before_comment) { fail Problem.stray_mark }
   if hides_a_line(comment else []) { fail Problem.bare_return }
 
   content = before_comment.utf8() else fail Problem.not_text
@@ -95,6 +100,11 @@ pub fn Parser.parse(edit self, line: [u8]) -> Sample? {
   last = third else return Sample { time: none, target: parse_target(first, second, @unit) }
   if first.chars.any(char => char.is_unsafe_to_print()) { fail Problem.not_text }
   Sample { time: first, target: parse_target(second, last, @unit) }
+}
+
+// Looking for its first byte is quicker, and settles nearly every line.
+inline fn has_mark(text: [u8]) -> Bool {
+  text.has(byte_order_mark[0]) and text.contains(byte_order_mark)
 }
 
 // A comment runs to the line feed, so it would swallow any sample that follows a carriage return.

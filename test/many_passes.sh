@@ -65,3 +65,10 @@ convert damaged > rows
 is_cut_short
 cat damaged | convert > rows
 is_cut_short
+
+# Only the first of the tracks that were joined may have a byte-order mark.
+{ printf '\357\273\277'; cat track; printf '\357\273\277'; cat pass; } > damaged
+convert damaged > rows
+[ "$(cat code)" = 2 ]
+[ ! -s rows ]
+grep -x 'xymount: line 1200001: a byte-order mark can only be at the very start of a track' summary
