@@ -14,6 +14,7 @@
 4. Nothing overflows, for any azimuth and any elevation from the horizon to the zenith.
 5. I get every sample of my track, in order, or else none of it and the reason.
 6. A track that stops in the middle of a line never gives a row.
+7. If an angle disagrees with the reference, either command exits with 4 and prints nothing on standard output.
 
 ## Other rules
 - An angle that equals its limit isn't flagged. The limit is compared with the rounded angle that's printed.
@@ -25,6 +26,7 @@
 - A last line with no line feed is reported as cut short, whatever else is wrong with it. So is a track that's only a byte-order mark. A file that changed while it was read is reported as changed instead.
 - A file is refused if its size or its modification time changes while it's read. One that's replaced by a rename is read as it was. Standard input that's already partly read counts as a pipe, so a change to it isn't noticed.
 - The first bad line is the one that's reported. In a long track from a pipe, that can wait until another 128 KB has arrived, or the pipe has closed.
+- A bad line can end the run with 2 before an angle that would disagree is checked. `bench` checks none until it has read the whole track.
 - Exit code 3 is about the rows. If only the warnings and the summary can't be written, the code is still 0 or 1.
 - A time has to be printable text. Times needn't be in order.
 - Degrees are read as 64-bit floats and rounded to the nearest microradian, before their range is checked. Rule 1 is about those rounded angles.

@@ -60,10 +60,12 @@ The kernel uses no floats or heap. `plain_convert` in src/kernel.stet defines it
 - A printed row has its own sample's time and angles, exactly as they were before they were packed. Its flag names exactly the axes whose printed angles are past their limits.
 - The exit code is 0 only if every row was printed and is within both limits, and 1 only if every row was printed and one isn't. With 2 or 4, no row is printed. Making the rows' text never panics.
 - A file or a pipe is cut into pieces of whole lines, with no byte lost, provided that the file doesn't change. (Refusing one that does is only tested.) Unless a piece is refused, each of its lines that isn't blank or a comment gets one row, in order, and there's no other row. A refused piece refuses the track, and the others' rows are joined and printed in the order that they're given.
-- A piece that stops in the middle of a line is refused. That holds for `bench` too.
+- A piece that stops in the middle of a line is refused. `bench` finds such a line too, but that it then refuses the track is only tested.
 - A line that's read the fast way has the columns that the plain parser would find, and in microradians the same angles. In degrees its angles come from its own digits, but that they round as the plain parser's do is only tested.
 
-These proofs are about each step. Only tests show that every piece is passed whole from one step to the next (in `pieces.fold` and `read_plan`), that a good track is accepted, and that the unit, the lower axis and the limits are the ones on the command line. The proofs take for granted that work on several cores has a plain loop's result, and that memory doesn't run out.
+**Proved of both commands:** once an angle is found to disagree with the reference, the exit code is 4, and nothing is printed on standard output. In `convert` that's proved of each step: a failed check marks its piece, a marked piece fails as it's joined, and that failure gives 4. No track is known to cause this, so no test runs it from end to end.
+
+These proofs are about each step. Only tests show that every piece, and any failure, is passed whole from one step to the next (in `pieces.fold` and `convert_pieces`), that a good track is accepted, and that the unit, the lower axis and the limits are the ones on the command line. The proofs take for granted that work on several cores has a plain loop's result, and that memory doesn't run out.
 
 **Checked on every sample, as it runs:** both angles are within 1 µrad of the reference. That the kernel always meets this bound isn't proved, but it's proved that no row is printed that doesn't. Each row is within 1 µrad of the plain reference, or within 0.999 of its block version, and a NaN passes neither. That the two versions are within 0.001 of each other is only tested.
 
@@ -73,6 +75,6 @@ A few assumptions are checked by explicit panics, all before the first row: that
 - The kernel's accuracy, the estimates' margins and the block reference. test/sweep.stet tries every elevation and every azimuth within 480° of zero, though not every pair. It holds the error to 0.53 µrad, of which rounding is 0.5. Other tests go deep into the keyholes, and to the hardest azimuths.
 - The plain reference, against exact arithmetic and, for both mounts, against awk's floats.
 - Turning a word into an angle. test/degrees.stet compares the fast way with the plain one on both sides of every half microradian in a turn.
-- Which lines and options are refused, the warnings, the line numbers and the summary, and `bench`. src/model.tests has a plain version of `convert` that the tests compare it with.
+- Which other lines and options are refused, the warnings, the line numbers and the summary, and the rest of `bench`. src/model.tests has a plain version of `convert` that the tests compare it with.
 
 The longer proofs are in src/proofs/. `stet prove --list-claims` lists every claim.

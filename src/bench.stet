@@ -14,6 +14,7 @@ const options = timing.Options { time_per_case: 1s, rounds: 20 }
 // Checks every sample both ways, and then times each conversion alone, with no reading or printing.
 pub fn report(blocks: [TargetBlock]) -> Text {
   require blocks.size >= 1
+  claim if accuracy.check_block failed _ { fails }
 
   var worst_error = 0.0
   for targets in blocks {

@@ -73,6 +73,9 @@ fn main() -> u8 {
       }
   }
 
+  // If an angle disagrees with the reference, either command exits with 4.
+  claim if convert_pieces failed LineDisagreement(_) or bench.report failed _ { result == 4 }
+
   claim after cli.read<Command>(_, _, _, _, _) returned asked {
     asked is not :convert(_) or convert called
   }
@@ -133,12 +136,7 @@ fn convert(options: Convert) -> Outcome {
 fn read_plan(path: Path?, unit: Unit, mount: Mount) -> Plan {
   claim if succeeds { result.mount == mount and result.tally.bad_line is none }
 
-  plan = pieces.fold(
-    path,
-    Plan(mount),
-    text => Piece.convert(text, unit, mount),
-    Plan.append,
-  ) catch e {
+  plan = convert_pieces(path, unit, mount) catch e {
     fail match e {
       io.Error(error) => bad_input("{error}")
       BadLine(bad_line) => refusal_of(bad_line)
@@ -151,6 +149,11 @@ fn read_plan(path: Path?, unit: Unit, mount: Mount) -> Plan {
 
   refuse_if_unfinished(plan.tally)
   plan
+}
+
+// It has a name so that main's claim can ask how it failed.
+fn convert_pieces(path: Path?, unit: Unit, mount: Mount) -> Plan {
+  pieces.fold(path, Plan(mount), text => Piece.convert(text, unit, mount), Plan.append)
 }
 
 // Returns a record of what it printed.
@@ -186,6 +189,10 @@ fn Printer.print(edit self, bytes: [u8]) {
 }
 
 fn time_conversions(options: Bench) -> Outcome {
+  // Nothing is printed unless every angle has passed its check.
+  claim never uses Stdout except [io.write_stdout]
+  claim before io.write_stdout(_) { bench.report returned _ and bench.report never failed }
+
   blocks = if options.file is some(file) {
     read_targets(file.path(), unit_for(options.degrees))
   } else {

@@ -37,6 +37,8 @@ pub spec fn Piece.is_refused(self) -> Bool {
   @tally.bad_line is not none or @disagreement is not none
 }
 
+pub spec fn Piece.has_disagreement(self) -> Bool { @disagreement is not none }
+
 pub fn Piece.convert(text: [u8], unit: Unit, mount: Mount) -> Piece {
   spec samples = samples_in(text)
   claim result.mount == mount
@@ -48,6 +50,9 @@ pub fn Piece.convert(text: [u8], unit: Unit, mount: Mount) -> Piece {
 
   // A track that stops in the middle of a line never gives a row.
   claim result.is_refused() or is_whole_lines(text)
+
+  // An angle that fails its check isn't blamed on the track.
+  claim if accuracy.check_block failed _ { result.has_disagreement() }
 
   var piece = Piece { mount }, scanner = Scanner(unit)
   while scanner.advance(text) {
@@ -207,6 +212,7 @@ pub fn Plan.is_clear(self) -> Bool {
 // that's cut short is left in the tally.
 pub fn Plan.append(edit self, take piece: Piece) {
   claim @mount == old @mount
+  claim (fails LineDisagreement) == piece.has_disagreement()
   claim if piece.is_refused() or old @tally.bad_line is not none {
     fails or @tally.bad_line is not none
   }
