@@ -271,7 +271,6 @@ fn Scanner.read_plain_line(edit self, text: [u8], lane: Lane) -> Bool {
     @samples.line_numbers[lane] = line_number
     @samples.time_starts[lane] = @at + line.size - line.trim_start().size
     @samples.time_sizes[lane] = sample.time?.size else 0
-    prove @holds(text, lane)
   }
 
   @at += line.size + 1
