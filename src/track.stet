@@ -21,6 +21,9 @@ pub table Problem  | message: Str {
   too_large        | "an angle is too large"
   below_horizon    | "the elevation is below the horizon"
   past_zenith      | "the elevation is past the zenith"
+  bad_time         | "the time isn't like 75, 12:00:00 or 2027-01-07T12:00:00, with up to 6 decimals"
+  bad_clock        | "the clock isn't from 00:00:00 to 23:59:59"
+  bad_date         | "the date isn't a real one in the years 0001 to 9999"
 }
 
 // The words of a line, up to any comment.
