@@ -4,6 +4,7 @@ import ./accuracy
 import ./angles { Target, right_angle }
 import ./kernel { Axes }
 import ./mount { Mount }
+import ./reference { Vector }
 import ./track { Unit }
 
 // What `convert` prints: its rows and summary, or else no rows and why.
@@ -65,6 +66,19 @@ fn warning(run: [Flagged], mount: Mount) -> Text {
   lines = if first == last { "line {first}" } else { "lines {first}-{last}" }
   "warning: keyhole at {lines}: {overruns.join(", ")}\n"
 }
+
+// The angle between two beams in microradians, from the chords between their unit vectors.
+pub fn angle_between(a: Axes, b: Axes) -> F64 {
+  (u, v) = (beam_of(a), beam_of(b))
+  length_of(u - v).atan2(length_of(u + v)) * 2e6
+}
+
+fn beam_of(axes: Axes) -> Vector {
+  (x, y) = (F64(axes.x) / 1e6, F64(axes.y) / 1e6)
+  Vector { east: y.cos() * x.sin(), north: y.sin(), up: y.cos() * x.cos() }
+}
+
+fn length_of(v: Vector) -> F64 { (v.east * v.east + v.north * v.north + v.up * v.up).sqrt() }
 
 // Half are anywhere in the sky, and half are around the keyholes, where the margins are widest.
 pub fn any_target(edit rng: random.Rng) -> Target {

@@ -1,0 +1,33 @@
+// How far apart on the sky two settings of the axes point.
+must only panic explicitly
+
+import ./kernel { Axes }
+
+// In microradians, up to half a turn.
+pub type Miss = Int where 0 <= it <= 3_141_593
+
+pub fn miss(axes: Axes, wanted: Axes) -> Miss {
+  claim if axes == wanted { result == 0 }
+
+  if axes == wanted { return 0 }
+  separation(axes, wanted).round().to_int(0, 3_141_593) else panic("an arctangent is in its range")
+}
+
+// X is like a longitude and Y like a latitude, however the lower axis lies. This is the haversine
+// formula, arranged so that nothing cancels when the beams are close together or nearly opposite.
+fn separation(a: Axes, b: Axes) -> F64 {
+  (x_sine, x_cosine) = half_angle(a.x - b.x)
+  (y_sine, y_cosine) = half_angle(a.y - b.y)
+  (mean_sine, mean_cosine) = half_angle(a.y + b.y)
+  sine = length(y_sine * x_cosine, mean_cosine * x_sine)
+  cosine = length(y_cosine * x_cosine, mean_sine * x_sine)
+  sine.atan2(cosine) * 2e6
+}
+
+// Returns the sine and cosine of half the angle.
+inline fn half_angle(microradians: Int) -> (F64, F64) {
+  radians = F64(microradians) / 2e6
+  (radians.sin(), radians.cos())
+}
+
+inline fn length(a: F64, b: F64) -> F64 { (a * a + b * b).sqrt() }
