@@ -24,6 +24,9 @@ pub table Problem  | message: Str {
   bad_time         | "the time isn't like 75, 12:00:00 or 2027-01-07T12:00:00, with up to 6 decimals"
   bad_clock        | "the clock isn't from 00:00:00 to 23:59:59"
   bad_date         | "the date isn't a real one in the years 0001 to 9999"
+  no_time          | "every sample needs a time before its azimuth and elevation"
+  mixed_times      | "the time isn't in the same form as the ones before it"
+  not_later        | "the time isn't later than the one before"
 }
 
 // The words of a line, up to any comment.

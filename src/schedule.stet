@@ -1,0 +1,54 @@
+// The times of a piece of a track, which `drive` needs and `convert` only passes on.
+must only panic explicitly
+
+import ./counts
+import ./scanner { BadLine }
+import ./timestamp { Timestamp }
+import ./track { Problem }
+
+pub data Entry { line_number: Size, time: Timestamp }
+
+// It has an entry for each sample, up to the first whose time can't be read.
+pub data Schedule { entries: List<Entry> = [], unreadable: BadLine? = none }
+
+// The scanner drops a whole block at a bad line, so it would hide a bad time just before one.
+pub fn Schedule.read(text: [u8]) -> Schedule {
+  var entries = List<Entry>(), line_number: Size = 0
+  for line in text.split('\n') {
+    line_number = counts.add(line_number, 1)
+    found = time_in(line) catch problem {
+      return Schedule { entries, unreadable: BadLine { line_number, problem } }
+    }
+
+    if found is some(time) { entries.push(Entry { line_number, time }) }
+  }
+
+  Schedule { entries }
+}
+
+// Returns none for a blank line or a comment.
+inline fn time_in(line: [u8]) -> Timestamp? {
+  var words = line.cut('#').0.words()
+  first = try words.next()
+  if words.next() is none or words.next() is none { fail Problem.no_time }
+  timestamp.parse(first)
+}
+
+// `earlier` is the time of the last sample before the piece.
+pub fn Schedule.first_bad_line(self, earlier: Timestamp?) -> BadLine? {
+  var last = earlier
+  for Entry { line_number, time } in @entries {
+    if last is some(before) and problem_with(before, time) is some(problem) {
+      return BadLine { line_number, problem }
+    }
+
+    last = time
+  }
+
+  @unreadable
+}
+
+inline fn problem_with(before: Timestamp, time: Timestamp) -> Problem? {
+  if time.form != before.form { return :mixed_times }
+  if time.microseconds <= before.microseconds { :not_later } else { none }
+}
