@@ -20,6 +20,13 @@ test "a clear track has no warnings" {
   expect plan.summary() == "2 samples, 0 flagged, largest error 0.327 µrad"
 }
 
+test "a piece's times and angles can be unpacked" {
+  mount = Mount { lower_axis: :north_south, x_limit: 0, y_limit: 0 }
+  rows = Piece.convert("t9 0 1000000\n# gap\nt10 4712389 500000\n", :microradians, mount).rows
+  expect rows.unpack_times().map(time => time.utf8_lossy()) == ["t9", "t10"]
+  expect rows.unpack_axes().map(axes => (axes.x, axes.y)) == [(0, 570_796), (-1_070_796, 0)]
+}
+
 test "each run of flagged samples gets one warning, with its peaks" {
   west = 4_712_389
   plan = plan_for([

@@ -107,6 +107,19 @@ pub fn Rows.trim(edit self) {
   @ys.trim()
 }
 
+pub fn Rows.unpack_times(self) -> List<List<u8>> {
+  claim result.size == @list.size and every index, row in @list { result[index] == row.time }
+
+  @times.unpacked(@count)
+}
+
+pub fn Rows.unpack_axes(self) -> List<Axes> {
+  claim result.size == @list.size and every index, row in @list { result[index] == row.axes }
+
+  (xs, ys) = (@xs.unpacked(@count), @ys.unpacked(@count))
+  List.filled_by(@count, index => Axes { x: xs[index], y: ys[index] })
+}
+
 // Apart from its time, this is the longest that a row is, and the most room that writing it takes.
 const longest_row = " -1570796 -1570796 keyhole-xy\n".size
 const row_room = 1 + angles_room

@@ -45,6 +45,23 @@ pub fn Series.new() -> Series {
   Series {}
 }
 
+pub fn Series.of(angles: [LaneAngle]) -> Series {
+  claim result.angles == angles
+
+  var series = Series()
+  for first in 0..angles.size by lane_count {
+    invariant series.angles == angles[..min(first, angles.size)]
+
+    count = min(angles.size - first, lane_count)
+    var lanes: [LaneAngle; lane_count] = [0; lane_count]
+    lanes[..count].copy_from(angles[first..first + count])
+    series.add(lanes, count)
+  }
+
+  series.trim()
+  series
+}
+
 // Only the last block may have fewer angles than lanes.
 pub simd fn Series.add(edit self, angles: [LaneAngle; lane_count], count: Count) {
   proved require @angles.size % lane_count == 0 and count > 0
@@ -170,6 +187,22 @@ pub inline fn Series.next(self, edit cursor: Cursor) -> [LaneAngle; lane_count] 
   // The spare lanes of the last block run on in a straight line, so only they may leave the range.
   var angles: [LaneAngle; lane_count] = [0; lane_count]
   for lane in 0..lane_count { angles[lane] = sums[lane].clamp(-right_angle, right_angle) }
+  angles
+}
+
+// The series doesn't store how many angles its last block has.
+pub simd fn Series.unpacked(self, count: Size) -> List<LaneAngle> {
+  proved require count == @angles.size
+  claim result == @angles
+  claim never panics
+
+  var angles = List<LaneAngle>(), cursor = @cursor()
+  for first in 0..count by lane_count {
+    invariant angles == @angles[..min(first, count)] and cursor.position() == first
+
+    angles.extend(@next(edit cursor)[..min(count - first, lane_count)])
+  }
+
   angles
 }
 

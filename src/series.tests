@@ -13,6 +13,7 @@ fn round_trip(angles: [LaneAngle]) -> Int {
     expect series.next(edit cursor)[..some_angles.size] == some_angles
   }
 
+  expect Series.of(angles).unpacked(angles.size) == angles
   series.planes.size
 }
 

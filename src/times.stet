@@ -358,6 +358,24 @@ pub inline fn Times.write_next(self, edit cursor: Cursor, edit out: [u8], start:
   start + cursor.clock.size
 }
 
+// `count` is how many times were added.
+pub simd fn Times.unpacked(self, count: Size) -> List<List<u8>> {
+  proved require count == @words.size
+  claim result == @words
+  claim never panics
+
+  var words = List<List<u8>>(), cursor = @cursor()
+  var scratch = List.filled(@longest_size + overrun, u8(0))
+  for index in 0..count {
+    invariant @is_valid_cursor(cursor) and cursor.position == index and words == @words[..index]
+
+    end = @write_next(edit cursor, edit scratch, 0)
+    words.push(copy scratch[..end])
+  }
+
+  words
+}
+
 // `out` starts with the clock's guess.
 simd fn Times.apply_correction(
   self,

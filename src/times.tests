@@ -18,6 +18,7 @@ fn round_trip(words: [Text]) -> Int {
     at = end
   }
 
+  expect packed.unpacked(words.size) == words.map(word => copy word.bytes)
   packed.corrections.size
 }
 
