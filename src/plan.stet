@@ -18,7 +18,7 @@ pub data LineDisagreement { line_number: Size, disagreement: Disagreement }
 pub type Piece {
   pub readonly mount: Mount,
   tally: Tally = Tally(),
-  rows: Rows = Rows(),
+  pub readonly rows: Rows = Rows(),
   flagged_count: Size = 0,
   worst_error: F64 = 0.0,
   keyholes: List<Keyhole> = [],
@@ -67,6 +67,19 @@ pub fn Piece.convert(text: [u8], unit: Unit, mount: Mount) -> Piece {
   piece.tally = scanner.tally
   piece.rows.trim()
   piece
+}
+
+// Adds its lines to the tally of those before it. It fails as `Tally.append` does, or if an angle
+// disagreed with the reference.
+pub fn Piece.add_to(self, edit tally: Tally) {
+  claim (fails LineDisagreement) == @has_disagreement()
+  claim if @is_refused() or old tally.bad_line is not none { fails or tally.bad_line is not none }
+
+  if @disagreement is some(found) {
+    fail LineDisagreement { ..found, line_number: counts.add(tally.line_count, found.line_number) }
+  }
+
+  tally.append(@tally)
 }
 
 fn Piece.add(edit self, text: [u8], samples: SampleBlock) {
@@ -221,11 +234,7 @@ pub fn Plan.append(edit self, take piece: Piece) {
 
   if piece.mount != @mount { panic("all of a track is for one mount") }
   lines_before = @tally.line_count
-  if piece.disagreement is some(found) {
-    fail LineDisagreement { ..found, line_number: counts.add(lines_before, found.line_number) }
-  }
-
-  @tally.append(piece.tally)
+  piece.add_to(edit @tally)
   if piece.rows.count == 0 { return }
 
   for index, found in piece.keyholes {
