@@ -1,0 +1,112 @@
+// What `drive` prints: its rows, and a warning for each run of them that's off target.
+must only panic explicitly
+
+import ./beam { Miss }
+import ./counts
+import ./course { Leg }
+import ./drive { State }
+import ./kernel { Axes }
+import ./mount { Limit, Mount }
+
+// Consecutive rows that are off target.
+data Run { first_time: Text, last_time: Text, worst_miss: Miss }
+
+// A leg's rows as text, made without knowing what came before them.
+pub type Page {
+  pub readonly text: List<u8>,
+  pub readonly off_target_count: Size,
+  runs: List<Run>,
+  starts_off_target: Bool,
+  ends_off_target: Bool,
+}
+
+pub fn Page.of(leg: Leg, mount: Mount, tolerance: Limit) -> Page {
+  (times, wanted, driven) = (leg.rows.unpack_times(), leg.rows.unpack_axes(), leg.unpack_axes())
+  misses = List<Miss>.filled_by(times.size, index => beam.miss(driven[index], wanted[index]))
+
+  var text = List<u8>()
+  for index, time in times {
+    state = drive.state_of(driven[index], wanted[index], mount)
+    add_line(edit text, time, driven[index], state, misses[index])
+  }
+
+  Page {
+    text,
+    off_target_count: misses.count(miss => miss > tolerance),
+    runs: runs_in(times, misses, tolerance),
+    starts_off_target: misses.first() is some(miss) and miss > tolerance,
+    ends_off_target: misses.last() is some(miss) and miss > tolerance,
+  }
+}
+
+inline fn add_line(edit text: List<u8>, time: [u8], axes: Axes, state: State, miss: Miss) {
+  text.extend(time)
+  text.push(' ')
+  text.extend_number(axes.x, 10)
+  text.push(' ')
+  text.extend_number(axes.y, 10)
+  text.push(' ')
+  text.extend(state.text)
+  text.push(' ')
+  text.extend_number(miss, 10)
+  text.push('\n')
+}
+
+fn runs_in(times: [List<u8>], misses: [Miss], tolerance: Limit) -> List<Run> {
+  require times.size == misses.size
+
+  var runs = List<Run>(), first: Size = 0, worst_miss: Miss = 0
+  for index, miss in misses {
+    invariant first <= index
+
+    if miss <= tolerance {
+      (first, worst_miss) = (index + 1, 0)
+      continue
+    }
+
+    worst_miss = max(worst_miss, miss)
+    if misses.get(index + 1) is some(next) and next > tolerance { continue }
+    (first_time, last_time) = (times[first].utf8_lossy(), times[index].utf8_lossy())
+    runs.push(Run { first_time, last_time, worst_miss })
+  }
+
+  runs
+}
+
+// The pages so far, apart from their text.
+pub type Summary {
+  pub readonly off_target_count: Size = 0,
+  warnings: Text = "",
+  open_run: Run? = none,  // which the next page may continue
+}
+
+pub fn Summary.new() -> Summary { Summary {} }
+
+pub fn Summary.add(edit self, page: Page) {
+  @off_target_count = counts.add(@off_target_count, page.off_target_count)
+  for index, run in page.runs {
+    if index == 0 and page.starts_off_target and edit @open_run is some(earlier) {
+      earlier.last_time = run.last_time
+      earlier.worst_miss = max(earlier.worst_miss, run.worst_miss)
+    } else {
+      @close_run()
+      @open_run = run
+    }
+  }
+
+  if not page.ends_off_target { @close_run() }
+}
+
+fn Summary.close_run(edit self) {
+  run = @open_run.take() else return
+  @warnings.add("warning: off target from {run.first_time} to {run.last_time}: ")
+  @warnings.add("misses by up to {run.worst_miss}\n")
+}
+
+// The warnings, and then a line about the whole track.
+pub fn Summary.into_text(take self, sample_count: Size) -> Text {
+  var summary = self
+  summary.close_run()
+  take summary.warnings
+    + "{sample_count.with_noun("sample")}, {summary.off_target_count.with_commas()} off target"
+}

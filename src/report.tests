@@ -1,0 +1,54 @@
+import ./course { Course, TimedPiece }
+import ./drive { Drive }
+
+// Returns the rows and the summary for a track whose Y is wanted at these angles, a second apart.
+fn printed_for(ys: [Int], tolerance: Limit, lines_per_piece: Size) -> (Text, Text) {
+  mount = Mount { lower_axis: :north_south, x_limit: 0, y_limit: 250 }
+  lines = List.filled_by(ys.size, index => "0{index}.0 0 {1_570_796 - ys[index]}\n")
+  var course = Course(Drive { mount, x_rate: 1, y_rate: 100 })
+  for piece in lines.chunks(lines_per_piece) {
+    course.append(TimedPiece.read(piece.join(""), :microradians, mount))
+  }
+
+  var rows = "", summary = Summary()
+  for leg in course.legs {
+    page = Page.of(leg, mount, tolerance)
+    rows.add(page.text.utf8_lossy())
+    summary.add(page)
+  }
+
+  (rows, summary.into_text(ys.size))
+}
+
+test "each run that's off target gets one warning, wherever the track is cut" {
+  (rows, summary) = printed_for([300, 250, 0, 0, 400, 250, 250, 0], 0, each(1..=8))
+  expect rows == """
+    00.0 0 250 held 50
+    01.0 0 250 ok 0
+    02.0 0 150 slewing 150
+    03.0 0 50 slewing 50
+    04.0 0 150 held 250
+    05.0 0 250 ok 0
+    06.0 0 250 ok 0
+    07.0 0 150 slewing 150
+
+    """
+  expect summary == """
+    warning: off target from 00.0 to 00.0: misses by up to 50
+    warning: off target from 02.0 to 04.0: misses by up to 250
+    warning: off target from 07.0 to 07.0: misses by up to 150
+    8 samples, 5 off target
+    """
+}
+
+test "a miss that equals the tolerance is on target, and ends a run" {
+  expect printed_for([250, 0, 0, 201], 50, each(1..=4)).1 == """
+    warning: off target from 01.0 to 01.0: misses by up to 150
+    warning: off target from 03.0 to 03.0: misses by up to 51
+    4 samples, 2 off target
+    """
+}
+
+test "a track that's on target has only its summary" {
+  expect printed_for([9], 0, 1) == ("00.0 0 9 ok 0\n", "1 sample, 0 off target")
+}
