@@ -8,18 +8,22 @@ import system
 import ./angles { LowerAxis }
 import ./bench
 import ./block { TargetBlock }
+import ./course { Course, TimedPiece }
+import ./drive { Drive, Rate }
 import ./passes
 import ./mount { Limit, Mount, largest_limit }
 import ./pieces
 import ./plan { LineDisagreement, Piece, Plan }
+import ./report { Page, Summary }
 import ./scanner { BadLine, Scanner, Tally }
 import ./track { Unit }
 
 // Converts azimuth and elevation to the axis angles of an X-Y mount, in integer microradians.
 // Each line of a track is "[TIME] AZIMUTH ELEVATION".
 type Command =
-  | convert(Convert)  // print each sample's X and Y, and warn of keyholes
-  | bench(Bench)      // time the integer conversion against the floating reference
+  | convert(Convert)         // print each sample's X and Y, and warn of keyholes
+  | drive(Convert, Driving)  // print rows that the mount can follow, and warn where they miss
+  | bench(Bench)             // time the integer conversion against the floating reference
 
 data Convert {
   file: cli.FileOrDash?,  // the track, or else standard input
@@ -27,6 +31,12 @@ data Convert {
   lower_axis: LowerAxis = :north_south,  // how the X axis lies
   x_limit: Text?,  // how far X can turn either way (default: 85 degrees)
   y_limit: Text?,  // how far Y can turn either way (default: 85 degrees)
+}
+
+data Driving {
+  x_rate: Text,           // how far X can turn in a second, in the track's unit
+  y_rate: Text,           // how far Y can turn in a second, in the track's unit
+  tolerance: Text = "0",  // how far the beam may miss, in the track's unit
 }
 
 data Bench {
@@ -44,11 +54,16 @@ Convert is cli.Cli {
   y_limit as "--y-limit ANGLE"
 }
 
+Driving is cli.Cli {
+  x_rate as "--x-rate RATE", y_rate as "--y-rate RATE", tolerance as "--tolerance ANGLE"
+}
+
 const default_limit = 1_483_530  // 85°
 
 table Outcome  | exit_code: u8 {
   clear        | 0
   keyholes     | 1
+  off_target   | 1
   bad_input    | 2
   output_lost  | 3
   disagreement | 4
@@ -91,6 +106,7 @@ fn main() -> u8 {
 fn run(command: Command) -> Outcome {
   match command {
     :convert(options) => convert(options)
+    :drive(options, driving) => drive_mount(options, driving)
     :bench(options) => time_conversions(options)
   }
 }
@@ -121,12 +137,7 @@ fn convert(options: Convert) -> Outcome {
   }
 
   unit = unit_for(options.degrees)
-  mount = Mount {
-    lower_axis: options.lower_axis,
-    x_limit: parse_limit("--x-limit", options.x_limit, unit),
-    y_limit: parse_limit("--y-limit", options.y_limit, unit),
-  }
-
+  mount = mount_for(options, unit)
   plan = read_plan(options.file?.path(), unit, mount)
   _ = print_rows(plan) catch e { fail lost_output(e) }
   io.print_error(plan.summary())
@@ -140,10 +151,7 @@ fn read_plan(path: Path?, unit: Unit, mount: Mount) -> Plan {
     fail match e {
       io.Error(error) => bad_input("{error}")
       BadLine(bad_line) => refusal_of(bad_line)
-      LineDisagreement(found) => Failure {
-        outcome: :disagreement,
-        message: "line {found.line_number}: {found.disagreement.message()}",
-      }
+      LineDisagreement(found) => disagreement_at(found)
     }
   }
 
@@ -186,6 +194,55 @@ fn Printer.print(edit self, bytes: [u8]) {
 
   io.write_stdout(bytes)
   @printed = proof_only(@printed + bytes)
+}
+
+// As in `convert`, nothing is printed until the whole track has passed.
+fn drive_mount(options: Convert, driving: Driving) -> Outcome {
+  unit = unit_for(options.degrees)
+  drive = Drive {
+    mount: mount_for(options, unit),
+    x_rate: parse_rate("--x-rate", driving.x_rate, unit),
+    y_rate: parse_rate("--y-rate", driving.y_rate, unit),
+  }
+
+  tolerance = parse_amount("--tolerance", "a tolerance", driving.tolerance, unit)
+  course = read_course(options.file?.path(), unit, drive)
+  printout = print_course(course, tolerance) catch e { fail lost_output(e) }
+  is_clear = printout.summary.off_target_count == 0
+  io.print_error((take printout.summary).into_text(course.tally.sample_count))
+  if is_clear { :clear } else { :off_target }
+}
+
+fn read_course(path: Path?, unit: Unit, drive: Drive) -> Course {
+  course = follow_pieces(path, unit, drive) catch e {
+    fail match e {
+      io.Error(error) => bad_input("{error}")
+      BadLine(bad_line) => refusal_of(bad_line)
+      LineDisagreement(found) => disagreement_at(found)
+    }
+  }
+
+  refuse_if_unfinished(course.tally)
+  course
+}
+
+fn follow_pieces(path: Path?, unit: Unit, drive: Drive) -> Course {
+  pieces.fold(path, Course(drive), text => TimedPiece.read(text, unit, drive.mount), Course.append)
+}
+
+type Printout { printer: Printer = Printer {}, summary: Summary = Summary() }
+
+fn print_course(course: Course, tolerance: Limit) -> Printout {
+  cores.fold(
+    course.legs,
+    :in_order,
+    Printout {},
+    leg => Page.of(leg, course.drive.mount, tolerance),
+    (edit so_far, take page) => {
+      so_far.printer.print(page.text)
+      so_far.summary.add(page)
+    },
+  )
 }
 
 fn time_conversions(options: Bench) -> Outcome {
@@ -244,14 +301,32 @@ fn unit_for(is_in_degrees: Bool) -> Unit {
   if is_in_degrees { :degrees } else { :microradians }
 }
 
+fn mount_for(options: Convert, unit: Unit) -> Mount {
+  Mount {
+    lower_axis: options.lower_axis,
+    x_limit: parse_limit("--x-limit", options.x_limit, unit),
+    y_limit: parse_limit("--y-limit", options.y_limit, unit),
+  }
+}
+
 fn parse_limit(option: Str, given: Str?, unit: Unit) -> Limit {
   text = given else return default_limit
-  too_large = bad_input("{option}: a limit can't be over 180 degrees")
+  parse_amount(option, "a limit", text, unit)
+}
+
+fn parse_rate(option: Str, text: Str, unit: Unit) -> Rate {
+  Rate.of(parse_amount(option, "a rate", text, unit))
+    else fail bad_input("{option}: a rate can't round to 0 microradians a second")
+}
+
+// Reads an angle from 0° to 180°. `noun` is what a refusal calls it.
+fn parse_amount(option: Str, noun: Str, text: Str, unit: Unit) -> Limit {
+  too_large = bad_input("{option}: {noun} can't be over 180 degrees")
   angle = track.parse_angle(text, unit) catch e {
     fail if is_huge(text) { too_large } else { bad_input("{option}: {e.message}") }
   }
 
-  if angle < 0 { fail bad_input("{option}: a limit can't be negative") }
+  if angle < 0 { fail bad_input("{option}: {noun} can't be negative") }
   Limit.of(angle) else fail too_large
 }
 
@@ -263,6 +338,13 @@ fn is_huge(text: Str) -> Bool {
 
 fn refusal_of(bad_line: BadLine) -> Failure {
   bad_input("line {bad_line.line_number}: {bad_line.problem.message}")
+}
+
+fn disagreement_at(found: LineDisagreement) -> Failure {
+  Failure {
+    outcome: :disagreement,
+    message: "line {found.line_number}: {found.disagreement.message()}",
+  }
 }
 
 // A planner that died leaves half a line or an empty pipe, which mustn't pass for a whole track.

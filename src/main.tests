@@ -375,3 +375,234 @@ test "wherever else a byte-order mark is put, either command refuses its line" (
     }
   })
 }
+
+test "drive holds an axis at its limit, and says when the beam is off the satellite"
+    with scenarios {
+  track_text = """
+    # A pass that rises in the north.
+    12:00:00 2.0 1.0
+    12:00:30 2.0 3.0
+    12:03:00 2.0 17.5
+    12:06:00 2.0 90.0
+    12:09:00 182.0 17.5
+
+    """
+  with_tool(() => {
+    scenarios.write_file("pass.txt", track_text)
+    expect run_command("drive --degrees --x-rate 2 --y-rate 2 pass.txt") == CommandResult {
+      exit_code: 1,
+      stdout: """
+        12:00:00 1107038 1483530 held 48241
+        12:00:30 587491 1483530 held 24346
+        12:03:00 110239 1263437 ok 0
+        12:06:00 0 0 ok 0
+        12:09:00 -110237 -1263437 ok 0
+
+        """,
+      stderr: """
+        warning: off target from 12:00:00 to 12:00:30: misses by up to 48241
+        5 samples, 2 off target
+
+        """,
+    }
+  })
+}
+
+test "drive turns no faster than its rates, and carries no remainder" with scenarios {
+  track_text = """
+    0 352 3
+    1 8 3
+    1.01 8 3
+    1.02 8 3
+
+    2.5 0 2 # in the keyhole
+    20 8 3
+    60 8 3
+
+    """
+  with_tool(() => {
+    command = "drive --degrees --x-rate 5 --y-rate 1"
+    expect run_command(command, input: track_text) == CommandResult {
+      exit_code: 1,
+      stdout: """
+        0 -1210653 1421735 ok 0
+        1 -1123387 1421735 slewing 273991
+        1.01 -1122515 1421735 slewing 273939
+        1.02 -1121643 1421735 slewing 273888
+        2.5 -992490 1447565 held 108155
+        20 534665 1421735 slewing 98530
+        60 1210652 1421735 ok 0
+
+        """,
+      stderr: """
+        warning: off target from 1 to 20: misses by up to 273991
+        7 samples, 5 off target
+
+        """,
+    }
+  })
+}
+
+test "drive counts the days between dates, for either kind of mount" with scenarios {
+  track_text = """
+    2028-02-28T23:59:59.5Z 0 1570796
+    2028-03-01T00:00:00 800000 900000
+    2028-03-03T00:00:00.999999Z 800000 900000
+    2100-02-28T12:00:00 0 1570796
+    2100-03-01T12:00:00 3141593 1270796
+
+    """
+  with_tool(() => {
+    command = "drive --lower-axis east-west --x-limit 400000 --x-rate 3 --y-rate 1"
+    expect run_command(command, input: track_text) == CommandResult {
+      exit_code: 1,
+      stdout: """
+        2028-02-28T23:59:59.5Z 0 0 ok 0
+        2028-03-01T00:00:00 -259201 86400 held 443156
+        2028-03-03T00:00:00.999999Z -400000 259200 held 225432
+        2100-02-28T12:00:00 0 0 ok 0
+        2100-03-01T12:00:00 259200 0 slewing 40800
+
+        """,
+      stderr: """
+        warning: off target from 2028-03-01T00:00:00 to 2028-03-03T00:00:00.999999Z: misses by up to 443156
+        warning: off target from 2100-03-01T12:00:00 to 2100-03-01T12:00:00: misses by up to 40800
+        5 samples, 3 off target
+
+        """,
+    }
+  })
+}
+
+test "a held or slewing row that's within the tolerance is on target" with scenarios {
+  track_text = """
+    7 0 1570796
+    8 0 1569796
+    8.5 0 1568796
+    0010 0 1567796
+    11 0 1568296
+
+    """
+  with_tool(() => {
+    command = "drive --x-rate 1000 --y-rate 1000 --y-limit 2500 --tolerance 500"
+    expect run_command(command, input: track_text) == CommandResult {
+      exit_code: 0,
+      stdout: """
+        7 0 0 ok 0
+        8 0 1000 ok 0
+        8.5 0 1500 slewing 500
+        0010 0 2500 held 500
+        11 0 2500 ok 0
+
+        """,
+      stderr: """
+        5 samples, 0 off target
+
+        """,
+    }
+  })
+}
+
+test "drive takes the shortest and the longest steps in time" with scenarios {
+  track_text = """
+    0 90 0
+    0.000001 270 0
+    999999999999.999999 270 0
+
+    """
+  with_tool(() => {
+    command = "drive --degrees --x-rate 180 --y-rate 180 --x-limit 90 --y-limit 90"
+    expect run_command(command, input: track_text) == CommandResult {
+      exit_code: 1,
+      stdout: """
+        0 1570796 0 ok 0
+        0.000001 1570793 0 slewing 3141589
+        999999999999.999999 -1570796 0 ok 0
+
+        """,
+      stderr: """
+        warning: off target from 0.000001 to 0.000001: misses by up to 3141589
+        3 samples, 1 off target
+
+        """,
+    }
+  })
+}
+
+const drive_in_degrees = "drive --degrees --x-rate 2 --y-rate 2"
+
+test "drive refuses a time that isn't later, even if a worse line follows" with scenarios {
+  same_time = "# two lines with the same time\n10.5 10 40\n10.500 10 41\n11 10 -1\n"
+  past_midnight = "23:59:58 10 40\n23:59:59 10 41\n00:00:00 10 42\n"
+  with_tool(() => {
+    expect run_command(drive_in_degrees, input: each(same_time, past_midnight))
+      == refusal("line 3: the time isn't later than the one before")
+  })
+}
+
+test "drive refuses a track that's untimed, empty, missing or cut short" with scenarios {
+  with_tool(() => {
+    expect run_command(drive_in_degrees, input: "10 40\n")
+      == refusal("line 1: every sample needs a time before its azimuth and elevation")
+    expect run_command(drive_in_degrees, input: "# nothing\n")
+      == refusal("the track has no samples")
+    expect run_command("{drive_in_degrees} absent") == refusal("\"absent\": no such file or folder")
+    expect run_command(drive_in_degrees, input: "10 10 40\n1") == cut_short_at(2)
+  })
+}
+
+test "each refusal of a rate or a tolerance names its option" with scenarios {
+  (others, option, noun) = each(
+    ("--y-rate 2", "--x-rate", "a rate"),
+    ("--x-rate 2", "--y-rate", "a rate"),
+    ("--x-rate 2 --y-rate 2", "--tolerance", "a tolerance"),
+  )
+
+  command = "drive pass {others} {option}"
+  with_tool(() => {
+    expect run_command("{command} -1") == refusal("{option}: {noun} can't be negative")
+    expect run_command("{command} fast --degrees")
+      == refusal("{option}: an angle isn't a number of degrees")
+    for amount in ["3141594", "180.00005 --degrees", "1e999 --degrees"] {
+      expect run_command("{command} {amount}")
+        == refusal("{option}: {noun} can't be over 180 degrees")
+    }
+
+    for amount in ["1", "3141593", "0.00003 --degrees", "180.00004 --degrees"] {
+      expect run_command("drive {others} {option} {amount}", input: "0 0 45\n").stdout
+        .starts_with("0 0 ")
+    }
+  })
+}
+
+test "both rates are required, and neither may round to 0" with scenarios {
+  (other, option) = each(("--x-rate", "--y-rate"), ("--y-rate", "--x-rate"))
+  with_tool(() => {
+    for amount in ["0.00002", "0"] {
+      expect run_command("drive --degrees {other} 2 {option} {amount}", input: "0 10 40\n1 10 41\n")
+        == refusal("{option}: a rate can't round to 0 microradians a second")
+    }
+
+    missing = run_command("drive pass {other} 2")
+    expect missing.exit_code == 2 and missing.stdout.is_empty() and missing.stderr.contains(option)
+  })
+}
+
+test "whichever read or write fails, drive's exit code says whether the rows are all there"
+    with scenarios {
+  command = "drive pass --x-rate 9 --y-rate 9"
+  with_tool(() => {
+    whole = run_command(command).stdout
+    printed = simulate(only: [:error], () => run_command(command))
+    match printed.exit_code {
+      1 => expect printed.stdout == whole
+      2 => expect printed.stdout.is_empty() and printed.stderr.starts_with("xymount: \"pass\": ")
+      else => expect printed.exit_code == 3
+        and printed.stderr.starts_with("xymount: the output is incomplete")
+    }
+
+    process = start_command(command)
+    process.close_output()
+    expect process.wait_for_exit(1m) == 3
+  })
+}
