@@ -2,7 +2,9 @@
 import random
 import sim
 import server/scenarios { CommandResult, run_command, start_command }
+import ./drive_model
 import ./model
+import ./timed_tracks
 
 const pass = """
   # time azimuth elevation
@@ -604,5 +606,27 @@ test "whichever read or write fails, drive's exit code says whether the rows are
     process = start_command(command)
     process.close_output()
     expect process.wait_for_exit(1m) == 3
+  })
+}
+
+test "any track is driven as the plain model drives it" (seed: u64, tolerance: u16) with scenarios {
+  var rng = random.new(seed)
+  drive = timed_tracks.any_drive(edit rng)
+  track_text = timed_tracks.any_track(edit rng, :microradians)
+  expected = drive_model.print(track_text, :microradians, drive, tolerance)
+  Mount { lower_axis, x_limit, y_limit } = drive.mount
+  command = "drive track --lower-axis {lower_axis.name.replace("_", "-")} --tolerance {tolerance} "
+    + "--x-limit {x_limit} --y-limit {y_limit} --x-rate {drive.x_rate} --y-rate {drive.y_rate}"
+  with_tool(() => {
+    scenarios.write_file("track", track_text)
+    printed = run_command(command)
+    if expected.rows.is_empty() {
+      expect printed.exit_code == 2 and printed.stdout.is_empty()
+      expect printed.stderr.starts_with("xymount: {expected.messages}")
+    } else {
+      exit_code = u8(expected.messages.contains("warning"))
+      expect printed
+        == CommandResult { exit_code, stdout: expected.rows, stderr: "{expected.messages}\n" }
+    }
   })
 }

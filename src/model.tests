@@ -134,7 +134,7 @@ fn add_stretch(edit text: Text, edit rng: random.Rng, unit: Unit, has_times: Boo
   }
 }
 
-fn one_of<T: Copy>(edit rng: random.Rng, choices: [T]) -> T { choices[rng.below(choices.size)] }
+pub fn one_of<T: Copy>(edit rng: random.Rng, choices: [T]) -> T { choices[rng.below(choices.size)] }
 
 fn time_text(ms: Int, style: Int) -> Text {
   clock = "12:{(ms / 60_000).zero_pad(2)}:{(ms / 1000 % 60).zero_pad(2)}.{(ms % 1000).zero_pad(3)}"
@@ -146,7 +146,7 @@ fn time_text(ms: Int, style: Int) -> Text {
   }
 }
 
-fn angle_text(microradians: Int, unit: Unit, places: Int) -> Text {
+pub fn angle_text(microradians: Int, unit: Unit, places: Int) -> Text {
   match unit {
     :microradians => "{microradians}"
     :degrees => (F64(microradians) / 1e6).to_degrees().to_fixed(places)

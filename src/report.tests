@@ -1,23 +1,51 @@
+import random
 import ./course { Course, TimedPiece }
 import ./drive { Drive }
+import ./drive_model
+import ./model { Printed, one_of }
+import ./scanner { BadLine }
+import ./timed_tracks
+import ./track { Unit }
+
+fn printed_in_pieces(
+  text: [u8],
+  unit: Unit,
+  drive: Drive,
+  tolerance: Limit,
+  lines_per_piece: Size,
+) -> Printed {
+  var course = Course(drive)
+  lines = (text.strip_prefix("\u{feff}") else text).split_inclusive('\n')
+  for piece in lines.chunks(lines_per_piece) {
+    course.append(TimedPiece.read(concat(piece), unit, drive.mount)) catch BadLine(bad) {
+      return refusal(bad)
+    }
+  }
+
+  if course.tally.bad_line is some(bad) { return refusal(bad) }
+  if course.legs.is_empty() {
+    return Printed { rows: "", messages: "the track has no samples" }
+  }
+
+  var rows = "", summary = Summary()
+  for leg in course.legs {
+    page = Page.of(leg, drive.mount, tolerance)
+    rows.add(page.text.utf8_lossy())
+    summary.add(page)
+  }
+
+  Printed { rows, messages: summary.into_text(course.tally.sample_count) }
+}
+
+fn refusal(bad: BadLine) -> Printed { Printed { rows: "", messages: "line {bad.line_number}: " } }
 
 // Returns the rows and the summary for a track whose Y is wanted at these angles, a second apart.
 fn printed_for(ys: [Int], tolerance: Limit, lines_per_piece: Size) -> (Text, Text) {
   mount = Mount { lower_axis: :north_south, x_limit: 0, y_limit: 250 }
   lines = List.filled_by(ys.size, index => "0{index}.0 0 {1_570_796 - ys[index]}\n")
-  var course = Course(Drive { mount, x_rate: 1, y_rate: 100 })
-  for piece in lines.chunks(lines_per_piece) {
-    course.append(TimedPiece.read(piece.join(""), :microradians, mount))
-  }
-
-  var rows = "", summary = Summary()
-  for leg in course.legs {
-    page = Page.of(leg, mount, tolerance)
-    rows.add(page.text.utf8_lossy())
-    summary.add(page)
-  }
-
-  (rows, summary.into_text(ys.size))
+  drive = Drive { mount, x_rate: 1, y_rate: 100 }
+  printed = printed_in_pieces(lines.join(""), :microradians, drive, tolerance, lines_per_piece)
+  (printed.rows, printed.messages)
 }
 
 test "each run that's off target gets one warning, wherever the track is cut" {
@@ -51,4 +79,14 @@ test "a miss that equals the tolerance is on target, and ends a run" {
 
 test "a track that's on target has only its summary" {
   expect printed_for([9], 0, 1) == ("00.0 0 9 ok 0\n", "1 sample, 0 off target")
+}
+
+test "tracks give the plain model's rows and warnings, wherever they're cut" {
+  var rng = random.new(each(0..300))
+  unit = one_of(edit rng, Unit.all)
+  (drive, text) = (timed_tracks.any_drive(edit rng), timed_tracks.any_track(edit rng, unit))
+  tolerance = one_of(edit rng, [0, 0, 1, 500, 100_000])
+  lines_per_piece = one_of(edit rng, [1, 7, 66, 130, 1000])
+  expect printed_in_pieces(text, unit, drive, tolerance, lines_per_piece)
+    == drive_model.print(text, unit, drive, tolerance)
 }
