@@ -6,24 +6,74 @@ import ./counts
 import ./drive { Drive, Position }
 import ./kernel { Axes }
 import ./mount { Mount }
-import ./plan { Piece }
-import ./rows { Rows, axes_in }
+import ./plan { LineDisagreement, Piece }
+import ./rows { Row, Rows, axes_in }
 import ./scanner { BadLine, Tally }
 import ./schedule { Schedule }
 import ./series { Series }
 import ./track { Unit }
 
 // Some lines of a track, converted and timed without knowing what came before them.
-pub type TimedPiece { piece: Piece, schedule: Schedule }
+pub type TimedPiece { pub readonly piece: Piece, schedule: Schedule }
+  claim @is_refused() or are_times_of(@schedule, @piece.rows.list)
+
+pub spec fn TimedPiece.is_refused(self) -> Bool {
+  @piece.is_refused() or @schedule.unreadable is not none
+}
+
+spec fn are_times_of(schedule: Schedule, rows: [Row]) -> Bool {
+  schedule.entries.size == rows.size
+    and every index, row in rows { schedule.entries[index].time.is_read_from(row.time) }
+}
 
 pub fn TimedPiece.read(text: [u8], unit: Unit, mount: Mount) -> TimedPiece {
+  // So all that's proved of `convert`'s rows holds for these.
+  claim any Piece.convert(its_text, its_unit, its_mount) returned piece {
+    its_text == text and its_unit == unit and its_mount == mount and identical(result.piece, piece)
+  }
+
   TimedPiece { piece: Piece.convert(text, unit, mount), schedule: Schedule.read(text) }
 }
 
-// A piece's rows as `convert` gives them, and the angles that the axes get to, all packed.
-pub type Leg { pub readonly rows: Rows, xs: Series, ys: Series }
+// The row that `convert` gives for a sample, and where `drive` takes the axes, for proofs.
+pub spec data Move { row: Row, position: Position }
 
-pub fn Leg.unpack_axes(self) -> List<Axes> { axes_in(@xs, @ys, @rows.count) }
+// The move is made at its row's time, and is toward its row's angles.
+spec fn Move.is_right(self, drive: Drive, last: Position?) -> Bool {
+  @position.time.is_read_from(@row.time)
+    and drive.is_within_limits(@position.axes)
+    and (last is not some(from) or drive.is_within_rates(from, @position))
+    and drive.is_nearest(last, @position, @row.axes)
+}
+
+spec fn are_right(moves: [Move], drive: Drive, start: Position?) -> Bool {
+  every index, move in moves { move.is_right(drive, position_after(moves, index, start)) }
+}
+
+spec fn position_after(moves: [Move], count: Int, start: Position?) -> Position? {
+  if 0 < count <= moves.size { moves[count - 1].position } else { start }
+}
+
+// A piece's rows as `convert` gives them, and the angles that the axes get to, all packed.
+pub type Leg {
+  pub readonly moves: ProofOnly<List<Move>>,
+  pub readonly rows: Rows,
+  xs: Series,
+  ys: Series,
+}
+  claim @moves.size == @rows.list.size == @xs.angles.size == @ys.angles.size
+  claim every index, move in @moves {
+    move.row == @rows.list[index]
+      and move.position.axes.x == @xs.angles[index]
+      and move.position.axes.y == @ys.angles[index]
+  }
+
+pub fn Leg.unpack_axes(self) -> List<Axes> {
+  claim result.size == @moves.size
+  claim every index, move in @moves { result[index] == move.position.axes }
+
+  axes_in(@xs, @ys, @rows.count)
+}
 
 // The pieces of a track so far, followed in order.
 pub type Course {
@@ -32,12 +82,29 @@ pub type Course {
   pub readonly legs: List<Leg> = [],
   last: Position? = none,
 }
+  // Each move follows the one before, even from one leg to the next.
+  claim are_right(@all_moves(), @drive, none)
+  claim @last == position_after(@all_moves(), @all_moves().size, none)
+  claim every move in @all_moves() { move.row.is_right(@drive.mount.lower_axis) }
+
+pub spec fn Course.all_moves(self) -> [Move] { @legs.flat_map(leg => leg.moves) }
 
 pub fn Course.new(drive: Drive) -> Course { Course { drive } }
 
 // Fails with the piece's first bad line, or an angle that disagreed with the reference. But a line
 // that's cut short is left in the tally.
 pub fn Course.append(edit self, take timed: TimedPiece) {
+  claim @drive == old @drive
+  claim (fails LineDisagreement) == timed.piece.has_disagreement()
+  claim if timed.is_refused() or old @tally.bad_line is not none {
+    fails or @tally.bad_line is not none
+  }
+
+  claim if succeeds and @tally.bad_line is none {
+    @all_moves().map(move => move.row)
+      == (old self).all_moves().map(move => move.row) + timed.piece.rows.list
+  }
+
   if timed.piece.mount != @drive.mount { panic("all of a track is for one mount") }
   bad_time = timed.schedule.first_bad_line(@last?.time)
     .map(bad => BadLine { ..bad, line_number: counts.add(@tally.line_count, bad.line_number) })
@@ -60,13 +127,30 @@ fn if_before(bad_time: BadLine?, other: BadLine) -> BadLine? {
 }
 
 fn Leg.follow(drive: Drive, edit last: Position?, schedule: Schedule, take rows: Rows) -> Leg {
+  proved require are_times_of(schedule, rows.list) and schedule.is_in_order(last?.time)
+  proved require last is not some(from) or drive.is_within_limits(from.axes)
+  claim result.moves.map(move => move.row) == rows.list
+  claim are_right(result.moves, drive, old last)
+  claim last == position_after(result.moves, result.moves.size, old last)
+
   var xs = List<LaneAngle>(), ys = List<LaneAngle>()
+  spec var moves: List<Move> = []
   for index, wanted in rows.unpack_axes() {
+    invariant moves.size == index and xs.size == index and ys.size == index
+    invariant are_right(moves, drive, old last) and last == position_after(moves, index, old last)
+    invariant every done, move in moves {
+      move.row == rows.list[done]
+        and move.position.time == schedule.entries[done].time
+        and move.position.axes.x == xs[done]
+        and move.position.axes.y == ys[done]
+    }
+
     position = drive.follow(last, schedule.entries[index].time, wanted)
     xs.push(i32(position.axes.x))
     ys.push(i32(position.axes.y))
     last = position
+    spec moves = moves + [Move { row: rows.list[index], position }]
   }
 
-  Leg { rows, xs: Series.of(xs), ys: Series.of(ys) }
+  Leg { moves: proof_only(moves), rows, xs: Series.of(xs), ys: Series.of(ys) }
 }

@@ -13,9 +13,45 @@ pub data Drive { mount: Mount, x_rate: Rate, y_rate: Rate }
 // Where the axes are at a sample's time.
 pub data Position { time: Timestamp, axes: Axes }
 
+pub spec fn Drive.is_within_limits(self, axes: Axes) -> Bool {
+  axes.x.abs() <= @mount.x_limit and axes.y.abs() <= @mount.y_limit
+}
+
+// Time goes forward, and neither axis turns faster than its rate.
+pub spec fn Drive.is_within_rates(self, from: Position, to: Position) -> Bool {
+  elapsed = to.time.microseconds - from.time.microseconds
+  to.time.form == from.time.form
+    and elapsed > 0
+    and can_turn(to.axes.x - from.axes.x, @x_rate, elapsed)
+    and can_turn(to.axes.y - from.axes.y, @y_rate, elapsed)
+}
+
+spec fn can_turn(angle: Int, rate: Int, microseconds: Int) -> Bool {
+  angle.abs() * 1_000_000 <= rate * microseconds
+}
+
+// The first position is at its goals, and each later one is as near to them as it can get.
+pub spec fn Drive.is_nearest(self, last: Position?, to: Position, wanted: Axes) -> Bool {
+  x_goal = if wanted.x.abs() > @mount.x_limit { wanted.x.sign() * @mount.x_limit } else { wanted.x }
+  y_goal = if wanted.y.abs() > @mount.y_limit { wanted.y.sign() * @mount.y_limit } else { wanted.y }
+  from = last else return to.axes.x == x_goal and to.axes.y == y_goal
+  elapsed = to.time.microseconds - from.time.microseconds
+  is_farthest_turn(to.axes.x - from.axes.x, x_goal - from.axes.x, @x_rate, elapsed)
+    and is_farthest_turn(to.axes.y - from.axes.y, y_goal - from.axes.y, @y_rate, elapsed)
+}
+
+// It goes all the way, or else part of it and couldn't go a microradian more.
+spec fn is_farthest_turn(turn: Int, way: Int, rate: Int, microseconds: Int) -> Bool {
+  turn == way
+    or ((0 <= turn < way or way < turn <= 0) and not can_turn(turn.abs() + 1, rate, microseconds))
+}
+
 // `wanted` is what `convert` gives for the sample.
 pub inline fn Drive.follow(self, last: Position?, time: Timestamp, wanted: Axes) -> Position {
-  require last is not some(from) or from.time.microseconds < time.microseconds
+  proved require last is not some(from) or time.is_after(from.time)
+  claim result.time == time and @is_nearest(last, result, wanted)
+  claim if last is some(from) { @is_within_rates(from, result) }
+  claim if last is not some(from) or @is_within_limits(from.axes) { @is_within_limits(result.axes) }
 
   goal = Axes { x: goal_for(wanted.x, @mount.x_limit), y: goal_for(wanted.y, @mount.y_limit) }
   from = last else return Position { time, axes: goal }

@@ -14,6 +14,14 @@ pub type Form = seconds | clock | date_and_clock
 // Each form counts from its own zero, so only times in the same form can be compared.
 pub data Timestamp { form: Form, microseconds: Microseconds }
 
+pub spec fn Timestamp.is_after(self, earlier: Timestamp) -> Bool {
+  @form == earlier.form and @microseconds > earlier.microseconds
+}
+
+pub spec fn Timestamp.is_read_from(self, word: [u8]) -> Bool {
+  word.size <= Size.max_items() and parse(word) returns parsed and parsed == self
+}
+
 type Seconds = Int where 0 <= it < 1_000_000_000_000
 
 const seconds_per_day = 86_400
