@@ -88,11 +88,28 @@ fn main() -> u8 {
       }
   }
 
-  // If an angle disagrees with the reference, either command exits with 4.
+  claim every drive_mount(_, _) returned outcome {
+    result == if outcome is :clear { 0 } else { 1 }
+  }
+
+  claim every drive_mount(_, _) failed failure {
+    result
+      == if failure.outcome is :output_lost {
+        3
+      } else if failure.outcome is :bad_input {
+        2
+      } else {
+        4
+      }
+  }
+
+  // If an angle disagrees with the reference, any command exits with 4.
   claim if convert_pieces failed LineDisagreement(_) or bench.report failed _ { result == 4 }
+  claim if follow_pieces failed LineDisagreement(_) { result == 4 }
 
   claim after cli.read<Command>(_, _, _, _, _) returned asked {
-    asked is not :convert(_) or convert called
+    (asked is not :convert(_) or convert called)
+      and (asked is not :drive(_, _) or drive_mount called)
   }
 
   command = cli.read<Command>("xymount") catch e { return cli.report(e) }
@@ -198,6 +215,24 @@ fn Printer.print(edit self, bytes: [u8]) {
 
 // As in `convert`, nothing is printed until the whole track has passed.
 fn drive_mount(options: Convert, driving: Driving) -> Outcome {
+  claim never uses Stdout except [print_course]
+  claim before print_course(printed, _) {
+    any read_course returned course { identical(course, printed) }
+  }
+
+  claim if succeeds { print_course.calls.size == 1 and print_course returned _ }
+  claim if fails failure {
+    failure.outcome is :output_lost
+      or (failure.outcome is :bad_input | :disagreement and print_course never called)
+  }
+
+  // The exit code is 0 just if no printed miss is over the tolerance.
+  claim if succeeds {
+    every print_course(course, tolerance) returned _ {
+      (result is :clear) == every move in course.all_moves() { report.miss_of(move) <= tolerance }
+    }
+  }
+
   unit = unit_for(options.degrees)
   drive = Drive {
     mount: mount_for(options, unit),
@@ -214,6 +249,8 @@ fn drive_mount(options: Convert, driving: Driving) -> Outcome {
 }
 
 fn read_course(path: Path?, unit: Unit, drive: Drive) -> Course {
+  claim if succeeds { result.drive == drive and result.tally.bad_line is none }
+
   course = follow_pieces(path, unit, drive) catch e {
     fail match e {
       io.Error(error) => bad_input("{error}")
@@ -233,6 +270,13 @@ fn follow_pieces(path: Path?, unit: Unit, drive: Drive) -> Course {
 type Printout { printer: Printer = Printer {}, summary: Summary = Summary() }
 
 fn print_course(course: Course, tolerance: Limit) -> Printout {
+  claim never uses Stdout except [Printer.print]
+  claim if succeeds {
+    result.printer.printed
+        == course.all_moves().flat_map(move => report.line_of(move, course.drive.mount))
+      and result.summary.off_target_count == report.count_off_target(course.all_moves(), tolerance)
+  }
+
   cores.fold(
     course.legs,
     :in_order,

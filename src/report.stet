@@ -3,10 +3,41 @@ must only panic explicitly
 
 import ./beam { Miss }
 import ./counts
-import ./course { Leg }
+import ./course { Leg, Move }
 import ./drive { State }
 import ./kernel { Axes }
 import ./mount { Limit, Mount }
+
+// What's printed for a move.
+pub spec fn line_of(move: Move, mount: Mount) -> [u8] {
+  axes = move.position.axes
+  move.row.time
+    + [' ']
+    + signed_decimal(axes.x)
+    + [' ']
+    + signed_decimal(axes.y)
+    + [' ']
+    + state_word(move, mount)
+    + [' ']
+    + signed_decimal(miss_of(move))
+    + ['\n']
+}
+
+spec fn state_word(move: Move, mount: Mount) -> [u8] {
+  if not move.row.is_within_limits(mount) {
+    "held".bytes
+  } else if move.position.axes == move.row.axes {
+    "ok".bytes
+  } else {
+    "slewing".bytes
+  }
+}
+
+pub spec fn miss_of(move: Move) -> Int { beam.miss(move.position.axes, move.row.axes) }
+
+pub spec fn count_off_target(moves: [Move], tolerance: Int) -> Int {
+  moves.count(move => miss_of(move) > tolerance)
+}
 
 // Consecutive rows that are off target.
 data Run { first_time: Text, last_time: Text, worst_miss: Miss }
@@ -21,18 +52,26 @@ pub type Page {
 }
 
 pub fn Page.of(leg: Leg, mount: Mount, tolerance: Limit) -> Page {
+  claim result.text == leg.moves.flat_map(move => line_of(move, mount))
+  claim result.off_target_count == count_off_target(leg.moves, tolerance)
+  claim never panics except [beam.miss]
+
   (times, wanted, driven) = (leg.rows.unpack_times(), leg.rows.unpack_axes(), leg.unpack_axes())
   misses = List<Miss>.filled_by(times.size, index => beam.miss(driven[index], wanted[index]))
 
-  var text = List<u8>()
+  var text = List<u8>(), off_target_count: Size = 0
   for index, time in times {
+    invariant text == leg.moves[..index].flat_map(move => line_of(move, mount))
+    invariant off_target_count == count_off_target(leg.moves[..index], tolerance)
+
     state = drive.state_of(driven[index], wanted[index], mount)
     add_line(edit text, time, driven[index], state, misses[index])
+    if misses[index] > tolerance { off_target_count += 1 }
   }
 
   Page {
     text,
-    off_target_count: misses.count(miss => miss > tolerance),
+    off_target_count,
     runs: runs_in(times, misses, tolerance),
     starts_off_target: misses.first() is some(miss) and miss > tolerance,
     ends_off_target: misses.last() is some(miss) and miss > tolerance,
@@ -83,6 +122,8 @@ pub type Summary {
 pub fn Summary.new() -> Summary { Summary {} }
 
 pub fn Summary.add(edit self, page: Page) {
+  claim @off_target_count == old @off_target_count + page.off_target_count
+
   @off_target_count = counts.add(@off_target_count, page.off_target_count)
   for index, run in page.runs {
     if index == 0 and page.starts_off_target and edit @open_run is some(earlier) {
