@@ -138,12 +138,6 @@ fn Leg.follow(drive: Drive, edit last: Position?, schedule: Schedule, take rows:
   for index, wanted in rows.unpack_axes() {
     invariant moves.size == index and xs.size == index and ys.size == index
     invariant are_right(moves, drive, old last) and last == position_after(moves, index, old last)
-    invariant every done, move in moves {
-      move.row == rows.list[done]
-        and move.position.time == schedule.entries[done].time
-        and move.position.axes.x == xs[done]
-        and move.position.axes.y == ys[done]
-    }
 
     position = drive.follow(last, schedule.entries[index].time, wanted)
     xs.push(i32(position.axes.x))

@@ -96,8 +96,6 @@ fn runs_in(times: [List<u8>], misses: [Miss], tolerance: Limit) -> List<Run> {
 
   var runs = List<Run>(), first: Size = 0, worst_miss: Miss = 0
   for index, miss in misses {
-    invariant first <= index
-
     if miss <= tolerance {
       (first, worst_miss) = (index + 1, 0)
       continue

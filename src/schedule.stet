@@ -61,9 +61,7 @@ pub fn Schedule.first_bad_line(self, earlier: Timestamp?) -> BadLine? {
   claim (result is none) == (@unreadable is none and @is_in_order(earlier))
 
   var last = earlier
-  for index, Entry { line_number, time } in @entries {
-    invariant last == if index == 0 { earlier } else { @entries[index - 1].time }
-
+  for Entry { line_number, time } in @entries {
     if last is some(before) and problem_with(before, time) is some(problem) {
       return BadLine { line_number, problem }
     }

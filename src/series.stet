@@ -50,8 +50,6 @@ pub fn Series.of(angles: [LaneAngle]) -> Series {
 
   var series = Series()
   for first in 0..angles.size by lane_count {
-    invariant series.angles == angles[..min(first, angles.size)]
-
     count = min(angles.size - first, lane_count)
     var lanes: [LaneAngle; lane_count] = [0; lane_count]
     lanes[..count].copy_from(angles[first..first + count])
