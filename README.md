@@ -1,6 +1,6 @@
 # Fixed-Point Pointing Kernel
 
-`xymount` turns a planned track of azimuths and elevations into the axis angles of an X-Y mount, which has two crossed horizontal axes. It converts in integers, gives whole microradians (µrad), and warns of keyholes, where an axis would pass its limit. Every angle is within **1 µrad** of a floating-point reference.
+`xymount` turns a planned track of azimuths and elevations into the axis angles of an X-Y mount, which has two crossed horizontal axes. It converts in integers, gives whole microradians (µrad), and warns of keyholes, where an axis would pass its limit. Every converted angle is within **1 µrad** of a floating-point reference. For rows to send to a mount, see [Driving](#driving).
 
     stet build -o xymount
     ./xymount convert --degrees examples/pass.txt
@@ -31,11 +31,44 @@ Degrees are first rounded to whole µrad, and the 1 µrad bound is for those rou
 | `--lower-axis north-south` | The default. Positive X tilts east, and positive Y north. |
 | `--lower-axis east-west` | Positive X tilts south, and positive Y east. |
 
-FLAG is `ok`, or else `keyhole-x`, `keyhole-y` or `keyhole-xy`, which name the axes that are past their limits. A flagged row keeps its true angles, so don't send it to the mount.
+FLAG is `ok`, or else `keyhole-x`, `keyhole-y` or `keyhole-xy`, which name the axes that are past their limits. A flagged row keeps its true angles, so don't send it to the mount. Even `ok` rows may be further apart than an axis can turn, so send `drive`'s rows instead.
 
 The exit code is 0 for a clear track, 1 if a sample is flagged, 2 for a bad track or option, 3 if output was lost, and 4 if an angle disagreed with the reference. With 2 or 4, no rows are printed.
 
-## Timing
+## Driving
+    ./xymount drive --degrees --x-rate 2 --y-rate 2 examples/pass.txt
+
+That prints a row of `TIME X Y STATE MISS` for each sample. No row is past a limit, or turns an axis faster than its rate. Standard error then has a warning for each run of rows that's off target, and a summary:
+
+    12:00:00 1107038 1483530 held 48241
+    12:00:30 587491 1483530 held 24346
+    12:03:00 110239 1263437 ok 0
+    12:06:00 0 0 ok 0
+    12:09:00 -110237 -1263437 ok 0
+    warning: off target from 12:00:00 to 12:00:30: misses by up to 48241
+    5 samples, 2 off target
+
+`drive` reads a track as `convert` does, and takes its options and three more. Each is read as a limit is: in the track's unit, rounded to whole µrad, and from 0 to 180°.
+
+| Option | Meaning |
+|-|-|
+| `--x-rate RATE`, `--y-rate RATE` | The most that each axis can turn in a second. Both are required, and neither may round to 0. |
+| `--tolerance ANGLE` | How far the beam may miss before a row is off target. The default is 0. |
+
+Every sample needs a time that's later than the one before, in one of these forms throughout the track. In each, the seconds may have a point and 1 to 6 decimals.
+- Seconds, of 1 to 12 digits: `75`.
+- A clock, from `00:00:00` to `23:59:59`. So a track that crosses midnight needs dates, and a leap second is refused.
+- A real date in the years 0001 to 9999 and a clock, with or without a final `Z`: `2027-01-07T12:00:00`.
+
+An axis's goal is `convert`'s angle, or its limit if the angle is past that. The first row is at its goals. In each later row, an axis moves toward its goal by at most its rate times the time since the row before, rounded down to whole µrad. No remainder is carried, so close samples slow an axis a little, and stop it if it can't turn 1 µrad between them.
+
+STATE is `held` if `convert` would flag the sample, `ok` if both angles are `convert`'s, and else `slewing`. MISS is the angle on the sky, in µrad, between where the row points and where `convert`'s does. The exit code is 1 if any MISS is over the tolerance, and else 0. Codes 2, 3 and 4 are as for `convert`.
+
+**What `drive` leaves out:**
+- **Acceleration.** An axis may go from rest to its full rate, or reverse, between two rows.
+- **Getting to the first row.** The mount has to be there when the track starts.
+- **Misses between samples.** MISS is only measured at each sample's time.
+
     ./xymount bench
     ./xymount bench --degrees examples/pass.txt
 
@@ -46,7 +79,7 @@ The first times both conversions on a million samples of made-up satellite passe
 | Integer kernel | 22 ns | 9 ns |
 | Floating reference | 80 ns | 5 ns |
 
-On four cores, `convert` gets through 15 million lines in under 0.2 s, or about 0.35 s if the rows go to a file. It holds the rows until the end, packed into about a byte each if the passes are smooth and the times steady, and needs under 30 MB in all. Lines with a comment, an exponent, text that isn't ASCII or over 64 bytes are read several times more slowly. Set `STET_CORES` to use fewer cores.
+On four cores, `convert` gets through 15 million lines in under 0.2 s, or about 0.35 s if the rows go to a file. It holds the rows until the end, packed into about a byte each if the passes are smooth and the times steady, and needs under 30 MB in all. Lines with a comment, an exponent, text that isn't ASCII or over 64 bytes are read several times more slowly. `drive` takes about 1.5 s and 50 MB for the same track. Both hold their warnings until the end too, which takes about 2 GB and up to 10 s if every other one of those lines gets one. Set `STET_CORES` to use fewer cores.
 
 The kernel uses no floats or heap. `plain_convert` in src/kernel.stet defines its answers, with 7 KB of tables, 128-bit products and two divisions. Its sines are in src/circle.stet and its arctangents in src/polar.stet. Two faster estimates leave it only the samples that could round either way, which is about one in 20. src/estimate.stet takes one sample, with 66 KB more of tables, and src/block_kernel.stet takes a block.
 
@@ -63,18 +96,26 @@ The kernel uses no floats or heap. `plain_convert` in src/kernel.stet defines it
 - A piece that stops in the middle of a line is refused. `bench` finds such a line too, but that it then refuses the track is only tested.
 - A line that's read the fast way has the columns that the plain parser would find, and in microradians the same angles. In degrees its angles come from its own digits, but that they round as the plain parser's do is only tested.
 
-**Proved of both commands:** once an angle is found to disagree with the reference, the exit code is 4, and nothing is printed on standard output. In `convert` that's proved of each step: a failed check marks its piece, a marked piece fails as it's joined, and that failure gives 4. No track is known to cause this, so no test runs it from end to end.
+**Proved of `drive`,** for any track:
+- No printed row is past a limit. Each has a later time than the row before, in the same form, and neither axis has turned faster than its rate since then. Reading a time as microseconds is only tested.
+- The first row is at its goals, and each later one is as near to them as its rates allow.
+- It starts from `convert`'s own rows, so what's proved above of reading lines and checking angles holds here too. Unless a piece is refused, each of its rows gives one printed row, in order, with the same time. A piece that's refused, or has a time that can't be read, refuses the track.
+- A row says `held` just if `convert`'s angles are past a limit. Otherwise it says `ok` just if it has exactly those angles, and then its MISS is 0.
+- The exit code is 0 only if every row was printed and no MISS is over the tolerance, and 1 only if every row was printed and one is. With 2 or 4, no row is printed. That MISS is the true angle is only tested.
 
-These proofs are about each step. Only tests show that every piece, and any failure, is passed whole from one step to the next (in `pieces.fold` and `convert_pieces`), that a good track is accepted, and that the unit, the lower axis and the limits are the ones on the command line. The proofs take for granted that work on several cores has a plain loop's result, and that memory doesn't run out.
+**Proved of all three commands:** once an angle is found to disagree with the reference, the exit code is 4, and nothing is printed on standard output. In `convert` and `drive` that's proved of each step: a failed check marks its piece, a marked piece fails as it's joined, and that failure gives 4. No track is known to cause this, so no test runs it from end to end.
 
-**Checked on every sample, as it runs:** both angles are within 1 µrad of the reference. That the kernel always meets this bound isn't proved, but it's proved that no row is printed that doesn't. Each row is within 1 µrad of the plain reference, or within 0.999 of its block version, and a NaN passes neither. That the two versions are within 0.001 of each other is only tested.
+These proofs are about each step. Only tests show that every piece, and any failure, is passed whole from one step to the next (in `pieces.fold`, `convert_pieces` and `follow_pieces`), that a good track is accepted, and that the unit, the lower axis, the limits, the rates and the tolerance are the ones on the command line. The proofs take for granted that work on several cores has a plain loop's result, and that memory doesn't run out.
 
-A few assumptions are checked by explicit panics, all before the first row: that a track is under 2^56 bytes, that each time lies inside the text, that every piece is for the same mount, and that the reference can count an azimuth's quarter turns.
+**Checked on every sample, as it runs:** both angles are within 1 µrad of the reference. That the kernel always meets this bound isn't proved, but it's proved that no row is made from angles that don't. Each of `convert`'s rows is within 1 µrad of the plain reference, or within 0.999 of its block version, and a NaN passes neither. That the two versions are within 0.001 of each other is only tested.
+
+A few assumptions are checked by explicit panics, all before the first row: that a track is under 2^56 bytes, that each time lies inside the text, that every piece is for the same mount, and that the reference can count an azimuth's quarter turns. One more is checked while `drive` prints, and is the only panic in making its rows' text: that a miss, which comes from an arctangent, is a number from 0 to 180°.
 
 **Only tested:**
 - The kernel's accuracy, the estimates' margins and the block reference. test/sweep.stet tries every elevation and every azimuth within 480° of zero, though not every pair. It holds the error to 0.53 µrad, of which rounding is 0.5. Other tests go deep into the keyholes, and to the hardest azimuths.
 - The plain reference, against exact arithmetic and, for both mounts, against awk's floats.
 - Turning a word into an angle. test/degrees.stet compares the fast way with the plain one on both sides of every half microradian in a turn.
+- `drive`'s times, against the Gregorian calendar, and its misses, against unit vectors, even for beams that are nearly opposite. src/drive_model.tests has a plain version of `drive`, and test/drive.sh checks long tracks with awk.
 - Which other lines and options are refused, the warnings, the line numbers and the summary, and the rest of `bench`. src/model.tests has a plain version of `convert` that the tests compare it with.
 
 The longer proofs are in src/proofs/. `stet prove --list-claims` lists every claim.
