@@ -630,3 +630,12 @@ test "any track is driven as the plain model drives it" (seed: u64, tolerance: u
     }
   })
 }
+
+test "convert copies a zero-width space in a time, which drive can't read" with scenarios {
+  with_tool(() => {
+    text = "7\u{200b} 0 1000000\n"
+    expect run_command("convert", input: text).stdout == "7\u{200b} 0 570796 ok\n"
+    expect run_command("drive --x-rate 1 --y-rate 1", input: text)
+      == refusal("line 1: {track.Problem.bad_time.message}")
+  })
+}
