@@ -1,7 +1,7 @@
 # Notes
 
 ## Open questions
-None.
+- **Should `--step` ever round past a limit or a rate?** The ticket rounds every angle to the nearest step, which can break rule 8: with a step of 100, a limit of 1060 would become 1100, and so would a turn of 1060. The ticket doesn't lift that rule, so just in those cases the axis stops one step short, at 1000. The cost is that an axis that can't turn a whole step between two rows never moves.
 
 ## Rules that must always hold
 1. Each converted angle is within 1 microradian of the floating reference, even deep in a keyhole. For a track in degrees, that's once they're rounded to microradians.
@@ -11,12 +11,13 @@ None.
 5. I get every sample of my track, in order, or else none of it and the reason.
 6. A track that stops in the middle of a line never gives a row.
 7. If an angle disagrees with the reference, any command exits with 4 and prints nothing on standard output.
-8. No row of `drive` is past a limit, or turns an axis faster than its rate, for any track.
-9. An `ok` row of `drive` has exactly `convert`'s angles.
+8. No row of `drive` is past a limit, or turns an axis faster than its rate, for any track and any step.
+9. An `ok` row of `drive` has exactly `convert`'s angles, rounded to the step.
+10. Every X and Y that `drive` prints is a multiple of the step.
 
 ## Other rules
 - A flag means that an angle is past its limit, with no margin, so one that equals its limit isn't flagged. The limit is compared with the rounded angle that's printed.
-- A limit from 90° to 180° never flags its axis, since no angle is past 90°.
+- A limit from 90° to 180° never flags its axis, since no converted angle is past 90°.
 - In `convert`, only the samples are judged, and not the path or the axes' speed between them.
 - Consecutive flagged samples share one warning.
 - An elevation below the horizon or past the zenith refuses the whole track. So does a track with no samples, or one in which only some samples have a time.
@@ -34,7 +35,9 @@ None.
 ### `drive`
 - A time's `T` and `Z` are capitals. Within one form, times may differ in their decimals, their leading zeros and their `Z`.
 - If a line has a bad time and `convert` would refuse it too, the reason is `convert`'s.
-- An axis that can't turn a whole microradian between two rows doesn't move, however many such rows there are.
+- An axis that can't turn a whole step between two rows doesn't move, however many such rows there are.
+- If `convert`'s angle is within its limit but rounds to a step that's past it, the row is `slewing`, even while the axis stands still.
+- Rounding to the step can take an axis past 90°, by up to half a step, if its limit allows that.
 - A run of rows that are off target goes on across blank lines, comments and changes of state.
 - STATE doesn't affect the exit code, so a track with `held` or `slewing` rows exits with 0 if they're all within the tolerance.
 - The summary's counts are written as `convert`'s are: `1 sample`, or `15,000,000 samples`.
