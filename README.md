@@ -69,6 +69,7 @@ STATE is `held` if `convert` would flag the sample, `ok` if both angles are `con
 - **Getting to the first row.** The mount has to be there when the track starts.
 - **Misses between samples.** MISS is only measured at each sample's time.
 
+## Timing
     ./xymount bench
     ./xymount bench --degrees examples/pass.txt
 
