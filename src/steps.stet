@@ -1,0 +1,48 @@
+// The angles that a controller can take, which are whole multiples of its step.
+must only panic explicitly
+
+import ./angles { right_angle }
+import ./kernel { Axes, AxisAngle }
+
+const largest_step = 100_000
+
+// In microradians.
+pub type Step = Int where 1 <= it <= largest_step
+
+// Rounding can take an axis half a step past a right angle.
+pub const farthest_angle = right_angle + largest_step / 2
+
+pub type PoseAngle = Int where -farthest_angle <= it <= farthest_angle
+
+// The angles that a mount is sent.
+pub data Pose { x: PoseAngle, y: PoseAngle }
+
+pub spec fn Pose.is_in_steps(self, step: Step) -> Bool { @x % step == 0 and @y % step == 0 }
+
+// A tie goes away from zero.
+pub spec fn nearest_multiple(angle: Int, step: Step) -> Int {
+  rest = angle.abs() % step
+  size = if 2 * rest < step { angle.abs() - rest } else { angle.abs() - rest + step }
+  if angle < 0 { -size } else { size }
+}
+
+pub inline fn Pose.nearest(axes: Axes, step: Step) -> Pose {
+  claim result.x == nearest_multiple(axes.x, step) and result.y == nearest_multiple(axes.y, step)
+  claim result.is_in_steps(step)
+  claim 2 * (result.x - axes.x).abs() <= step and 2 * (result.y - axes.y).abs() <= step
+
+  Pose { x: rounded(axes.x, step), y: rounded(axes.y, step) }
+}
+
+inline fn rounded(angle: AxisAngle, step: Step) -> PoseAngle {
+  size = rounded_down(angle.abs() + step / 2, step)
+  if angle < 0 { -size } else { size }
+}
+
+pub type Distance = Int where 0 <= it <= 1 << 62
+
+pub inline fn rounded_down(distance: Distance, step: Step) -> Distance {
+  claim result % step == 0 and result <= distance < result + step
+
+  distance - distance % step
+}
