@@ -2,20 +2,21 @@
 must only panic explicitly
 
 import ./kernel { Axes }
+import ./steps { Pose }
 
 // In microradians, up to half a turn.
 pub type Miss = Int where 0 <= it <= 3_141_593
 
-pub fn miss(axes: Axes, wanted: Axes) -> Miss {
-  claim if axes == wanted { result == 0 }
+pub fn miss(pose: Pose, wanted: Axes) -> Miss {
+  claim if pose.x == wanted.x and pose.y == wanted.y { result == 0 }
 
-  if axes == wanted { return 0 }
-  separation(axes, wanted).round().to_int(0, 3_141_593) else panic("an arctangent is in its range")
+  if pose.x == wanted.x and pose.y == wanted.y { return 0 }
+  separation(pose, wanted).round().to_int(0, 3_141_593) else panic("an arctangent is in its range")
 }
 
 // X is like a longitude and Y like a latitude, however the lower axis lies. This is the haversine
 // formula, arranged so that nothing cancels when the beams are close together or nearly opposite.
-fn separation(a: Axes, b: Axes) -> F64 {
+fn separation(a: Pose, b: Axes) -> F64 {
   (x_sine, x_cosine) = half_angle(a.x - b.x)
   (y_sine, y_cosine) = half_angle(a.y - b.y)
   (mean_sine, mean_cosine) = half_angle(a.y + b.y)

@@ -1,9 +1,10 @@
 import ./angles { right_angle }
 import ./kernel { AxisAngle }
 import ./model
+import ./steps { PoseAngle }
 
-fn miss_between(x: AxisAngle, y: AxisAngle, wanted_x: AxisAngle, wanted_y: AxisAngle) -> Int {
-  miss(Axes { x, y }, Axes { x: wanted_x, y: wanted_y })
+fn miss_between(x: PoseAngle, y: PoseAngle, wanted_x: AxisAngle, wanted_y: AxisAngle) -> Int {
+  miss(Pose { x, y }, Axes { x: wanted_x, y: wanted_y })
 }
 
 // X counts for less as Y leans toward the lower axis.
@@ -17,15 +18,18 @@ test miss_between {
   -1_570_796, 0, 1_570_796, 0                  => 3_141_592
   0, -1_570_796, 0, 1_570_796                  => 3_141_592
   -1_570_796, -1_570_796, 1_570_796, 1_570_796 => 3_141_593
+  0, 1_600_000, 0, 1_570_796                   => 29_204
+  1_600_000, 0, -1_541_593, 0                  => 3_141_592
+  0, -1_600_000, 0, 1_570_796                  => 3_112_389
 }
 
-fn check_miss(a: Axes, b: Axes) {
+fn check_miss(a: Pose, b: Axes) {
   expected = model.angle_between(a, b)
   expect (separation(a, b) - expected).abs() < 0.000_01
   expect (F64(miss(a, b)) - expected).abs() < 0.500_01
 }
 
-test "any miss is the angle between the two beams" (a: Axes, b: Axes) { check_miss(a, b) }
+test "any miss is the angle between the two beams" (a: Pose, b: Axes) { check_miss(a, b) }
 
 type Nudge = Int where -3 <= it <= 3
 
@@ -34,13 +38,13 @@ fn nudged(angle: Int, nudge: Nudge) -> AxisAngle {
 }
 
 test "so is one between beams that are nearly the same, or nearly opposite" (
-  a: Axes,
+  a: Pose,
   x_nudge: Nudge,
   y_nudge: Nudge,
 ) {
   check_miss(a, Axes { x: nudged(a.x, x_nudge), y: nudged(a.y, y_nudge) })
   check_miss(
-    Axes { x: right_angle, y: a.y },
+    Pose { x: right_angle, y: a.y },
     Axes { x: nudged(-right_angle, x_nudge), y: nudged(-a.y, y_nudge) },
   )
 }

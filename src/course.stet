@@ -4,13 +4,13 @@ must only panic explicitly
 import ./block { LaneAngle }
 import ./counts
 import ./drive { Drive, Position }
-import ./kernel { Axes }
 import ./mount { Mount }
 import ./plan { LineDisagreement, Piece }
-import ./rows { Row, Rows, axes_in }
+import ./rows { Row, Rows }
 import ./scanner { BadLine, Tally }
 import ./schedule { Schedule }
 import ./series { Series }
+import ./steps { Pose, Step }
 import ./track { Unit }
 
 // Some lines of a track, converted and timed without knowing what came before them.
@@ -42,6 +42,7 @@ pub spec data Move { row: Row, position: Position }
 spec fn Move.is_right(self, drive: Drive, last: Position?) -> Bool {
   @position.time.is_read_from(@row.time)
     and drive.is_within_limits(@position.axes)
+    and @position.axes.is_in_steps(drive.step)
     and (last is not some(from) or drive.is_within_rates(from, @position))
     and drive.is_nearest(last, @position, @row.axes)
 }
@@ -54,25 +55,28 @@ spec fn position_after(moves: [Move], count: Int, start: Position?) -> Position?
   if 0 < count <= moves.size { moves[count - 1].position } else { start }
 }
 
-// A piece's rows as `convert` gives them, and the angles that the axes get to, all packed.
+// A piece's rows as `convert` gives them, and the angles that the axes get to, all packed. Those
+// are counted in steps, since a series can't hold an angle that was rounded past 90°.
 pub type Leg {
   pub readonly moves: ProofOnly<List<Move>>,
   pub readonly rows: Rows,
+  step: Step,
   xs: Series,
   ys: Series,
 }
   claim @moves.size == @rows.list.size == @xs.angles.size == @ys.angles.size
   claim every index, move in @moves {
     move.row == @rows.list[index]
-      and move.position.axes.x == @xs.angles[index]
-      and move.position.axes.y == @ys.angles[index]
+      and move.position.axes.x == @xs.angles[index] * @step
+      and move.position.axes.y == @ys.angles[index] * @step
   }
 
-pub fn Leg.unpack_axes(self) -> List<Axes> {
+pub fn Leg.unpack_axes(self) -> List<Pose> {
   claim result.size == @moves.size
   claim every index, move in @moves { result[index] == move.position.axes }
 
-  axes_in(@xs, @ys, @rows.count)
+  (xs, ys) = (@xs.unpacked(@rows.count), @ys.unpacked(@rows.count))
+  List.filled_by(@rows.count, index => Pose { x: xs[index] * @step, y: ys[index] * @step })
 }
 
 // The pieces of a track so far, followed in order.
@@ -129,6 +133,7 @@ fn if_before(bad_time: BadLine?, other: BadLine) -> BadLine? {
 fn Leg.follow(drive: Drive, edit last: Position?, schedule: Schedule, take rows: Rows) -> Leg {
   proved require are_times_of(schedule, rows.list) and schedule.is_in_order(last?.time)
   proved require last is not some(from) or drive.is_within_limits(from.axes)
+  proved require last is not some(from) or from.axes.is_in_steps(drive.step)
   claim result.moves.map(move => move.row) == rows.list
   claim are_right(result.moves, drive, old last)
   claim last == position_after(result.moves, result.moves.size, old last)
@@ -140,11 +145,11 @@ fn Leg.follow(drive: Drive, edit last: Position?, schedule: Schedule, take rows:
     invariant are_right(moves, drive, old last) and last == position_after(moves, index, old last)
 
     position = drive.follow(last, schedule.entries[index].time, wanted)
-    xs.push(i32(position.axes.x))
-    ys.push(i32(position.axes.y))
+    xs.push(i32(steps.in_steps(position.axes.x, drive.step)))
+    ys.push(i32(steps.in_steps(position.axes.y, drive.step)))
     last = position
     spec moves = moves + [Move { row: rows.list[index], position }]
   }
 
-  Leg { moves: proof_only(moves), rows, xs: Series.of(xs), ys: Series.of(ys) }
+  Leg { moves: proof_only(moves), rows, step: drive.step, xs: Series.of(xs), ys: Series.of(ys) }
 }

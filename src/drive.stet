@@ -1,19 +1,20 @@
 // How a mount follows a track, when its axes stop at their limits and can only turn so fast.
 must only panic explicitly
 
-import ./kernel { Axes, AxisAngle }
+import ./kernel { Axes }
 import ./mount { Limit, Mount, largest_limit }
+import ./steps { Distance, Pose, PoseAngle, Step }
 import ./timestamp { Microseconds, Timestamp, second }
 
 // The most microradians that an axis can turn in a second.
 pub type Rate = Int where 1 <= it <= largest_limit
 
-pub data Drive { mount: Mount, x_rate: Rate, y_rate: Rate }
+pub data Drive { mount: Mount, x_rate: Rate, y_rate: Rate, step: Step = 1 }
 
 // Where the axes are at a sample's time.
-pub data Position { time: Timestamp, axes: Axes }
+pub data Position { time: Timestamp, axes: Pose }
 
-pub spec fn Drive.is_within_limits(self, axes: Axes) -> Bool {
+pub spec fn Drive.is_within_limits(self, axes: Pose) -> Bool {
   axes.x.abs() <= @mount.x_limit and axes.y.abs() <= @mount.y_limit
 }
 
@@ -32,51 +33,62 @@ spec fn can_turn(angle: Int, rate: Int, microseconds: Int) -> Bool {
 
 // The first position is at its goals, and each later one is as near to them as it can get.
 pub spec fn Drive.is_nearest(self, last: Position?, to: Position, wanted: Axes) -> Bool {
-  x_goal = if wanted.x.abs() > @mount.x_limit { wanted.x.sign() * @mount.x_limit } else { wanted.x }
-  y_goal = if wanted.y.abs() > @mount.y_limit { wanted.y.sign() * @mount.y_limit } else { wanted.y }
+  x_goal = nearest_within(wanted.x, @mount.x_limit, @step)
+  y_goal = nearest_within(wanted.y, @mount.y_limit, @step)
   from = last else return to.axes.x == x_goal and to.axes.y == y_goal
   elapsed = to.time.microseconds - from.time.microseconds
-  is_farthest_turn(to.axes.x - from.axes.x, x_goal - from.axes.x, @x_rate, elapsed)
-    and is_farthest_turn(to.axes.y - from.axes.y, y_goal - from.axes.y, @y_rate, elapsed)
+  is_farthest_turn(to.axes.x - from.axes.x, x_goal - from.axes.x, @x_rate, elapsed, @step)
+    and is_farthest_turn(to.axes.y - from.axes.y, y_goal - from.axes.y, @y_rate, elapsed, @step)
 }
 
-// It goes all the way, or else part of it and couldn't go a microradian more.
-spec fn is_farthest_turn(turn: Int, way: Int, rate: Int, microseconds: Int) -> Bool {
+// The step that's nearest to the angle, or else the last one before the limit.
+spec fn nearest_within(angle: Int, limit: Limit, step: Step) -> Int {
+  nearest = steps.nearest_multiple(angle, step)
+  if nearest.abs() <= limit { nearest } else { angle.sign() * (limit - limit % step) }
+}
+
+// It goes all the way, or else part of it and couldn't go a step more.
+spec fn is_farthest_turn(turn: Int, way: Int, rate: Int, microseconds: Int, step: Step) -> Bool {
   turn == way
-    or ((0 <= turn < way or way < turn <= 0) and not can_turn(turn.abs() + 1, rate, microseconds))
+    or ((0 <= turn < way or way < turn <= 0)
+      and not can_turn(turn.abs() + step, rate, microseconds))
 }
 
-// `wanted` is what `convert` gives for the sample.
+// `wanted` is what `convert` gives for the sample. Only the whole steps of a limit or a reach
+// count, since rounding an angle afterward could take it past either.
 pub inline fn Drive.follow(self, last: Position?, time: Timestamp, wanted: Axes) -> Position {
   proved require last is not some(from) or time.is_after(from.time)
   claim result.time == time and @is_nearest(last, result, wanted)
   claim if last is some(from) { @is_within_rates(from, result) }
   claim if last is not some(from) or @is_within_limits(from.axes) { @is_within_limits(result.axes) }
+  claim if last is not some(from) or from.axes.is_in_steps(@step) { result.axes.is_in_steps(@step) }
 
-  goal = Axes { x: goal_for(wanted.x, @mount.x_limit), y: goal_for(wanted.y, @mount.y_limit) }
+  nearest = Pose.nearest(wanted, @step)
+  goal = Pose {
+    x: toward(0, nearest.x, @mount.x_limit, @step),
+    y: toward(0, nearest.y, @mount.y_limit, @step),
+  }
+
   from = last else return Position { time, axes: goal }
   elapsed = time.microseconds - from.time.microseconds
   Position {
     time,
-    axes: Axes {
-      x: toward(from.axes.x, goal.x, reach(@x_rate, elapsed)),
-      y: toward(from.axes.y, goal.y, reach(@y_rate, elapsed)),
+    axes: Pose {
+      x: toward(from.axes.x, goal.x, reach(@x_rate, elapsed), @step),
+      y: toward(from.axes.y, goal.y, reach(@y_rate, elapsed), @step),
     },
   }
 }
 
-inline fn goal_for(wanted: AxisAngle, limit: Limit) -> AxisAngle { wanted.clamp(-limit, limit) }
-
-type Reach = Int where 0 <= it <= 1 << 62
-
 // How far an axis can turn. Whole seconds are taken apart, since the plain product could overflow.
-inline fn reach(rate: Rate, elapsed: Microseconds) -> Reach {
+inline fn reach(rate: Rate, elapsed: Microseconds) -> Distance {
   claim result == rate * elapsed / second
 
   rate * (elapsed / second) + rate * (elapsed % second) / second
 }
 
-inline fn toward(from: AxisAngle, goal: AxisAngle, most: Reach) -> AxisAngle {
+inline fn toward(from: PoseAngle, goal: PoseAngle, allowed: Distance, step: Step) -> PoseAngle {
+  most = steps.rounded_down(allowed, step)
   goal.clamp(from - most, from + most)
 }
 
@@ -86,9 +98,10 @@ pub table State | text: Str {
   held          | "held"
 }
 
-pub inline fn state_of(axes: Axes, wanted: Axes, mount: Mount) -> State {
-  claim (result is :held) == (wanted.x.abs() > mount.x_limit or wanted.y.abs() > mount.y_limit)
-  claim (result is :ok) == (result is not :held and axes == wanted)
+pub inline fn Drive.state_of(self, axes: Pose, wanted: Axes) -> State {
+  claim (result is :held) == (wanted.x.abs() > @mount.x_limit or wanted.y.abs() > @mount.y_limit)
+  claim (result is :ok) == (result is not :held and axes.is_rounded_from(wanted, @step))
 
-  if mount.flag(wanted) is not :ok { :held } else if axes == wanted { :ok } else { :slewing }
+  if @mount.flag(wanted) is not :ok { return :held }
+  if axes == Pose.nearest(wanted, @step) { :ok } else { :slewing }
 }

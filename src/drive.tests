@@ -1,4 +1,5 @@
 import ./angles { right_angle }
+import ./kernel { AxisAngle }
 
 const narrow = Mount { lower_axis: :north_south, x_limit: 1_000, y_limit: 2_000 }
 const slow = Drive { mount: narrow, x_rate: 3, y_rate: 10 }
@@ -7,7 +8,7 @@ fn at(microseconds: Microseconds) -> Timestamp { Timestamp { form: :seconds, mic
 
 // Where the axes get to from (100, -100).
 fn after(elapsed: Microseconds, x: AxisAngle, y: AxisAngle) -> (Int, Int) {
-  start = Position { time: at(0), axes: Axes { x: 100, y: -100 } }
+  start = Position { time: at(0), axes: Pose { x: 100, y: -100 } }
   axes = slow.follow(start, at(elapsed), Axes { x, y }).axes
   (axes.x, axes.y)
 }
@@ -23,20 +24,59 @@ test after {
 }
 
 test "the first row is at its goals" {
-  expect slow.follow(none, at(5), Axes { x: 1_001, y: -2_001 }).axes == Axes { x: 1_000, y: -2_000 }
-  expect slow.follow(none, at(5), Axes { x: -999, y: 2_000 }).axes == Axes { x: -999, y: 2_000 }
+  expect slow.follow(none, at(5), Axes { x: 1_001, y: -2_001 }).axes == Pose { x: 1_000, y: -2_000 }
+  expect slow.follow(none, at(5), Axes { x: -999, y: 2_000 }).axes == Pose { x: -999, y: 2_000 }
 }
 
 test "the fastest axis crosses the sky in a second, and the longest wait doesn't overflow" {
   wide = Mount { lower_axis: :east_west, x_limit: largest_limit, y_limit: largest_limit }
   fast = Drive { mount: wide, x_rate: largest_limit, y_rate: largest_limit }
-  start = Position { time: at(0), axes: Axes { x: right_angle, y: -right_angle } }
+  start = Position { time: at(0), axes: Pose { x: right_angle, y: -right_angle } }
   wanted = Axes { x: -right_angle, y: right_angle }
-  expect fast.follow(start, at(each(second, 999_999_999_999_999_999)), wanted).axes == wanted
+  expect fast.follow(start, at(each(second, 999_999_999_999_999_999)), wanted).axes
+    == Pose { x: wanted.x, y: wanted.y }
 }
 
 test "a row is held whenever convert would flag it, even if it's still on its way" {
-  expect state_of(Axes { x: 1_000, y: 5 }, Axes { x: 1_000, y: 5 }, narrow) is :ok
-  expect state_of(Axes { x: 1_000, y: 4 }, Axes { x: 1_000, y: 5 }, narrow) is :slewing
-  expect state_of(Axes { x: each(0, 1_000), y: 5 }, Axes { x: 1_001, y: 5 }, narrow) is :held
+  expect slow.state_of(Pose { x: 1_000, y: 5 }, Axes { x: 1_000, y: 5 }) is :ok
+  expect slow.state_of(Pose { x: 1_000, y: 4 }, Axes { x: 1_000, y: 5 }) is :slewing
+  expect slow.state_of(Pose { x: each(0, 1_000), y: 5 }, Axes { x: 1_001, y: 5 }) is :held
+}
+
+const stepped = Drive {
+  mount: Mount { lower_axis: :north_south, x_limit: 1_060, y_limit: 2_000 },
+  x_rate: 260,
+  y_rate: 300,
+  step: 100,
+}
+
+// Where the axes get to from (900, -100).
+fn after_steps(elapsed: Microseconds, x: AxisAngle, y: AxisAngle) -> (Int, Int) {
+  start = Position { time: at(0), axes: Pose { x: 900, y: -100 } }
+  axes = stepped.follow(start, at(elapsed), Axes { x, y }).axes
+  (axes.x, axes.y)
+}
+
+test "each axis goes to the nearest step" {
+  expect after_steps(second, 849, -250) == (800, -300)
+  expect after_steps(second, 850, 150) == (900, 200)
+}
+
+test "an axis stops a step short, if the nearest is past its limit" {
+  wanted = Axes { x: each(1_050, 1_060, 5_000), y: -5_000 }
+  expect stepped.follow(none, at(0), wanted).axes == Pose { x: 1_000, y: -2_000 }
+  expect after_steps(9 * second, wanted.x, wanted.y) == (1_000, -2_000)
+}
+
+test "an axis stops a step short, if it can't reach the nearest in time" {
+  expect after_steps(second, each(-900, 640, 649), 900) == (700, 200)
+  expect after_steps(333_334, -900, 900) == (900, 0)
+  expect after_steps(333_333, -900, 900) == (900, -100)
+}
+
+test "a row is ok at the nearest step, and held only by its unrounded angles" {
+  axes = Pose { x: 1_000, y: 2_000 }
+  expect stepped.state_of(axes, Axes { x: 1_049, y: 1_950 }) is :ok
+  expect stepped.state_of(axes, Axes { x: each(949, 1_050, 1_060), y: 2_000 }) is :slewing
+  expect stepped.state_of(axes, Axes { x: 1_000, y: 2_001 }) is :held
 }

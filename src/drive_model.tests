@@ -4,6 +4,7 @@ import ./drive { Drive }
 import ./kernel { Axes }
 import ./model { Printed }
 import ./mount { Limit }
+import ./steps { Pose }
 import ./track { Unit }
 
 data Sample { time: Text, microseconds: Int, wanted: Axes }
@@ -23,17 +24,14 @@ pub fn print(text: [u8], unit: Unit, drive: Drive, tolerance: Limit) -> Printed 
   for index, Sample { time, microseconds, wanted } in samples {
     x_goal = min(max(wanted.x, -drive.mount.x_limit), drive.mount.x_limit)
     y_goal = min(max(wanted.y, -drive.mount.y_limit), drive.mount.y_limit)
-    if index == 0 {
-      (x, y) = (x_goal, y_goal)
-    } else {
-      elapsed = microseconds - samples[index - 1].microseconds
-      x += step(x_goal - x, drive.x_rate, elapsed)
-      y += step(y_goal - y, drive.y_rate, elapsed)
-    }
+    elapsed: Int? = if index == 0 { none } else { microseconds - samples[index - 1].microseconds }
+    x = next_angle(x, x_goal, drive.mount.x_limit, drive.x_rate, elapsed, drive.step)
+    y = next_angle(y, y_goal, drive.mount.y_limit, drive.y_rate, elapsed, drive.step)
 
     is_held = (x_goal, y_goal) != (wanted.x, wanted.y)
-    state = if is_held { "held" } else if (x, y) == (x_goal, y_goal) { "ok" } else { "slewing" }
-    size = model.angle_between(Axes { x, y }, wanted).round().to_int() else panic("it's finite")
+    is_there = (x, y) == (rounded(wanted.x, drive.step), rounded(wanted.y, drive.step))
+    state = if is_held { "held" } else if is_there { "ok" } else { "slewing" }
+    size = model.angle_between(Pose { x, y }, wanted).round().to_int() else panic("it's finite")
     rows.add("{time} {x} {y} {state} {size}\n")
     if size > tolerance { runs[runs.size - 1].push(Miss { time, size }) } else { runs.push([]) }
   }
@@ -43,7 +41,24 @@ pub fn print(text: [u8], unit: Unit, drive: Drive, tolerance: Limit) -> Printed 
   Printed { rows, messages: "{warnings}{counts} off target" }
 }
 
-fn step(distance: Int, rate: Int, elapsed: Int) -> Int {
+// It's worked out in microradians and then rounded, unless that would break the limit or the rate.
+// Then it's rounded the other way.
+fn next_angle(from: Int, goal: Int, limit: Int, rate: Int, elapsed: Int?, step: Int) -> Int {
+  exact = if elapsed is some(time) { from + turn(goal - from, rate, time) } else { goal }
+  nearest = rounded(exact, step)
+  is_too_fast = elapsed is some(time) and turn(nearest - from, rate, time) != nearest - from
+  if nearest.abs() > limit or is_too_fast {
+    nearest + (exact - nearest).sign() * step
+  } else {
+    nearest
+  }
+}
+
+fn rounded(angle: Int, step: Int) -> Int {
+  step * ((F64(angle) / F64(step)).round().to_int() else panic("it's finite"))
+}
+
+fn turn(distance: Int, rate: Int, elapsed: Int) -> Int {
   distance.sign() * Int(min(i128(distance.abs()), i128(rate) * i128(elapsed) / 1_000_000))
 }
 

@@ -273,7 +273,7 @@ fn print_course(course: Course, tolerance: Limit) -> Printout {
   claim never uses Stdout except [Printer.print]
   claim if succeeds {
     result.printer.printed
-        == course.all_moves().flat_map(move => report.line_of(move, course.drive.mount))
+        == course.all_moves().flat_map(move => report.line_of(move, course.drive))
       and result.summary.off_target_count == report.count_off_target(course.all_moves(), tolerance)
   }
 
@@ -281,7 +281,7 @@ fn print_course(course: Course, tolerance: Limit) -> Printout {
     course.legs,
     :in_order,
     Printout {},
-    leg => Page.of(leg, course.drive.mount, tolerance),
+    leg => Page.of(leg, course.drive, tolerance),
     (edit so_far, take page) => {
       so_far.printer.print(page.text)
       so_far.summary.add(page)

@@ -611,7 +611,7 @@ test "whichever read or write fails, drive's exit code says whether the rows are
 
 test "any track is driven as the plain model drives it" (seed: u64, tolerance: u16) with scenarios {
   var rng = random.new(seed)
-  drive = timed_tracks.any_drive(edit rng)
+  drive = timed_tracks.any_drive(edit rng, 1)
   track_text = timed_tracks.any_track(edit rng, :microradians)
   expected = drive_model.print(track_text, :microradians, drive, tolerance)
   Mount { lower_axis, x_limit, y_limit } = drive.mount

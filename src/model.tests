@@ -5,6 +5,7 @@ import ./angles { Target, right_angle }
 import ./kernel { Axes }
 import ./mount { Mount }
 import ./reference { Vector }
+import ./steps { Pose }
 import ./track { Unit }
 
 // What `convert` prints: its rows and summary, or else no rows and why.
@@ -68,13 +69,13 @@ fn warning(run: [Flagged], mount: Mount) -> Text {
 }
 
 // The angle between two beams in microradians, from the chords between their unit vectors.
-pub fn angle_between(a: Axes, b: Axes) -> F64 {
-  (u, v) = (beam_of(a), beam_of(b))
+pub fn angle_between(a: Pose, b: Axes) -> F64 {
+  (u, v) = (beam_of(a.x, a.y), beam_of(b.x, b.y))
   length_of(u - v).atan2(length_of(u + v)) * 2e6
 }
 
-fn beam_of(axes: Axes) -> Vector {
-  (x, y) = (F64(axes.x) / 1e6, F64(axes.y) / 1e6)
+fn beam_of(x_angle: Int, y_angle: Int) -> Vector {
+  (x, y) = (F64(x_angle) / 1e6, F64(y_angle) / 1e6)
   Vector { east: y.cos() * x.sin(), north: y.sin(), up: y.cos() * x.cos() }
 }
 

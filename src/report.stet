@@ -4,12 +4,12 @@ must only panic explicitly
 import ./beam { Miss }
 import ./counts
 import ./course { Leg, Move }
-import ./drive { State }
-import ./kernel { Axes }
-import ./mount { Limit, Mount }
+import ./drive { Drive, State }
+import ./mount { Limit }
+import ./steps { Pose }
 
 // What's printed for a move.
-pub spec fn line_of(move: Move, mount: Mount) -> [u8] {
+pub spec fn line_of(move: Move, drive: Drive) -> [u8] {
   axes = move.position.axes
   move.row.time
     + [' ']
@@ -17,16 +17,16 @@ pub spec fn line_of(move: Move, mount: Mount) -> [u8] {
     + [' ']
     + signed_decimal(axes.y)
     + [' ']
-    + state_word(move, mount)
+    + state_word(move, drive)
     + [' ']
     + signed_decimal(miss_of(move))
     + ['\n']
 }
 
-spec fn state_word(move: Move, mount: Mount) -> [u8] {
-  if not move.row.is_within_limits(mount) {
+spec fn state_word(move: Move, drive: Drive) -> [u8] {
+  if not move.row.is_within_limits(drive.mount) {
     "held".bytes
-  } else if move.position.axes == move.row.axes {
+  } else if move.position.axes.is_rounded_from(move.row.axes, drive.step) {
     "ok".bytes
   } else {
     "slewing".bytes
@@ -51,8 +51,8 @@ pub type Page {
   ends_off_target: Bool,
 }
 
-pub fn Page.of(leg: Leg, mount: Mount, tolerance: Limit) -> Page {
-  claim result.text == leg.moves.flat_map(move => line_of(move, mount))
+pub fn Page.of(leg: Leg, drive: Drive, tolerance: Limit) -> Page {
+  claim result.text == leg.moves.flat_map(move => line_of(move, drive))
   claim result.off_target_count == count_off_target(leg.moves, tolerance)
   claim never panics except [beam.miss]
 
@@ -61,10 +61,10 @@ pub fn Page.of(leg: Leg, mount: Mount, tolerance: Limit) -> Page {
 
   var text = List<u8>(), off_target_count: Size = 0
   for index, time in times {
-    invariant text == leg.moves[..index].flat_map(move => line_of(move, mount))
+    invariant text == leg.moves[..index].flat_map(move => line_of(move, drive))
     invariant off_target_count == count_off_target(leg.moves[..index], tolerance)
 
-    state = drive.state_of(driven[index], wanted[index], mount)
+    state = drive.state_of(driven[index], wanted[index])
     add_line(edit text, time, driven[index], state, misses[index])
     if misses[index] > tolerance { off_target_count += 1 }
   }
@@ -78,7 +78,7 @@ pub fn Page.of(leg: Leg, mount: Mount, tolerance: Limit) -> Page {
   }
 }
 
-inline fn add_line(edit text: List<u8>, time: [u8], axes: Axes, state: State, miss: Miss) {
+inline fn add_line(edit text: List<u8>, time: [u8], axes: Pose, state: State, miss: Miss) {
   text.extend(time)
   text.push(' ')
   text.extend_number(axes.x, 10)

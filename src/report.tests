@@ -1,8 +1,8 @@
 import random
 import ./course { Course, TimedPiece }
-import ./drive { Drive }
 import ./drive_model
 import ./model { Printed, one_of }
+import ./mount { Mount }
 import ./scanner { BadLine }
 import ./timed_tracks
 import ./track { Unit }
@@ -29,7 +29,7 @@ fn printed_in_pieces(
 
   var rows = "", summary = Summary()
   for leg in course.legs {
-    page = Page.of(leg, drive.mount, tolerance)
+    page = Page.of(leg, drive, tolerance)
     rows.add(page.text.utf8_lossy())
     summary.add(page)
   }
@@ -83,8 +83,9 @@ test "a track that's on target has only its summary" {
 
 test "tracks give the plain model's rows and warnings, wherever they're cut" {
   var rng = random.new(each(0..300))
+  step = if each(false, true) { timed_tracks.any_step(edit rng) } else { 1 }
   unit = one_of(edit rng, Unit.all)
-  (drive, text) = (timed_tracks.any_drive(edit rng), timed_tracks.any_track(edit rng, unit))
+  (drive, text) = (timed_tracks.any_drive(edit rng, step), timed_tracks.any_track(edit rng, unit))
   tolerance = one_of(edit rng, [0, 0, 1, 500, 100_000])
   lines_per_piece = one_of(edit rng, [1, 7, 66, 130, 1000])
   expect printed_in_pieces(text, unit, drive, tolerance, lines_per_piece)

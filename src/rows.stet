@@ -116,16 +116,8 @@ pub fn Rows.unpack_times(self) -> List<List<u8>> {
 pub fn Rows.unpack_axes(self) -> List<Axes> {
   claim result.size == @list.size and every index, row in @list { result[index] == row.axes }
 
-  axes_in(@xs, @ys, @count)
-}
-
-pub fn axes_in(xs: Series, ys: Series, count: Size) -> List<Axes> {
-  proved require count == xs.angles.size == ys.angles.size
-  claim result.size == count
-  claim every index, axes in result { axes.x == xs.angles[index] and axes.y == ys.angles[index] }
-
-  (x_angles, y_angles) = (xs.unpacked(count), ys.unpacked(count))
-  List.filled_by(count, index => Axes { x: x_angles[index], y: y_angles[index] })
+  (xs, ys) = (@xs.unpacked(@count), @ys.unpacked(@count))
+  List.filled_by(@count, index => Axes { x: xs[index], y: ys[index] })
 }
 
 // Apart from its time, this is the longest that a row is, and the most room that writing it takes.

@@ -19,6 +19,10 @@ pub data Pose { x: PoseAngle, y: PoseAngle }
 
 pub spec fn Pose.is_in_steps(self, step: Step) -> Bool { @x % step == 0 and @y % step == 0 }
 
+pub spec fn Pose.is_rounded_from(self, axes: Axes, step: Step) -> Bool {
+  @x == nearest_multiple(axes.x, step) and @y == nearest_multiple(axes.y, step)
+}
+
 // A tie goes away from zero.
 pub spec fn nearest_multiple(angle: Int, step: Step) -> Int {
   rest = angle.abs() % step
@@ -27,8 +31,7 @@ pub spec fn nearest_multiple(angle: Int, step: Step) -> Int {
 }
 
 pub inline fn Pose.nearest(axes: Axes, step: Step) -> Pose {
-  claim result.x == nearest_multiple(axes.x, step) and result.y == nearest_multiple(axes.y, step)
-  claim result.is_in_steps(step)
+  claim result.is_rounded_from(axes, step) and result.is_in_steps(step)
   claim 2 * (result.x - axes.x).abs() <= step and 2 * (result.y - axes.y).abs() <= step
 
   Pose { x: rounded(axes.x, step), y: rounded(axes.y, step) }
@@ -41,8 +44,15 @@ inline fn rounded(angle: AxisAngle, step: Step) -> PoseAngle {
 
 pub type Distance = Int where 0 <= it <= 1 << 62
 
+// Dividing would slow `drive` by a tenth, so this and `in_steps` skip that for the default step.
 pub inline fn rounded_down(distance: Distance, step: Step) -> Distance {
   claim result % step == 0 and result <= distance < result + step
 
-  distance - distance % step
+  if step > 1 { distance - distance % step } else { distance }
+}
+
+pub inline fn in_steps(angle: Int, step: Step) -> Int {
+  claim result == angle / step
+
+  if step > 1 { angle / step } else { angle }
 }

@@ -5,10 +5,16 @@ import ./angles { LowerAxis, right_angle }
 import ./drive { Drive, Rate }
 import ./model { angle_text, one_of }
 import ./mount { Limit, Mount }
+import ./steps { Step }
 import ./timestamp { Form }
 import ./track { Unit }
 
-pub fn any_drive(edit rng: random.Rng) -> Drive {
+pub fn any_step(edit rng: random.Rng) -> Step {
+  steps: List<Step> = [2, 3, 100, 873, 100_000, 1 + rng.below(100_000)]
+  one_of(edit rng, steps)
+}
+
+pub fn any_drive(edit rng: random.Rng, step: Step) -> Drive {
   limits: List<Limit> = [1_483_530, 1_483_530, 0, 700_000, right_angle, 3_141_593]
   rates: List<Rate> = [1, 999, 17_453, 34_907, 1_000_001, 3_141_593]
   Drive {
@@ -19,6 +25,7 @@ pub fn any_drive(edit rng: random.Rng) -> Drive {
     },
     x_rate: one_of(edit rng, rates),
     y_rate: one_of(edit rng, rates),
+    step,
   }
 }
 
