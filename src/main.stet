@@ -16,6 +16,7 @@ import ./pieces
 import ./plan { LineDisagreement, Piece, Plan }
 import ./report { Page, Summary }
 import ./scanner { BadLine, Scanner, Tally }
+import ./steps { Step }
 import ./track { Unit }
 
 // Converts azimuth and elevation to the axis angles of an X-Y mount, in integer microradians.
@@ -37,6 +38,7 @@ data Driving {
   x_rate: Text,           // how far X can turn in a second, in the track's unit
   y_rate: Text,           // how far Y can turn in a second, in the track's unit
   tolerance: Text = "0",  // how far the beam may miss, in the track's unit
+  step: Step = 1,         // round X and Y to multiples of N microradians, even with --degrees
 }
 
 data Bench {
@@ -55,7 +57,10 @@ Convert is cli.Cli {
 }
 
 Driving is cli.Cli {
-  x_rate as "--x-rate RATE", y_rate as "--y-rate RATE", tolerance as "--tolerance ANGLE"
+  x_rate as "--x-rate RATE",
+  y_rate as "--y-rate RATE",
+  tolerance as "--tolerance ANGLE",
+  step as "--step N"
 }
 
 const default_limit = 1_483_530  // 85°
@@ -238,6 +243,7 @@ fn drive_mount(options: Convert, driving: Driving) -> Outcome {
     mount: mount_for(options, unit),
     x_rate: parse_rate("--x-rate", driving.x_rate, unit),
     y_rate: parse_rate("--y-rate", driving.y_rate, unit),
+    step: driving.step,
   }
 
   tolerance = parse_amount("--tolerance", "a tolerance", driving.tolerance, unit)

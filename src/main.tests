@@ -611,12 +611,14 @@ test "whichever read or write fails, drive's exit code says whether the rows are
 
 test "any track is driven as the plain model drives it" (seed: u64, tolerance: u16) with scenarios {
   var rng = random.new(seed)
-  drive = timed_tracks.any_drive(edit rng, 1)
+  step = if each(false, true) { timed_tracks.any_step(edit rng) } else { 1 }
+  drive = timed_tracks.any_drive(edit rng, step)
   track_text = timed_tracks.any_track(edit rng, :microradians)
   expected = drive_model.print(track_text, :microradians, drive, tolerance)
   Mount { lower_axis, x_limit, y_limit } = drive.mount
   command = "drive track --lower-axis {lower_axis.name.replace("_", "-")} --tolerance {tolerance} "
     + "--x-limit {x_limit} --y-limit {y_limit} --x-rate {drive.x_rate} --y-rate {drive.y_rate}"
+    + (if step == 1 { "" } else { " --step {step}" })
   with_tool(() => {
     scenarios.write_file("track", track_text)
     printed = run_command(command)
@@ -637,5 +639,195 @@ test "convert copies a zero-width space in a time, which drive can't read" with 
     expect run_command("convert", input: text).stdout == "7\u{200b} 0 570796 ok\n"
     expect run_command("drive --x-rate 1 --y-rate 1", input: text)
       == refusal("line 1: {track.Problem.bad_time.message}")
+  })
+}
+
+test "a step is in microradians even with --degrees, and an ok row may miss a little"
+    with scenarios {
+  track_text = """
+    12:03:00 2.0 17.5
+    12:04:30 2.0 40.0
+    12:06:00 2.0 90.0
+    12:09:00 182.0 17.5
+
+    """
+  with_tool(() => {
+    command = "drive --degrees --x-rate 2 --y-rate 2 --tolerance 0.01 --step 100 pass.txt"
+    scenarios.write_file("pass.txt", track_text)
+    expect run_command(command) == CommandResult {
+      exit_code: 0,
+      stdout: """
+        12:03:00 110200 1263400 ok 39
+        12:04:30 41600 871900 ok 44
+        12:06:00 0 0 ok 0
+        12:09:00 -110200 -1263400 ok 39
+
+        """,
+      stderr: """
+        4 samples, 0 off target
+
+        """,
+    }
+  })
+}
+
+test "an angle that's halfway between two steps goes away from zero" with scenarios {
+  track_text = """
+    0 0 1570546
+    1 0 1570647
+    2 0 1570596
+    3 3141593 1570546
+    4 3141593 1570747
+
+    """
+  with_tool(() => {
+    command = "drive --x-rate 50000 --y-rate 50000 --step 100"
+    expect run_command(command, input: track_text) == CommandResult {
+      exit_code: 1,
+      stdout: """
+        0 0 300 ok 50
+        1 0 100 ok 49
+        2 0 200 ok 0
+        3 0 -300 ok 50
+        4 0 0 ok 49
+
+        """,
+      stderr: """
+        warning: off target from 0 to 1: misses by up to 50
+        warning: off target from 3 to 4: misses by up to 50
+        5 samples, 4 off target
+
+        """,
+    }
+  })
+}
+
+test "each row moves on from the rounded angles" with scenarios {
+  track_text = """
+    0 0 1570796
+    1 0 1567756
+    2 0 1567756
+    3 0 1567756
+    4 0 1570796
+
+    """
+  with_tool(() => {
+    command = "drive --x-rate 1030 --y-rate 1030 --tolerance 50 --step 100"
+    expect run_command(command, input: track_text) == CommandResult {
+      exit_code: 1,
+      stdout: """
+        0 0 0 ok 0
+        1 0 1000 slewing 2040
+        2 0 2000 slewing 1040
+        3 0 3000 ok 40
+        4 0 2000 slewing 2000
+
+        """,
+      stderr: """
+        warning: off target from 1 to 2: misses by up to 2040
+        warning: off target from 4 to 4: misses by up to 2000
+        5 samples, 3 off target
+
+        """,
+    }
+  })
+}
+
+test "an odd step rounds both axes of an east-west mount" with scenarios {
+  track_text = """
+    2027-01-07T23:59:30Z 201 35
+    2027-01-08T00:00:00Z 216 48
+    2027-01-08T00:00:30Z 262 61
+
+    """
+  with_tool(() => {
+    command =
+      "drive --degrees --lower-axis east-west --x-rate 3 --y-rate 3 --tolerance 0.05 --step 873"
+    expect run_command(command, input: track_text) == CommandResult {
+      exit_code: 0,
+      stdout: """
+        2027-01-07T23:59:30Z 927126 -297693 ok 294
+        2027-01-08T00:00:00Z 629433 -404199 ok 120
+        2027-01-08T00:00:30Z 76824 -501102 ok 373
+
+        """,
+      stderr: """
+        3 samples, 0 off target
+
+        """,
+    }
+  })
+}
+
+test "a step of 1 rounds nothing" with scenarios {
+  track_text = """
+    0 352 3
+    1 8 3
+    2.5 0 2
+    60 8 3
+
+    """
+  with_tool(() => {
+    command = "drive --degrees --x-rate 5 --y-rate 1 --step 1"
+    expect run_command(command, input: track_text) == CommandResult {
+      exit_code: 1,
+      stdout: """
+        0 -1210653 1421735 ok 0
+        1 -1123387 1421735 slewing 273991
+        2.5 -992488 1447914 held 107819
+        60 1210652 1421735 ok 0
+
+        """,
+      stderr: """
+        warning: off target from 1 to 2.5: misses by up to 273991
+        4 samples, 2 off target
+
+        """,
+    }
+  })
+}
+
+test "a step that isn't a whole number from 1 to 100000 is refused" with scenarios {
+  with_tool(() => {
+    expect run_command("{drive_in_degrees} --step 0.01", input: "0 10 40\n")
+      == refusal("--step has to be an integer (see --help)")
+    for step in [0, 100_001, -100] {
+      expect run_command(
+        "drive --x-rate 30000 --y-rate 30000 --step {step}",
+        input: "0 0 1000000\n",
+      ) == refusal("--step must be 1 to 100000 (see --help)")
+    }
+  })
+}
+
+test "only drive takes a step" with scenarios {
+  with_tool(() => {
+    expect run_command("{each("convert", "bench")} pass --step 100")
+      == refusal("unknown option --step (see --help)")
+  })
+}
+
+test "rounding to a step never takes an axis past its limit" with scenarios {
+  with_tool(() => {
+    command = "drive --x-rate 9000 --y-rate 9000 --y-limit 1060 --step 100"
+    expect run_command(command, input: "0 0 1568796\n1 0 1569741\n2 3141593 1568796\n").stdout
+      == "0 0 1000 held 1000\n1 0 1000 slewing 55\n2 0 -1000 held 1000\n"
+  })
+}
+
+test "rounding to a step never turns an axis faster than its rate" with scenarios {
+  with_tool(() => {
+    command = "drive --x-rate 1060 --y-rate 1060 --step 100"
+    track_text = "0 0 1570796\n1 0 1569741\n2 0 1567796\n2.09 0 1567796\n"
+    expect run_command(command, input: track_text).stdout
+      == "0 0 0 ok 0\n1 0 1000 slewing 55\n2 0 2000 slewing 1000\n2.09 0 2000 slewing 1000\n"
+  })
+}
+
+test "rounding to a step takes an axis past 90 degrees, just if its limit allows" with scenarios {
+  with_tool(() => {
+    command = "drive --degrees --x-rate 180 --y-rate 180 --x-limit 92 --y-limit 90 --step 100000"
+    expect run_command(command, input: "0 90 0\n2 270 0\n4 0 0\n").stdout
+      == "0 1600000 0 ok 29204\n2 -1600000 0 ok 29204\n4 0 1500000 slewing 70796\n"
   })
 }
