@@ -19,38 +19,53 @@ awk 'BEGIN {
   }
 }' > track
 
-drive track > rows
-[ "$(cat code)" = 1 ]
-for state in ok slewing held; do grep -q " $state " rows; done
 "$PROGRAM" convert --x-limit 1400000 --y-limit 1300000 track > converted 2> /dev/null || [ $? = 1 ]
 
-paste -d ' ' converted rows | awk '
-  function within(n, low, high) { return n < low ? low : n > high ? high : n }
-  function warn() {
-    if (first != "") print "warning: off target from " first " to " last ": misses by up to " worst
-    first = ""; worst = 0
-  }
-  {
-    x_goal = within($2, -1400000, 1400000); y_goal = within($3, -1300000, 1300000)
-    x = NR == 1 ? x_goal : within(x_goal, x - 500, x + 500)
-    y = NR == 1 ? y_goal : within(y_goal, y - 225, y + 225)
-    state = $4 != "ok" ? "held" : x == $2 && y == $3 ? "ok" : "slewing"
-    east = cos(y / 1e6) * sin(x / 1e6) - cos($3 / 1e6) * sin($2 / 1e6)
-    up = cos(y / 1e6) * cos(x / 1e6) - cos($3 / 1e6) * cos($2 / 1e6)
-    squared = east ^ 2 + (sin(y / 1e6) - sin($3 / 1e6)) ^ 2 + up ^ 2
-    error = $9 - 2e6 * atan2(sqrt(squared), sqrt(4 - squared))
-    if (NF != 9 || $5 != $1 || $6 != x || $7 != y || $8 != state || error ^ 2 > 0.501 ^ 2) {
-      print "wrong row: " $0 > "/dev/stderr"
-      exit 1
+# Checks the last drive's exit code, rows and summary, given its step.
+check() {
+  [ "$(cat code)" = 1 ]
+  for state in ok slewing held; do grep -q " $state " rows; done
+  paste -d ' ' converted rows | awk -v step="$1" '
+    function within(n, low, high) { return n < low ? low : n > high ? high : n }
+    function rounded(n) { return int(n / step + (n < 0 ? -0.5 : 0.5)) * step }
+    function next_angle(from, wanted, limit, reach,    low, high, n) {
+      low = NR == 1 ? -limit : within(from - reach, -limit, limit)
+      high = NR == 1 ? limit : within(from + reach, -limit, limit)
+      n = rounded(within(wanted, low, high))
+      return n > high ? n - step : n < low ? n + step : n
     }
+    function warn() {
+      if (first != "")
+        print "warning: off target from " first " to " last ": misses by up to " worst
+      first = ""; worst = 0
+    }
+    {
+      x = next_angle(x, $2, 1400000, 500); y = next_angle(y, $3, 1300000, 225)
+      state = $4 != "ok" ? "held" : x == rounded($2) && y == rounded($3) ? "ok" : "slewing"
+      east = cos(y / 1e6) * sin(x / 1e6) - cos($3 / 1e6) * sin($2 / 1e6)
+      up = cos(y / 1e6) * cos(x / 1e6) - cos($3 / 1e6) * cos($2 / 1e6)
+      squared = east ^ 2 + (sin(y / 1e6) - sin($3 / 1e6)) ^ 2 + up ^ 2
+      error = $9 - 2e6 * atan2(sqrt(squared), sqrt(4 - squared))
+      if (NF != 9 || $5 != $1 || $6 != x || $7 != y || $8 != state || error ^ 2 > 0.501 ^ 2) {
+        print "wrong row: " $0 > "/dev/stderr"
+        exit 1
+      }
 
-    if ($9 <= 700) { warn(); next }
-    if (first == "") first = $1
-    if ($9 > worst) worst = $9
-    last = $1; off++
-  }
-  END { warn(); print NR " samples " off " off target" }' > expected
-tr -d , < summary | cmp - expected
+      if ($9 <= 700) { warn(); next }
+      if (first == "") first = $1
+      if ($9 > worst) worst = $9
+      last = $1; off++
+    }
+    END { warn(); print NR " samples " off " off target" }' > expected
+  tr -d , < summary | cmp - expected
+}
+
+# Y's limit and its reach of 225 would both round up to a multiple of 60, and X's would round down.
+drive --step 60 track > rows
+check 60
+
+drive track > rows
+check 1
 
 # It's the same from a pipe, and on one core.
 cat track | drive | cmp - rows
@@ -76,3 +91,8 @@ cmp summary - << 'END'
 warning: off target from 1 to 15000000: misses by up to 220796
 15,000,000 samples, 15,000,000 off target
 END
+
+# So are these, and the nearest step to their limit is past it.
+[ "$(seq 15000000 | sed 's/$/ 0 50000/' | drive --step 60 | cksum)" \
+  = "$(seq 15000000 | sed 's/$/ 0 1299960 held 220836/' | cksum)" ]
+[ "$(cat code)" = 1 ]
