@@ -1,6 +1,8 @@
 // How a mount follows a track, when its axes stop at their limits and can only turn so fast.
 must only panic explicitly
 
+part proofs/drive
+
 import ./kernel { Axes }
 import ./mount { Limit, Mount, largest_limit }
 import ./steps { Distance, Pose, PoseAngle, Step }
@@ -88,6 +90,8 @@ inline fn reach(rate: Rate, elapsed: Microseconds) -> Distance {
 }
 
 inline fn toward(from: PoseAngle, goal: PoseAngle, allowed: Distance, step: Step) -> PoseAngle {
+  claim if steps.is_step(from, step) and steps.is_step(goal, step) { steps.is_step(result, step) }
+
   most = steps.rounded_down(allowed, step)
   goal.clamp(from - most, from + most)
 }

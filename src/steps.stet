@@ -17,7 +17,12 @@ pub type PoseAngle = Int where -farthest_angle <= it <= farthest_angle
 // The angles that a mount is sent.
 pub data Pose { x: PoseAngle, y: PoseAngle }
 
-pub spec fn Pose.is_in_steps(self, step: Step) -> Bool { @x % step == 0 and @y % step == 0 }
+pub spec fn Pose.is_in_steps(self, step: Step) -> Bool { is_step(@x, step) and is_step(@y, step) }
+
+// It's a multiple of the step, and no more than half a step past a right angle.
+pub spec fn is_step(angle: Int, step: Step) -> Bool {
+  angle % step == 0 and angle.abs() <= right_angle + step / 2
+}
 
 pub spec fn Pose.is_rounded_from(self, axes: Axes, step: Step) -> Bool {
   @x == nearest_multiple(axes.x, step) and @y == nearest_multiple(axes.y, step)
@@ -38,6 +43,8 @@ pub inline fn Pose.nearest(axes: Axes, step: Step) -> Pose {
 }
 
 inline fn rounded(angle: AxisAngle, step: Step) -> PoseAngle {
+  claim result == nearest_multiple(angle, step) and is_step(result, step)
+
   size = rounded_down(angle.abs() + step / 2, step)
   if angle < 0 { -size } else { size }
 }

@@ -1,0 +1,76 @@
+// Moving in whole steps is the same as rounding afterward, wherever rounding is safe.
+part of drive
+
+// Each axis goes where it would with no step, rounded, unless that breaks its limit or its rate.
+pub proof fn rounds_where_it_can(drive: Drive, last: Position?, time: Timestamp, wanted: Axes) {
+  require last is not some(from)
+    or (time.is_after(from.time)
+      and drive.is_within_limits(from.axes)
+      and from.axes.is_in_steps(drive.step))
+
+  spec exact = Drive { ..drive, step: 1 }.follow(last, time, wanted).axes
+  spec stepped = drive.follow(last, time, wanted).axes
+  spec x = steps.nearest_multiple(exact.x, drive.step)
+  spec y = steps.nearest_multiple(exact.y, drive.step)
+  claim stepped.x == x
+    or x.abs() > drive.mount.x_limit
+    or (last is some(from)
+      and not can_turn(x - from.axes.x, drive.x_rate, time.microseconds - from.time.microseconds))
+
+  claim stepped.y == y
+    or y.abs() > drive.mount.y_limit
+    or (last is some(from)
+      and not can_turn(y - from.axes.y, drive.y_rate, time.microseconds - from.time.microseconds))
+
+  (x_limit, y_limit, step) = (drive.mount.x_limit, drive.mount.y_limit, drive.step)
+  if last is some(from) {
+    elapsed = time.microseconds - from.time.microseconds
+    (x_reach, y_reach) = (reach(drive.x_rate, elapsed), reach(drive.y_rate, elapsed))
+    axis_rounds(from.axes.x, wanted.x, x_limit, x_reach, step, exact.x, stepped.x)
+    axis_rounds(from.axes.y, wanted.y, y_limit, y_reach, step, exact.y, stepped.y)
+    prove can_turn(x - from.axes.x, drive.x_rate, elapsed) == ((x - from.axes.x).abs() <= x_reach)
+    prove can_turn(y - from.axes.y, drive.y_rate, elapsed) == ((y - from.axes.y).abs() <= y_reach)
+  } else {
+    axis_rounds(0, wanted.x, x_limit, x_limit, step, exact.x, stepped.x)
+    axis_rounds(0, wanted.y, y_limit, y_limit, step, exact.y, stepped.y)
+  }
+}
+
+proof fn axis_rounds(
+  from: Int,
+  wanted: Int,
+  limit: Limit,
+  most: Distance,
+  step: Step,
+  exact: Int,
+  stepped: Int,
+) {
+  spec (stop, turn) = (limit - limit % step, most - most % step)
+  spec rounded = steps.nearest_multiple(exact, step)
+
+  require from % step == 0 and from.abs() <= limit
+  require exact == wanted.clamp(-limit, limit).clamp(from - most, from + most)
+  require stepped
+    == steps.nearest_multiple(wanted, step).clamp(-stop, stop).clamp(from - turn, from + turn)
+
+  claim stepped == rounded or rounded.abs() > limit or (rounded - from).abs() > most
+
+  stays_beside(wanted, rounded, step)
+  stays_beside(exact, stop, step)
+  stays_beside(exact, -stop, step)
+  stays_beside(exact, from + turn, step)
+  stays_beside(exact, from - turn, step)
+  stays_beside(wanted, stop, step)
+  stays_beside(wanted, -stop, step)
+  stays_beside(wanted, from + turn, step)
+  stays_beside(wanted, from - turn, step)
+  prove if rounded.abs() <= limit { rounded.abs() <= stop }
+  prove if (rounded - from).abs() <= most { (rounded - from).abs() <= turn }
+}
+
+// Rounding never takes an angle across a multiple of the step.
+proof fn stays_beside(angle: Int, multiple: Int, step: Step) {
+  require multiple % step == 0
+  claim if angle <= multiple { steps.nearest_multiple(angle, step) <= multiple }
+  claim if angle >= multiple { steps.nearest_multiple(angle, step) >= multiple }
+}
