@@ -141,6 +141,7 @@ fn Leg.follow(drive: Drive, edit last: Position?, schedule: Schedule, take rows:
   var xs = List<LaneAngle>(), ys = List<LaneAngle>()
   spec var moves: List<Move> = []
   for index, wanted in rows.unpack_axes() {
+    // Each sample so far has a right move, and the next one starts where the last one ended.
     invariant moves.size == index and xs.size == index and ys.size == index
     invariant are_right(moves, drive, old last) and last == position_after(moves, index, old last)
 

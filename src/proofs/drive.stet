@@ -28,8 +28,6 @@ pub proof fn rounds_where_it_can(drive: Drive, last: Position?, time: Timestamp,
     (x_reach, y_reach) = (reach(drive.x_rate, elapsed), reach(drive.y_rate, elapsed))
     axis_rounds(from.axes.x, wanted.x, x_limit, x_reach, step, exact.x, stepped.x)
     axis_rounds(from.axes.y, wanted.y, y_limit, y_reach, step, exact.y, stepped.y)
-    prove can_turn(x - from.axes.x, drive.x_rate, elapsed) == ((x - from.axes.x).abs() <= x_reach)
-    prove can_turn(y - from.axes.y, drive.y_rate, elapsed) == ((y - from.axes.y).abs() <= y_reach)
   } else {
     axis_rounds(0, wanted.x, x_limit, x_limit, step, exact.x, stepped.x)
     axis_rounds(0, wanted.y, y_limit, y_limit, step, exact.y, stepped.y)
@@ -56,16 +54,8 @@ proof fn axis_rounds(
   claim stepped == rounded or rounded.abs() > limit or (rounded - from).abs() > most
 
   stays_beside(wanted, rounded, step)
-  stays_beside(exact, stop, step)
-  stays_beside(exact, -stop, step)
   stays_beside(exact, from + turn, step)
   stays_beside(exact, from - turn, step)
-  stays_beside(wanted, stop, step)
-  stays_beside(wanted, -stop, step)
-  stays_beside(wanted, from + turn, step)
-  stays_beside(wanted, from - turn, step)
-  prove if rounded.abs() <= limit { rounded.abs() <= stop }
-  prove if (rounded - from).abs() <= most { (rounded - from).abs() <= turn }
 }
 
 // Rounding never takes an angle across a multiple of the step.
