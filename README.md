@@ -48,7 +48,7 @@ That prints a row of `TIME X Y STATE MISS` for each sample. No row is past a lim
     warning: off target from 12:00:00 to 12:00:30: misses by up to 48241
     5 samples, 2 off target
 
-`drive` reads a track as `convert` does, and takes its options and three more. Each is read as a limit is: in the track's unit, rounded to whole µrad, and from 0 to 180°.
+`drive` reads a track as `convert` does, and takes its options, [`--step`](#steps) and these three. Each is read as a limit is: in the track's unit, rounded to whole µrad, and from 0 to 180°.
 
 | Option | Meaning |
 |-|-|
@@ -64,7 +64,26 @@ An axis's goal is `convert`'s angle, or its limit if the angle is past that. The
 
 STATE is `held` if `convert` would flag the sample, `ok` if both angles are `convert`'s, and else `slewing`. MISS is the angle on the sky, in µrad, between where the row points and where `convert`'s does. The exit code is 1 if any MISS is over the tolerance, and else 0. Codes 2, 3 and 4 are as for `convert`.
 
-**What `drive` leaves out:**
+### Steps
+If your controller counts in steps, `--step N` makes every X and Y a multiple of N. N is in whole µrad even with `--degrees`, and runs from 1 to 100000. The default is 1, which rounds nothing.
+
+    ./xymount drive --degrees --x-rate 2 --y-rate 2 --step 100 --tolerance 0.005 examples/pass.txt
+
+    12:00:00 1107000 1483500 held 48271
+    12:00:30 587500 1483500 held 24376
+    12:03:00 110200 1263400 ok 39
+    12:06:00 0 0 ok 0
+    12:09:00 -110200 -1263400 ok 39
+    warning: off target from 12:00:00 to 12:00:30: misses by up to 48271
+    5 samples, 2 off target
+
+Each angle is worked out as above, and then rounded to the nearest step. A tie goes away from zero, and the next row moves on from the rounded angles. A row that isn't `held` is `ok` if both angles are `convert`'s rounded to the step, and else `slewing`.
+
+**A step usually needs a tolerance.** MISS is measured to `convert`'s unrounded angles, so an `ok` row can miss by about 0.71 of a step, and the default tolerance of 0 counts any miss as off target. For a step of 100, give `--tolerance 71`, or `0.0041` with `--degrees`.
+
+**Rounding never breaks a limit or a rate.** If the nearest step is past the limit, or further than the axis can turn in time, the axis stops one step short. So it only turns the whole steps that fit between two rows, and **never moves if not even one fits.** With a step of 100 and 10 samples a second, that's any rate under 1000 µrad a second.
+
+### What `drive` leaves out
 - **Acceleration.** An axis may go from rest to its full rate, or reverse, between two rows.
 - **Getting to the first row.** The mount has to be there when the track starts.
 - **Misses between samples.** MISS is only measured at each sample's time.
@@ -97,16 +116,18 @@ The kernel uses no floats or heap. `plain_convert` in src/kernel.stet defines it
 - A piece that stops in the middle of a line is refused. `bench` finds such a line too, but that it then refuses the track is only tested.
 - A line that's read the fast way has the columns that the plain parser would find, and in microradians the same angles. In degrees its angles come from its own digits, but that they round as the plain parser's do is only tested.
 
-**Proved of `drive`,** for any track:
+**Proved of `drive`,** for any track and any step:
+- Every printed X and Y is a multiple of the step.
 - No printed row is past a limit. Each has a later time than the row before, in the same form, and neither axis has turned faster than its rate since then. Reading a time as microseconds is only tested.
-- The first row is at its goals, and each later one is as near to them as its rates allow.
+- The first row is at its goals, and each later one is as near to them as its rates allow in whole steps. Here a goal is the step that's nearest to `convert`'s angle, or else the last one within the limit.
+- From the row before, each axis goes where it would with no step, rounded to the nearest one, unless that would break its limit or its rate.
 - It starts from `convert`'s own rows, so what's proved above of reading lines and checking angles holds here too. Unless a piece is refused, each of its rows gives one printed row, in order, with the same time. A piece that's refused, or has a time that can't be read, refuses the track.
-- A row says `held` just if `convert`'s angles are past a limit. Otherwise it says `ok` just if it has exactly those angles, and then its MISS is 0.
+- A row says `held` just if `convert`'s angles are past a limit. Otherwise it says `ok` just if it has exactly those angles, rounded to the step. With a step of 1, its MISS is then 0.
 - The exit code is 0 only if every row was printed and no MISS is over the tolerance, and 1 only if every row was printed and one is. With 2 or 4, no row is printed. That MISS is the true angle is only tested.
 
 **Proved of all three commands:** once an angle is found to disagree with the reference, the exit code is 4, and nothing is printed on standard output. In `convert` and `drive` that's proved of each step: a failed check marks its piece, a marked piece fails as it's joined, and that failure gives 4. No track is known to cause this, so no test runs it from end to end.
 
-These proofs are about each step. Only tests show that every piece, and any failure, is passed whole from one step to the next (in `pieces.fold`, `convert_pieces` and `follow_pieces`), that a good track is accepted, and that the unit, the lower axis, the limits, the rates and the tolerance are the ones on the command line. The proofs take for granted that work on several cores has a plain loop's result, and that memory doesn't run out.
+These proofs are about each step. Only tests show that every piece, and any failure, is passed whole from one step to the next (in `pieces.fold`, `convert_pieces` and `follow_pieces`), that a good track is accepted, and that the unit, the lower axis, the limits, the rates, the step and the tolerance are the ones on the command line. The proofs take for granted that work on several cores has a plain loop's result, and that memory doesn't run out.
 
 **Checked on every sample, as it runs:** both angles are within 1 µrad of the reference. That the kernel always meets this bound isn't proved, but it's proved that no row is made from angles that don't. Each of `convert`'s rows is within 1 µrad of the plain reference, or within 0.999 of its block version, and a NaN passes neither. That the two versions are within 0.001 of each other is only tested.
 
