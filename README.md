@@ -104,40 +104,54 @@ On four cores, `convert` gets through 15 million lines in under 0.2 s, or about 
 The kernel uses no floats or heap. `plain_convert` in src/kernel.stet defines its answers, with 7 KB of tables, 128-bit products and two divisions. Its sines are in src/circle.stet and its arctangents in src/polar.stet. Two faster estimates leave it only the samples that could round either way, which is about one in 20. src/estimate.stet takes one sample, with 66 KB more of tables, and src/block_kernel.stet takes a block.
 
 ## How far it's checked
-**Proved of the kernel,** for every 64-bit azimuth, every elevation and both kinds of mount:
-- No product or sum overflows, whether for one sample or a block. (An azimuth's whole turns are dropped by wrapping, on purpose.)
+### Proved
+**The kernel,** for every 64-bit azimuth, every elevation and both kinds of mount:
+- No product or sum overflows. (An azimuth's whole turns are dropped by wrapping, on purpose.)
 - The zenith converts to zero on both axes.
-- Each estimate leads to exactly the plain conversion's answer wherever it has the right sign and is inside its margin. Only tests show that it always does.
+- The two faster estimates give exactly `plain_convert`'s answers, provided that each has the right sign and stays within its own error bound. That they always do is only tested.
 
-**Proved of `convert`,** for any track:
-- A printed row has its own sample's time and angles, exactly as they were before they were packed. Its flag names exactly the axes whose printed angles are past their limits.
-- The exit code is 0 only if every row was printed and is within both limits, and 1 only if every row was printed and one isn't. With 2 or 4, no row is printed. Making the rows' text never panics.
-- A file or a pipe is cut into pieces of whole lines, with no byte lost, provided that the file doesn't change. (Refusing one that does is only tested.) Unless a piece is refused, each of its lines that isn't blank or a comment gets one row, in order, and there's no other row. A refused piece refuses the track, and the others' rows are joined and printed in the order that they're given.
-- A piece that stops in the middle of a line is refused. `bench` finds such a line too, but that it then refuses the track is only tested.
-- A line that's read the fast way has the columns that the plain parser would find, and in microradians the same angles. In degrees its angles come from its own digits, but that they round as the plain parser's do is only tested.
+**`convert` and `drive`,** for any track:
+- Each line that isn't blank or a comment gets one row, in order and with its own time, or else the track is refused. There's no other row.
+- A track that stops in the middle of a line is refused.
+- With exit code 0 or 1, every row was printed. With 2 or 4, none was.
 
-**Proved of `drive`,** for any track and any step:
-- Every printed X and Y is a multiple of the step.
-- No printed row is past a limit. Each has a later time than the row before, in the same form, and neither axis has turned faster than its rate since then. Reading a time as microseconds is only tested.
+**`convert`:**
+- A row has its own sample's angles, and its flag names exactly the axes whose printed angles are past their limits.
+- Exit code 0 means that every row is within both limits, and 1 that some row isn't.
+- Making the rows' text never panics.
+
+**`drive`,** for any step:
+- Every X and Y is a multiple of the step.
+- No row is past a limit, or turns an axis faster than its rate. Each row's time is later than the one before, and in the same form.
 - The first row is at its goals, and each later one is as near to them as its rates allow in whole steps. Here a goal is the step that's nearest to `convert`'s angle, or else the last one within the limit.
-- From the row before, each axis goes where it would with no step, rounded to the nearest one, unless that would break its limit or its rate.
-- It starts from `convert`'s own rows, so what's proved above of reading lines and checking angles holds here too. Unless a piece is refused, each of its rows gives one printed row, in order, with the same time. A piece that's refused, or has a time that can't be read, refuses the track.
-- A row says `held` just if `convert`'s angles are past a limit. Otherwise it says `ok` just if it has exactly those angles, rounded to the step. With a step of 1, its MISS is then 0.
-- The exit code is 0 only if every row was printed and no MISS is over the tolerance, and 1 only if every row was printed and one is. With 2 or 4, no row is printed. That MISS is the true angle is only tested.
+- Starting from the row before, an axis moves as it would with no step, and is then rounded to the nearest step, unless that would break its limit or its rate.
+- A row says `held` just if `convert` would flag it. Otherwise it says `ok` just if it has exactly `convert`'s angles, rounded to the step. With a step of 1, an `ok` row's MISS is 0.
+- Exit code 0 means that no MISS is over the tolerance, and 1 that one is.
 
-**Proved of all three commands:** once an angle is found to disagree with the reference, the exit code is 4, and nothing is printed on standard output. In `convert` and `drive` that's proved of each step: a failed check marks its piece, a marked piece fails as it's joined, and that failure gives 4. No track is known to cause this, so no test runs it from end to end.
+**All three commands:** if an angle is found to disagree with the reference, the exit code is 4, and nothing is printed on standard output. No track is known to cause this, so no test runs it from end to end.
 
-These proofs are about each step. Only tests show that every piece, and any failure, is passed whole from one step to the next (in `pieces.fold`, `convert_pieces` and `follow_pieces`), that a good track is accepted, and that the unit, the lower axis, the limits, the rates, the step and the tolerance are the ones on the command line. The proofs take for granted that work on several cores has a plain loop's result, and that memory doesn't run out.
+### Where the proofs stop
+These jobs are only tested, and the rules above depend on them:
+- **Getting through the whole track.** A track is read in pieces of whole lines. It's proved that a piece ends just where the next one starts, and that each is converted, joined and printed as above. It's only tested that the pieces cover the track from its first byte to its last, and that every piece, and any failure, is handed on in order.
+- **Noticing that a file changed** while it was read. The proofs are about one that doesn't.
+- **Reading numbers.** It's proved that an angle or a time comes from the right column of its line, but not that its text is turned into the right number.
+- **Reading the options:** that the unit, the lower axis, the limits, the rates, the step and the tolerance are the ones that you gave.
+- **Measuring MISS:** that it's the true angle on the sky.
+- **Accepting a good track.** The proofs would allow one to be refused.
 
-**Checked on every sample, as it runs:** both angles are within 1 µrad of the reference. That the kernel always meets this bound isn't proved, but it's proved that no row is made from angles that don't. Each of `convert`'s rows is within 1 µrad of the plain reference, or within 0.999 of its block version, and a NaN passes neither. That the two versions are within 0.001 of each other is only tested.
+The proofs also take for granted that work on several cores has a plain loop's result, and that memory doesn't run out.
 
-A few assumptions are checked by explicit panics, all before the first row: that a track is under 2^56 bytes, that each time lies inside the text, that every piece is for the same mount, and that the reference can count an azimuth's quarter turns. One more is checked while `drive` prints, and is the only panic in making its rows' text: that a miss, which comes from an arctangent, is a number from 0 to 180°.
+### Checked as it runs
+Both of a sample's converted angles are within 1 µrad of the floating reference. That the kernel always meets this bound isn't proved, but it's proved that no row is made from angles that don't. Most samples are checked against a faster version of the reference, to 0.999 µrad. That the two versions are within 0.001 of each other is only tested.
 
-**Only tested:**
-- The kernel's accuracy, the estimates' margins and the block reference. test/sweep.stet tries every elevation and every azimuth within 480° of zero, though not every pair. It holds the error to 0.53 µrad, of which rounding is 0.5. Other tests go deep into the keyholes, and to the hardest azimuths.
-- The plain reference, against exact arithmetic and, for both mounts, against awk's floats.
-- Turning a word into an angle. test/degrees.stet compares the fast way with the plain one on both sides of every half microradian in a turn.
+The program panics if one of a few assumptions fails. Four are checked before the first row is printed: that a track is under 2^56 bytes, that each time lies inside the track's text, that every piece is for the same mount, and that the reference can count an azimuth's quarter turns. One is checked while `drive` prints: that a miss is a number from 0 to 180°.
+
+### Only tested
+- The kernel's accuracy, the estimates' error bounds and the faster reference. test/sweep.stet tries every elevation and every azimuth within 480° of zero, though not every pair. It holds the error to 0.53 µrad, of which rounding is 0.5. Other tests go deep into the keyholes, and to the hardest azimuths.
+- The reference itself, against exact arithmetic and, for both mounts, against awk's floats.
+- Reading degrees, which is done in a fast way for ordinary lines and a plain way for the rest. test/degrees.stet compares them on both sides of every half microradian in a turn.
 - `drive`'s times, against the Gregorian calendar, and its misses, against unit vectors, even for beams that are nearly opposite. src/drive_model.tests has a plain version of `drive`, and test/drive.sh checks long tracks with awk.
-- Which other lines and options are refused, the warnings, the line numbers and the summary, and the rest of `bench`. src/model.tests has a plain version of `convert` that the tests compare it with.
+- Which other lines and options are refused, and the reasons, warnings, line numbers and summary. src/model.tests has a plain version of `convert` that the tests compare it with.
+- The rest of `bench`, including that it refuses a track that's cut short.
 
 The longer proofs are in src/proofs/. `stet prove --list-claims` lists every claim.
