@@ -831,3 +831,26 @@ test "rounding to a step takes an axis past 90 degrees, just if its limit allows
       == "0 1600000 0 ok 29204\n2 -1600000 0 ok 29204\n4 0 1500000 slewing 70796\n"
   })
 }
+
+fn joined_at(line_number: Int) -> CommandResult {
+  refusal("line {line_number}: a comment has no blank before it, so the line may be cut short")
+}
+
+test "a cut sample that runs into a comment is refused" with scenarios {
+  with_tool(() => {
+    expect run_command(drive_in_degrees, input: "0 10 44\n60 10 4# second pass\n3600 10 45\n")
+      == joined_at(2)
+
+    scenarios.write_file("joined.txt", "# first pass\n174533 767945\n174533 7853#\n174533 -1\n")
+    expect run_command("convert joined.txt") == joined_at(3)
+  })
+}
+
+test "a # may follow a blank or the opening byte-order mark, or be inside a comment"
+    with scenarios {
+  with_tool(() => {
+    text = "\u{feff}#pass#1\n10 44\t#rising\n ## top\n10 45 #at 45#2\n"
+    printed = run_command("convert --degrees", input: text)
+    expect printed.exit_code == 0 and printed.stdout == "177917 787245 ok\n171934 770319 ok\n"
+  })
+}
