@@ -199,6 +199,7 @@ pub spec fn Layout.describes(self, bytes: [u8], digits: [u8]) -> Bool {
   columns = columns_of(line)
   bytes.size == @size == line.size + 1
     and @time_start + @time_size <= line.size
+    and columns.is_whole_sample()
     and columns.words.size == (if @time_size > 0 { 3 } else { 2 })
     and columns.time() == bytes[@time_start..@time_start + @time_size]
     and decimals.are_digits_of(columns, @unit, digits, @is_azimuth_negative)

@@ -2,6 +2,7 @@
 import random
 import sim
 import server/scenarios { CommandResult, run_command, start_command }
+import ./angles { Target }
 import ./drive_model
 import ./model
 import ./timed_tracks
@@ -852,5 +853,29 @@ test "a # may follow a blank or the opening byte-order mark, or be inside a comm
     text = "\u{feff}#pass#1\n10 44\t#rising\n ## top\n10 45 #at 45#2\n"
     printed = run_command("convert --degrees", input: text)
     expect printed.exit_code == 0 and printed.stdout == "177917 787245 ok\n171934 770319 ok\n"
+  })
+}
+
+// The lines around it have its shape, so that the scanner's fast path sees it too.
+test "wherever a sample is cut and a comment is added to it, every command refuses that line" (
+  target: Target,
+  earlier_count: u8,
+  has_mark: Bool,
+) with scenarios {
+  lines = List.filled_by(Int(earlier_count) + 9, index => {
+    "{index.zero_pad(3)}.5 {target.azimuth} {target.elevation}\n"
+  })
+
+  (earlier, later) = (lines[..earlier_count].join(""), lines[Int(earlier_count) + 1..].join(""))
+  line = lines[earlier_count].trim_end()
+  comment = if has_mark { "\u{feff}# second pass" } else { "#" }
+  with_tool(() => {
+    for size in 1..=line.size {
+      if line[size - 1] == ' ' { continue }
+      text = "{earlier}{line.first_bytes(size)}{comment}\n{later}"
+      for command in ["convert", "bench -", "drive --x-rate 9 --y-rate 9"] {
+        expect run_command(command, input: text) == joined_at(Int(earlier_count) + 1)
+      }
+    }
   })
 }

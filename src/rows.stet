@@ -22,7 +22,7 @@ pub spec fn Row.is_right(self, lower_axis: LowerAxis) -> Bool {
 }
 
 pub spec fn Row.is_from(self, columns: Columns, unit: Unit) -> Bool {
-  2 <= columns.words.size <= 3
+  columns.is_whole_sample()
     and @time == columns.time()
     and decimals.is_reading(columns, unit, @target)
 }

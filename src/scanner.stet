@@ -20,7 +20,7 @@ pub data SampleBlock {
 
 // The lane has the time and the target that these columns give.
 pub spec fn SampleBlock.has(self, lane: Lane, columns: Columns, text: [u8], unit: Unit) -> Bool {
-  2 <= columns.words.size <= 3
+  columns.is_whole_sample()
     and times.word_at(text, @time_starts[lane], @time_sizes[lane]) == columns.time()
     and decimals.is_reading(columns, unit, @targets.at(lane))
 }

@@ -29,10 +29,21 @@ pub table Problem  | message: Str {
   not_later        | "the time isn't later than the one before"
 }
 
-// The words of a line, up to any comment.
-pub spec data Columns { words: List<List<u8>> }
+// The words of a line, up to any comment, and whether the last of them runs straight into its '#'.
+pub spec data Columns { words: List<List<u8>>, runs_into_comment: Bool }
 
-pub spec fn columns_of(line: [u8]) -> Columns { Columns { words: line.cut('#').0.word_list() } }
+pub spec fn columns_of(line: [u8]) -> Columns {
+  at = line.find_or_end('#')
+  Columns {
+    words: line.cut('#').0.word_list(),
+    runs_into_comment: 0 < at < line.size and not line[at - 1].is_space(),
+  }
+}
+
+// Only such a line may give a row.
+pub spec fn Columns.is_whole_sample(self) -> Bool {
+  2 <= @words.size <= 3 and not @runs_into_comment
+}
 
 // A track's samples, before they're parsed. Every line that has a word is one.
 pub spec fn samples_in(text: [u8]) -> [Columns] {
@@ -79,7 +90,7 @@ pub fn Parser.parse(edit self, line: [u8]) -> Sample? {
   // Only a line with no words is skipped, and none is read by the wrong columns.
   claim if succeeds { (result is none) == columns.words.is_empty() }
   claim if succeeds and result is some(sample) {
-    2 <= columns.words.size <= 3
+    columns.is_whole_sample()
       and @has_times == (columns.words.size == 3)
       and (sample.time?.bytes else []) == columns.time()
       and columns.parses_as(sample.target, @unit)

@@ -109,6 +109,7 @@ proof fn columns_of_form(window: Window, form: Form, unit: Unit) {
   require has_form(window, form, unit)
 
   claim window[..form.line_feed + 1].find_or_end('\n') == form.line_feed
+  claim not columns_of(line).runs_into_comment
   claim columns_of(line).words
     == (if time.end > 0 { [window[time.start..time.end]] } else { [] }) + [
       window[form.azimuth.first()..form.azimuth.end],

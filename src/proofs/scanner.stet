@@ -28,7 +28,7 @@ spec fn Scanner.is_filled(self, text: [u8], count: Count) -> Bool {
 // A lane has its sample's time, and either its target or its digits.
 spec fn Scanner.holds(self, text: [u8], lane: Lane) -> Bool {
   columns = @pending.get(lane) else return false
-  2 <= columns.words.size <= 3
+  columns.is_whole_sample()
     and times.word_at(text, @samples.time_starts[lane], @samples.time_sizes[lane]) == columns.time()
     and if has_bit(@plain_lanes, lane) {
       columns.parses_as(@plain_targets.at(lane), @parser.unit)
@@ -51,7 +51,7 @@ spec fn digits_of(all: Decimals, lane: Lane) -> [u8] {
 spec fn fits(shape: Layout, text: [u8], at: Int, digits: [u8], columns: Columns) -> Bool {
   0 <= at < text.size
     and columns_at(text, at) == columns
-    and 2 <= columns.words.size <= 3
+    and columns.is_whole_sample()
     and times.word_at(text, at + shape.time_start, shape.time_size) == columns.time()
     and decimals.are_digits_of(columns, shape.unit, digits, shape.is_azimuth_negative)
 }
