@@ -14,6 +14,7 @@
 8. No row of `drive` is past a limit, or turns an axis faster than its rate, for any track and any step.
 9. An `ok` row of `drive` has exactly `convert`'s angles, rounded to the step.
 10. Every X and Y that `drive` prints is a multiple of the step.
+11. A sample that runs straight into a `#` never gives a row.
 
 ## Other rules
 - A flag means that an angle is past its limit, with no margin, so one that equals its limit isn't flagged. The limit is compared with the rounded angle that's printed.
@@ -23,6 +24,7 @@
 - An elevation below the horizon or past the zenith refuses the whole track. So does a track with no samples, or one in which only some samples have a time.
 - A line ends in LF or CR LF. Any other carriage return is a blank, so a track whose lines end in CR alone is refused, even where a comment would hide them.
 - A last line with no line feed is reported as cut short, whatever else is wrong with it. So is a track that's only a byte-order mark. A file that changed while it was read is reported as changed instead.
+- A comment that touches a word is reported as a line that may be cut short, whatever else is wrong with the line, and even with a byte-order mark between the two. If the mark starts the line or follows a blank, it's the mark that's reported.
 - A file is refused if its size or its modification time changes while it's read. One that's replaced by a rename is read as it was. Standard input that's already partly read counts as a pipe, so a change to it isn't noticed.
 - The first bad line is the one that's reported. In a long track from a pipe, that can wait until another 128 KB has arrived, or the pipe has closed.
 - A bad line can end the run with 2 before an angle that would disagree is checked. `bench` checks none until it has read the whole track.

@@ -16,9 +16,11 @@ That prints a row of `[TIME] X Y FLAG` for each sample, and then warnings and a 
     5 samples, 2 flagged, largest error 0.478 µrad
 
 ## Converting
-Each line of a track is `[TIME] AZIMUTH ELEVATION`, separated by spaces or tabs, and `#` starts a comment. TIME is any one word, and is copied to the row. Azimuth runs from north through east, and may be negative or many turns. Elevation runs from 0 to the zenith, 1570796 µrad. With no file, the track is read from standard input.
+Each line of a track is `[TIME] AZIMUTH ELEVATION`, separated by spaces or tabs. A `#` starts a comment, and has to start its line or follow a blank. TIME is any one word, and is copied to the row. Azimuth runs from north through east, and may be negative or many turns. Elevation runs from 0 to the zenith, 1570796 µrad. With no file, the track is read from standard input.
 
-Every line has to end in a line feed, even a last one that's a comment or only blanks. Otherwise the track may be cut short, and it's refused. A track that's cut exactly at the end of a line still looks whole, so check that its planner finished.
+Every line has to end in a line feed, even a last one that's a comment or only blanks. Otherwise the track may be cut short, and it's refused. So is a line whose comment touches a word, as in `60 10 4# second pass`, which a planner leaves if it dies and then appends its next run.
+
+**Other cuts can't always be seen, so check that the planner finished.** A track that's cut exactly at the end of a line still looks whole. So does a cut `60 10 4`, if what's added to it starts with a line feed, or with a blank and then a comment.
 
 A byte-order mark is ignored at the very start of a track and in a comment. Anywhere else it refuses the track, so take it off a track that you add to another.
 
@@ -112,7 +114,7 @@ The kernel uses no floats or heap. `plain_convert` in src/kernel.stet defines it
 
 **`convert` and `drive`,** for any track:
 - Each line that isn't blank or a comment gets one row, in order and with its own time, or else the track is refused. There's no other row.
-- A track that stops in the middle of a line is refused.
+- A track that stops in the middle of a line is refused. So is one with a sample that runs straight into a `#`.
 - With exit code 0 or 1, every row was printed. With 2 or 4, none was.
 
 **`convert`:**
@@ -152,6 +154,6 @@ The program panics if one of a few assumptions fails. Four are checked before th
 - Reading degrees, which is done in a fast way for ordinary lines and a plain way for the rest. test/degrees.stet compares them on both sides of every half microradian in a turn.
 - `drive`'s times, against the Gregorian calendar, and its misses, against unit vectors, even for beams that are nearly opposite. src/drive_model.tests has a plain version of `drive`, and test/drive.sh checks long tracks with awk.
 - Which other lines and options are refused, and the reasons, warnings, line numbers and summary. src/model.tests has a plain version of `convert` that the tests compare it with.
-- The rest of `bench`, including that it refuses a track that's cut short.
+- The rest of `bench`, including that it refuses a track that's cut short, or a sample that runs into a `#`.
 
 The longer proofs are in src/proofs/. `stet prove --list-claims` lists every claim.

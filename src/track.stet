@@ -13,6 +13,7 @@ pub table Problem  | message: Str {
   not_text         | "the line isn't printable UTF-8 text"
   bare_return      | "a line ends in a carriage return with no line feed"
   cut_short        | "the last line has no line feed, so the track may be cut short"
+  joined_comment   | "a comment has no blank before it, so the line may be cut short"
   stray_mark       | "a byte-order mark can only be at the very start of a track"
   bad_columns      | "expected an azimuth and an elevation, with or without a time before them"
   mixed_columns    | "either every sample has a time, or none has"
@@ -99,6 +100,7 @@ pub fn Parser.parse(edit self, line: [u8]) -> Sample? {
   claim @unit == old @unit and (old @has_times is none or @has_times == old @has_times)
 
   (before_comment, comment) = line.cut('#')
+  if comment is not none and ends_in_word(before_comment) { fail Problem.joined_comment }
   if has_mark(before_comment) { fail Problem.stray_mark }
   if hides_a_line(comment else []) { fail Problem.bare_return }
 
@@ -117,6 +119,11 @@ pub fn Parser.parse(edit self, line: [u8]) -> Sample? {
   last = third else return Sample { time: none, target: parse_target(first, second, @unit) }
   if first.chars.any(char => char.is_unsafe_to_print()) { fail Problem.not_text }
   Sample { time: first, target: parse_target(second, last, @unit) }
+}
+
+// A byte-order mark is no word. It came with the comment, at the start of another track.
+inline fn ends_in_word(text: [u8]) -> Bool {
+  (text.strip_suffix(byte_order_mark) else text).last() is some(byte) and not byte.is_space()
 }
 
 // Looking for its first byte is quicker, and settles nearly every line.
