@@ -879,3 +879,53 @@ test "wherever a sample is cut and a comment is added to it, every command refus
     }
   })
 }
+
+test "X is 0 on the horizon at either end of the lower axis, and not just beside it"
+    with scenarios {
+  with_tool(() => {
+    north_south = "0 0\n180 0\n-180 0\n540 0\n179.9999 0\n180 5\n"
+    printed = run_command("convert --degrees", input: north_south)
+    expect printed.exit_code == 1 and printed.stderr.contains("5 flagged")
+    expect printed.stdout == """
+      0 1570796 keyhole-y
+      0 -1570796 keyhole-y
+      0 -1570796 keyhole-y
+      0 -1570796 keyhole-y
+      1570796 -1570795 keyhole-xy
+      -4 -1483530 ok
+
+      """
+
+    east_west = "1570796 0\n4712389 0\n-1570796 0\n1570797 0\n1570796 1\n3141593 0\n"
+    turned = run_command("convert --lower-axis east-west --y-limit 1570796", input: east_west)
+    expect turned.exit_code == 1
+    expect turned.stdout == """
+      0 1570796 ok
+      0 -1570796 ok
+      0 -1570796 ok
+      1570796 1570796 keyhole-x
+      -315854 1570795 ok
+      1570796 0 keyhole-x
+
+      """
+  })
+}
+
+test "drive follows a pass that rises from either end of the lower axis" with scenarios {
+  (lower_axis, azimuth) =
+    each(("north-south", 180), ("north-south", 0), ("east-west", 90), ("east-west", 270))
+  command =
+    "{drive_in_degrees} --lower-axis {lower_axis} --x-limit 90 --y-limit 90 --tolerance 0.01"
+  lines = List.filled_by(61, second => "{second} {azimuth} {F64(second) / 2.0}\n")
+  with_tool(() => {
+    printed = run_command(command, input: lines.join(""))
+    expect printed.exit_code == 0 and printed.stderr == "61 samples, 0 off target\n"
+    expect printed.stdout.starts_with(
+      if azimuth == 180 {
+        "0 0 -1570796 ok 0\n1 -40 -1562069 ok 0\n2 -20 -1553343 ok 0\n3 -13 -1544616 ok 0\n"
+      } else {
+        "0 0 "
+      }
+    )
+  })
+}
