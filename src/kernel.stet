@@ -11,6 +11,15 @@ pub type AxisAngle = Int where -right_angle <= it <= right_angle
 // The two axis angles in microradians. Both are zero when the mount points straight up.
 pub data Axes { x: AxisAngle, y: AxisAngle }
 
+// It's on the horizon, and within half a microradian of either end of the axis, in any turn.
+spec fn is_along_lower_axis(target: Target, lower_axis: LowerAxis) -> Bool {
+  microradian = 1_000_000_000_000_000_000_000_000_000_000
+  half_turn = 3_141_592_653_589_793_238_462_643_383_279_502_884
+  first_end = if lower_axis is :north_south { 0 } else { half_turn / 2 }
+  past_end = (target.azimuth * microradian - first_end).floor_mod(half_turn)
+  target.elevation == 0 and 2 * min(past_end, half_turn - past_end) <= microradian
+}
+
 // Rounds an estimate, unless that's so near a half that the plain conversion could round otherwise.
 pub inline fn convert(target: Target, lower_axis: LowerAxis) -> Axes {
   tested claim same as plain_convert
@@ -21,6 +30,7 @@ pub inline fn convert(target: Target, lower_axis: LowerAxis) -> Axes {
   claim never panics
   claim never allocates
   claim if target.elevation == right_angle { result == Axes { x: 0, y: 0 } }
+  claim if is_along_lower_axis(target, lower_axis) { result.x == 0 }
 
   // The zenith is left to the plain conversion, which is proved to give zero there.
   if target.elevation < right_angle
@@ -50,6 +60,7 @@ pub fn plain_convert(target: Target, lower_axis: LowerAxis) -> Axes {
   claim never panics
   claim never allocates
   claim if target.elevation == right_angle { result == Axes { x: 0, y: 0 } }
+  claim if is_along_lower_axis(target, lower_axis) { result.x == 0 }
 
   Direction { across, along, up } = direction(target, lower_axis)
 

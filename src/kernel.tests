@@ -1,5 +1,8 @@
 import random
 import ./angles { Elevation }
+import ./accuracy
+import ./block { TargetBlock }
+import ./block_kernel
 import ./model
 import ./reference
 
@@ -113,4 +116,50 @@ test "the estimate agrees at the compass points and at the ends of its tables" {
       }
     }
   }
+}
+
+// As many as fit in a 64-bit azimuth.
+type QuarterTurns = Int where -5_871_781_006_564 <= it <= 5_871_781_006_564
+
+// Just one whole azimuth is within half a microradian of a compass point. On the horizon, X is 0
+// there if the lower axis points that way, and else a right angle, as it is to either side.
+fn check_compass_point(quarters: QuarterTurns) {
+  nearest = i128(quarters).mul_div(
+    1_570_796_326_794_896_619_231_321_691_639_751_442,
+    1_000_000_000_000_000_000_000_000_000_000,
+    :half_even,
+  ) else panic("it fits")
+
+  for lower_axis in LowerAxis.all {
+    is_end = (quarters % 2 == 0) == (lower_axis is :north_south)
+    for offset in -1..=1 {
+      target = Target { azimuth: Int(nearest) + offset, elevation: 0 }
+      axes = convert(target, lower_axis)
+      expect axes.x.abs() == if is_end and offset == 0 { 0 } else { right_angle }
+      expect (reference.convert(target, lower_axis).x == 0.0) == (axes.x == 0)
+
+      targets = TargetBlock.of([target])
+      in_block = block_kernel.convert(targets, lower_axis)
+      expect in_block.at(0) == axes
+      expect accuracy.check_block(targets, lower_axis, in_block, 0.0) <= expected_error
+      expect is_accurate(target.azimuth, 1)
+    }
+  }
+}
+
+test "in any turn, X is 0 on the horizon just at the ends of the lower axis" (
+  quarters: QuarterTurns,
+) {
+  check_compass_point(quarters)
+}
+
+// These are all that come within 1e-12 of halfway between two azimuths. The first is 6e-15 from it.
+const hardest_compass_points: List<QuarterTurns> = [
+  3_530_546_262_388, 4_741_310_264_777, 2_319_782_259_999, 1_109_018_257_610, 101_745_744_779,
+  1_312_509_747_168, 5_748_582_777_608, 2_523_273_749_557, 4_537_818_775_219, 3_734_037_751_946,
+  3_327_054_772_830, 4_944_801_754_335, 2_116_290_770_441,
+]
+
+test "the kernel and the reference agree on the compass points that are hardest to round" {
+  check_compass_point(each(hardest_compass_points) * each(1, -1))
 }
