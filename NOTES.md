@@ -15,6 +15,7 @@
 9. An `ok` row of `drive` has exactly `convert`'s angles, rounded to the step.
 10. Every X and Y that `drive` prints is a multiple of the step.
 11. A sample that runs straight into a `#` never gives a row.
+12. X is 0 at both ends of the lower axis, in any turn.
 
 ## Other rules
 - A flag means that an angle is past its limit, with no margin, so one that equals its limit isn't flagged. The limit is compared with the rounded angle that's printed.
@@ -31,7 +32,7 @@
 - Exit code 3 is about the rows. If only the warnings and the summary can't be written, the code is still 0 or 1.
 - In `convert`, a time has to be printable text, and times needn't be in order. Invisible characters other than the byte-order mark, such as a zero-width space, are copied to the row.
 - Degrees are read as 64-bit floats and rounded to the nearest microradian, before their range is checked.
-- At azimuth 0 on the horizon, a north-south mount points along its lower axis, where any X would do. X is then 0. Everywhere else on the horizon it's ±90°.
+- Apart from the two ends of the lower axis, X is ±90° everywhere on the horizon, even 1 microradian from one of them.
 - `bench` times a north-south mount, and flags nothing. A block takes as long however few samples it has, so a very short track's block times are high.
 
 ### `drive`

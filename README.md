@@ -24,7 +24,9 @@ Every line has to end in a line feed, even a last one that's a comment or only b
 
 A byte-order mark is ignored at the very start of a track and in a comment. Anywhere else it refuses the track, so take it off a track that you add to another.
 
-Degrees are first rounded to whole µrad, and the 1 µrad bound is for those rounded angles. Near a keyhole X magnifies that rounding, though the beam hardly moves. Due south, where X should be 0, it's -4 µrad at 5° up and -1979 at 0.01°.
+Degrees are first rounded to whole µrad, and the 1 µrad bound is for those rounded angles. Near a keyhole X magnifies that rounding, though the beam that `convert` gives hardly moves. Due south, where X should be 0, it's -4 µrad at 5° up and -1979 at 0.01°.
+
+A sample at elevation 0 points along the lower axis if its azimuth, in whole µrad and in any turn, is within half a µrad of either end of that axis. Any X would do there, and it's 0.
 
 | Option | Meaning |
 |-|-|
@@ -110,6 +112,7 @@ The kernel uses no floats or heap. `plain_convert` in src/kernel.stet defines it
 **The kernel,** for every 64-bit azimuth, every elevation and both kinds of mount:
 - No product or sum overflows. (An azimuth's whole turns are dropped by wrapping, on purpose.)
 - The zenith converts to zero on both axes.
+- X is 0 for a sample that points along the lower axis, going by π to 36 decimals. For a block of samples, as `convert` and `drive` take them, this rests on the next rule.
 - The two faster estimates give exactly `plain_convert`'s answers, provided that each has the right sign and stays within its own error bound. That they always do is only tested.
 
 **`convert` and `drive`,** for any track:

@@ -30,13 +30,17 @@ pub inline fn phase_of(microradians: Int) -> Phase {
   // Whole turns wrap away.
   phase = u64.wrap(microradians) *% turns_high +% u64.wrap(high_product(microradians, turns_low))
 
-  // Only 0 is exactly a compass point. An odd phase keeps any other angle on its own side of one,
-  // which decides X's sign on the horizon.
+  // Only 0 is exactly a compass point. An odd phase keeps any other angle on its own side of one.
   phase | u64(microradians != 0)
 }
 
 // A cheaper phase, whose error is under 2^-42 of a turn for any angle that fits in 32 bits.
 pub inline fn rough_phase_of(microradians: Int) -> Phase { u64.wrap(microradians) *% turns_high }
+
+// The nearest count of half turns from `start`. Within 0.3° of a tie, it may be either.
+pub inline fn rough_half_turns(microradians: Int, start: Phase) -> Int {
+  Int((i128(microradians) * turns_high - start + quarter_turn) >> 63)
+}
 
 // Each component's relative error is about 1e-9, plus a few units of rounding.
 pub inline fn point_at(phase: Phase) -> Point {

@@ -1,7 +1,7 @@
 // The conversion itself: azimuth and elevation to the two axis angles, in integers alone.
 must only panic explicitly
 
-import ./angles { LowerAxis, Target, right_angle }
+import ./angles { LowerAxis, Target, fine_right_angle, right_angle }
 import ./circle { Component }
 import ./estimate { Estimate }
 import ./polar
@@ -30,7 +30,6 @@ pub inline fn convert(target: Target, lower_axis: LowerAxis) -> Axes {
   claim never panics
   claim never allocates
   claim if target.elevation == right_angle { result == Axes { x: 0, y: 0 } }
-  claim if is_along_lower_axis(target, lower_axis) { result.x == 0 }
 
   // The zenith is left to the plain conversion, which is proved to give zero there.
   if target.elevation < right_angle
@@ -62,6 +61,11 @@ pub fn plain_convert(target: Target, lower_axis: LowerAxis) -> Axes {
   claim if target.elevation == right_angle { result == Axes { x: 0, y: 0 } }
   claim if is_along_lower_axis(target, lower_axis) { result.x == 0 }
 
+  // Any X would do there, and only the azimuth's rounding would make it a right angle.
+  if end_of_lower_axis(target, lower_axis) is some(end) {
+    return Axes { x: 0, y: if end is :ahead { right_angle } else { -right_angle } }
+  }
+
   Direction { across, along, up } = direction(target, lower_axis)
 
   // X turns the beam about the lower axis, and Y leans it out of that plane, toward the axis.
@@ -74,6 +78,13 @@ pub fn plain_convert(target: Target, lower_axis: LowerAxis) -> Axes {
 pub fn unrounded(target: Target, lower_axis: LowerAxis) -> (Estimate, Estimate) {
   claim plain_convert(target, lower_axis) == Axes { x: rounded(result.0), y: rounded(result.1) }
   claim never panics
+
+  if end_of_lower_axis(target, lower_axis) is some(end) {
+    return (
+      Estimate { size: 0, is_negative: false, margin: 0 },
+      Estimate { size: fine_right_angle, is_negative: end is :behind, margin: 0 },
+    )
+  }
 
   Direction { across, along, up } = direction(target, lower_axis)
   beam = polar.hypotenuse(across.abs(), up.abs())
@@ -102,6 +113,42 @@ inline fn direction(target: Target, lower_axis: LowerAxis) -> Direction {
     along: product(bearing.cos, height.cos),
     up: height.sin,
   }
+}
+
+// A quarter turn in microradians, to 30 decimals: up to the fifteenth, and then the rest.
+const quarter_high: i128 = 1_570_796_326_794_896_619_231
+const quarter_low: i128 = 321_691_639_751_442
+const fifteen_places: i128 = 1_000_000_000_000_000
+
+// A positive Y leans toward the end that's ahead.
+type End = ahead | behind
+
+// A phase is too coarse for this, since an Int can be just 6e-15 microradians from an end's edge.
+inline fn end_of_lower_axis(target: Target, lower_axis: LowerAxis) -> End? {
+  claim (result is not none) == is_along_lower_axis(target, lower_axis)
+
+  if target.elevation != 0 { return none }
+
+  halves = circle.rough_half_turns(target.azimuth, heading(lower_axis))
+  quarters = 2 * halves + Int(lower_axis is :east_west)
+  spec half_turn = 2 * (quarter_high * fifteen_places + quarter_low)
+  spec exact_rest = target.azimuth * fifteen_places * fifteen_places - quarters * (half_turn / 2)
+  prove exact_rest.abs() < half_turn * 3 / 4
+  proof remainder_is(exact_rest + halves * half_turn, half_turn, halves, exact_rest)
+
+  // `right_angle` is out by less than 1, so this quickly rules out most of the horizon.
+  if (target.azimuth - quarters * right_angle).abs() > quarters.abs() { return none }
+
+  high_rest = i128(target.azimuth) * fifteen_places - i128(quarters) * quarter_high
+  rest = high_rest * fifteen_places - i128(quarters) * quarter_low
+  if rest.abs() > fifteen_places * fifteen_places / 2 { return none }
+
+  if halves % 2 == 0 { :ahead } else { :behind }
+}
+
+proof fn remainder_is(angle: Int, half_turn: Int, halves: Int, rest: Int) {
+  require rest == angle - halves * half_turn, rest.abs() < half_turn
+  claim angle.floor_mod(half_turn) == if rest < 0 { rest + half_turn } else { rest }
 }
 
 // The azimuth toward which a positive Y leans.

@@ -8,6 +8,7 @@ pub Vector is vector
 pub data Angles { x: F64, y: F64 }
 
 const microradians_per_radian = 1e6
+const sine_of_half_microradian = (0.5 / microradians_per_radian).sin()
 
 // A quarter turn in microradians, as the sum of three floats.
 pub const quarter_turn = [1570796.3267948965, 1.1159560906804355e-10, 6.428300609896336e-27]
@@ -19,8 +20,10 @@ pub fn convert(target: Target, lower_axis: LowerAxis) -> Angles {
     :east_west => (-north, east)
   }
 
+  // Along the lower axis any X would do.
+  is_x_free = target.elevation == 0 and across.abs() <= sine_of_half_microradian
   Angles {
-    x: across.atan2(up) * microradians_per_radian,
+    x: if is_x_free { 0.0 } else { across.atan2(up) * microradians_per_radian },
     y: along.atan2((across * across + up * up).sqrt()) * microradians_per_radian,
   }
 }

@@ -13,6 +13,7 @@ test "a tilt toward a compass point moves one axis" {
 
 test "X is zero along the lower axis, where any X would do" {
   expect converts_to(0, 0, :north_south, 0.0, 1_570_796.327)
+  expect converts_to(3_141_593, 0, :north_south, 0.0, -1_570_795.980)
 }
 
 // The sines and cosines behind these were worked out in fractions, with 400 bits of pi.
@@ -26,8 +27,8 @@ test "agrees with exact arithmetic, in keyholes and after many turns" {
   expect converts_to(81_681_409, 1, :north_south, 6665.277, 1570795.327)
   expect converts_to(9_223_372_036_854_775_807, 500_000, :north_south, 7051.182, 1070782.746)
   expect converts_to(-9_223_372_036_854_775_808, 500_000, :east_west, -1070793.203, -3381.457)
-  expect converts_to(319_643_684_331_728_461, 0, :north_south, 1570796.327, -1570796.327)
-  expect converts_to(1_901_863_647_568_128_635, 0, :east_west, -1570796.327, 1570796.327)
-  expect converts_to(-1_901_863_647_568_128_635, 0, :east_west, -1570796.327, -1570796.327)
+  expect converts_to(319_643_684_331_728_461, 0, :north_south, 0.0, -1570796.327)
+  expect converts_to(1_901_863_647_568_128_635, 0, :east_west, 0.0, 1570796.327)
+  expect converts_to(-1_901_863_647_568_128_635, 0, :east_west, 0.0, -1570796.327)
   expect converts_to(1_901_863_647_568_128_636, 1, :east_west, 785398.163, 1570794.913)
 }

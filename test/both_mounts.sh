@@ -26,6 +26,7 @@ check() {
       across = lower_axis == "north-south" ? east : -north
       along = lower_axis == "north-south" ? north : east
       x = atan2(across, up) * 1e6; y = atan2(along, sqrt(across * across + up * up)) * 1e6
+      if (elevation == 0 && abs(across) <= 0.5e-6) x = 0
       past = (abs($5) > x_limit ? "x" : "") (abs($6) > y_limit ? "y" : "")
       flag = past == "" ? "ok" : "keyhole-" past
       if (NF != 7 || $4 "" != $1 "" || abs($5 - x) > 0.53 || abs($6 - y) > 0.53 || $7 != flag) {

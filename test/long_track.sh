@@ -17,6 +17,7 @@ paste -d ' ' track rows | awk '
   {
     east = cos($3 / 1e6) * sin($2 / 1e6); north = cos($3 / 1e6) * cos($2 / 1e6); up = sin($3 / 1e6)
     x = atan2(east, up) * 1e6; y = atan2(north, sqrt(east * east + up * up)) * 1e6
+    if ($3 == 0 && abs(east) <= 0.5e-6) x = 0
     past = (abs($5) > 1400000 ? "x" : "") (abs($6) > 1300000 ? "y" : "")
     flag = past == "" ? "ok" : "keyhole-" past
     if (NF != 7 || $4 != $1 || abs($5 - x) > 0.53 || abs($6 - y) > 0.53 || $7 != flag) {
