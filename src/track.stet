@@ -123,8 +123,10 @@ pub fn Parser.parse(edit self, line: [u8]) -> Sample? {
 
 // A byte-order mark is no word. It came with the comment, at the start of another track.
 inline fn ends_in_word(text: [u8]) -> Bool {
-  (text.strip_suffix(byte_order_mark) else text).last() is some(byte) and not byte.is_space()
+  not is_between_words(text) and not is_between_words(text.strip_suffix(byte_order_mark) else text)
 }
+
+inline fn is_between_words(text: [u8]) -> Bool { text.last() is not some(byte) or byte.is_space() }
 
 // Looking for its first byte is quicker, and settles nearly every line.
 inline fn has_mark(text: [u8]) -> Bool {
