@@ -929,3 +929,66 @@ test "drive follows a pass that rises from either end of the lower axis" with sc
     )
   })
 }
+
+fn stall_warning(axis: Str, time: Str) -> Text {
+  "warning: {axis} first stalls at {time}: the samples are too close for it to turn one step\n"
+}
+
+test "an axis that can't turn a step between samples gets a warning that says so" with scenarios {
+  track_text = """
+    0.000 0 1570796
+    0.002 0 1570766
+    0.004 0 1570736
+    0.006 0 1570706
+    0.010 0 1570646
+
+    """
+  with_tool(() => {
+    command = "drive --x-rate 35000 --y-rate 35000 --step 100 --tolerance 71"
+    expect run_command(command, input: track_text) == CommandResult {
+      exit_code: 1,
+      stdout: """
+        0.000 0 0 ok 0
+        0.002 0 0 ok 30
+        0.004 0 0 slewing 60
+        0.006 0 0 slewing 90
+        0.010 0 100 slewing 50
+
+        """,
+      stderr: """
+        warning: off target from 0.006 to 0.006: misses by up to 90
+        warning: Y first stalls at 0.004: the samples are too close for it to turn one step
+        5 samples, 1 off target
+
+        """,
+    }
+  })
+}
+
+test "an axis can stall with a step of 1, and that doesn't change the exit code" with scenarios {
+  track_text = """
+    0 1570796 1570796
+    0.5 1570796 1570796
+    1.5 1570796 1570795
+    2 1570796 1570793
+    5 1570796 1570793
+
+    """
+  with_tool(() => {
+    printed = run_command("drive --x-rate 1 --y-rate 1 --tolerance 5", input: track_text)
+    expect printed == CommandResult {
+      stdout: "0 0 0 ok 0\n0.5 0 0 ok 0\n1.5 1 0 ok 0\n2 1 0 slewing 2\n5 3 0 ok 0\n",
+      stderr: "{stall_warning("X", "2")}5 samples, 0 off target\n",
+    }
+  })
+}
+
+test "X's stall is listed before Y's, and an axis that's at its last step has none" with scenarios {
+  // Y is wanted at 2000, and then at 500. Only then does X have anywhere to go.
+  track_text = "0 0 1568796\n0.01 0 1568796\n00.020 0 1570296\n0.03 1570796 1570296\n"
+  with_tool(() => {
+    command = "drive --x-rate 9000 --y-rate 9000 --y-limit 1060 --step 100 --tolerance 2000"
+    expect run_command(command, input: track_text).stderr
+      == "{stall_warning("X", "0.03")}{stall_warning("Y", "00.020")}4 samples, 0 off target\n"
+  })
+}
