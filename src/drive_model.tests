@@ -21,12 +21,20 @@ pub fn print(text: [u8], unit: Unit, drive: Drive, tolerance: Limit) -> Printed 
   }
 
   var rows = "", x = 0, y = 0, runs: List<List<Miss>> = [[]]
+  var x_stalls = List<Text>(), y_stalls = List<Text>()
   for index, Sample { time, microseconds, wanted } in samples {
     x_goal = min(max(wanted.x, -drive.mount.x_limit), drive.mount.x_limit)
     y_goal = min(max(wanted.y, -drive.mount.y_limit), drive.mount.y_limit)
     elapsed: Int? = if index == 0 { none } else { microseconds - samples[index - 1].microseconds }
     x = next_angle(x, x_goal, drive.mount.x_limit, drive.x_rate, elapsed, drive.step)
     y = next_angle(y, y_goal, drive.mount.y_limit, drive.y_rate, elapsed, drive.step)
+    if stalls(x, x_goal, drive.mount.x_limit, drive.x_rate, elapsed, drive.step) {
+      x_stalls.push(time)
+    }
+
+    if stalls(y, y_goal, drive.mount.y_limit, drive.y_rate, elapsed, drive.step) {
+      y_stalls.push(time)
+    }
 
     is_held = (x_goal, y_goal) != (wanted.x, wanted.y)
     is_there = (x, y) == (rounded(wanted.x, drive.step), rounded(wanted.y, drive.step))
@@ -37,6 +45,8 @@ pub fn print(text: [u8], unit: Unit, drive: Drive, tolerance: Limit) -> Printed 
   }
 
   warnings = runs.filter(run => not run.is_empty()).map(run => warning(run)).join("")
+    + stall_warning("X", x_stalls)
+    + stall_warning("Y", y_stalls)
   counts = "{samples.size.with_noun("sample")}, {runs.sum(run => run.size).with_commas()}"
   Printed { rows, messages: "{warnings}{counts} off target" }
 }
@@ -54,6 +64,13 @@ fn next_angle(from: Int, goal: Int, limit: Int, rate: Int, elapsed: Int?, step: 
   }
 }
 
+// It isn't where it would be with all the time that it needs, and has no time for one step.
+fn stalls(angle: Int, goal: Int, limit: Int, rate: Int, elapsed: Int?, step: Int) -> Bool {
+  elapsed is some(time)
+    and angle != next_angle(angle, goal, limit, rate, none, step)
+    and turn(step, rate, time) < step
+}
+
 fn rounded(angle: Int, step: Int) -> Int {
   step * ((F64(angle) / F64(step)).round().to_int() else panic("it's finite"))
 }
@@ -65,6 +82,11 @@ fn turn(distance: Int, rate: Int, elapsed: Int) -> Int {
 fn warning(run: [Miss]) -> Text {
   "warning: off target from {run[0].time} to {run[run.size - 1].time}: "
     + "misses by up to {run.map(miss => miss.size).max() else 0}\n"
+}
+
+fn stall_warning(axis: Str, times: [Text]) -> Text {
+  first = times.first() else return ""
+  "warning: {axis} first stalls at {first}: the samples are too close for it to turn one step\n"
 }
 
 data Refused { line_number: Int }

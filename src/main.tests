@@ -627,7 +627,7 @@ test "any track is driven as the plain model drives it" (seed: u64, tolerance: u
       expect printed.exit_code == 2 and printed.stdout.is_empty()
       expect printed.stderr.starts_with("xymount: {expected.messages}")
     } else {
-      exit_code = u8(expected.messages.contains("warning"))
+      exit_code = u8(expected.messages.contains("warning: off target"))
       expect printed
         == CommandResult { exit_code, stdout: expected.rows, stderr: "{expected.messages}\n" }
     }

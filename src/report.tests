@@ -91,3 +91,25 @@ test "tracks give the plain model's rows and warnings, wherever they're cut" {
   expect printed_in_pieces(text, unit, drive, tolerance, lines_per_piece)
     == drive_model.print(text, unit, drive, tolerance)
 }
+
+test "an axis that stands still short of its goal is always named, and no other is" (
+  ys: List<u8>,
+  rate: u8,
+  step: u8,
+) {
+  mount = Mount { lower_axis: :north_south, x_limit: 0, y_limit: 1_000 }
+  drive = Drive { mount, x_rate: 1, y_rate: Int(rate) + 1, step: Int(step) + 1 }
+
+  // Each of these is a whole step, so a row is only slewing if Y isn't at its goal.
+  wanted = [0] + ys.map(y => Int(y) % 4 * drive.step)
+  lines = List.filled_by(wanted.size, index => "{index} 0 {1_570_796 - wanted[index]}\n")
+  printed = printed_in_pieces(lines.join(""), :microradians, drive, 0, each(1, 3))
+  rows = printed.rows.lines().map(row => row.words().list())
+  standing = List
+    .filled_by(rows.size - 1, index => index + 1)
+    .filter(index => rows[index][3] == "slewing" and rows[index][2] == rows[index - 1][2])
+
+  warnings = printed.messages.lines().filter(line => line.contains("stalls"))
+  expect warnings.map(line => "{line.cut_last(':').0}")
+    == standing.first_items(1).map(index => "warning: Y first stalls at {index}")
+}
