@@ -1,8 +1,5 @@
 # Notes
 
-## Open questions
-- **Should `--step` ever round past a limit or a rate?** The ticket rounds every angle to the nearest step, which can break rule 8: with a step of 100, a limit of 1060 would become 1100, and so would a turn of 1060. The ticket doesn't lift that rule, so just in those cases the axis stops one step short, at 1000. The cost is that an axis that can't turn a whole step between two rows never moves.
-
 ## Rules that must always hold
 1. Each converted angle is within 1 microradian of the floating reference, even deep in a keyhole. For a track in degrees, that's once they're rounded to microradians.
 2. The zenith converts to zero on both axes.
@@ -39,6 +36,7 @@
 - A time's `T` and `Z` are capitals. Within one form, times may differ in their decimals, their leading zeros and their `Z`.
 - If a line has a bad time and `convert` would refuse it too, the reason is `convert`'s.
 - An axis that can't turn a whole step between two rows doesn't move, however many such rows there are.
+- The first row never stalls. An axis that's at the last step within its limit is at its goal, so it doesn't stall there either.
 - If `convert`'s angle is within its limit but rounds to a step that's past it, the row is `slewing`, even while the axis stands still.
 - Rounding to the step can take an axis past 90°, by up to half a step, if its limit allows that.
 - A run of rows that are off target goes on across blank lines, comments and changes of state.

@@ -42,7 +42,7 @@ The exit code is 0 for a clear track, 1 if a sample is flagged, 2 for a bad trac
 ## Driving
     ./xymount drive --degrees --x-rate 2 --y-rate 2 examples/pass.txt
 
-That prints a row of `TIME X Y STATE MISS` for each sample. No row is past a limit, or turns an axis faster than its rate. Standard error then has a warning for each run of rows that's off target, and a summary:
+That prints a row of `TIME X Y STATE MISS` for each sample. No row is past a limit, or turns an axis faster than its rate. Standard error then has a warning for each run of rows that's off target, one for each axis that [stalls](#stalls), and a summary:
 
     12:00:00 1107038 1483530 held 48241
     12:00:30 587491 1483530 held 24346
@@ -86,6 +86,13 @@ Each angle is worked out as above, and then rounded to the nearest step. A tie g
 **A step usually needs a tolerance.** MISS is measured to `convert`'s unrounded angles, so an `ok` row can miss by about 0.71 of a step, and the default tolerance of 0 counts any miss as off target. For a step of 100, give `--tolerance 71`, or `0.0041` with `--degrees`.
 
 **Rounding never breaks a limit or a rate.** If the nearest step is past the limit, or further than the axis can turn in time, the axis stops one step short. So it only turns the whole steps that fit between two rows, and **never moves if not even one fits.** With a step of 100 and 10 samples a second, that's any rate under 1000 µrad a second.
+
+### Stalls
+An axis stalls in a row if it isn't at its goal in whole steps, and can't turn one step in the time since the row before. That includes a step of 1. Each axis that stalls gets one warning, X first, just before the summary, with its first such row's time as written:
+
+    warning: Y first stalls at 0.010: the samples are too close for it to turn one step
+
+Take fewer samples a second, or a smaller step. A stall doesn't change the rows or the exit code.
 
 ### What `drive` leaves out
 - **Acceleration.** An axis may go from rest to its full rate, or reverse, between two rows.
@@ -131,6 +138,7 @@ The kernel uses no floats or heap. `plain_convert` in src/kernel.stet defines it
 - The first row is at its goals, and each later one is as near to them as its rates allow in whole steps. Here a goal is the step that's nearest to `convert`'s angle, or else the last one within the limit.
 - Starting from the row before, an axis moves as it would with no step, and is then rounded to the nearest step, unless that would break its limit or its rate.
 - A row says `held` just if `convert` would flag it. Otherwise it says `ok` just if it has exactly `convert`'s angles, rounded to the step. With a step of 1, an `ok` row's MISS is 0.
+- An axis stands still short of its goal just if it stalls. Finding the first such row, and warning of it, is only tested.
 - Exit code 0 means that no MISS is over the tolerance, and 1 that one is.
 
 **All three commands:** if an angle is found to disagree with the reference, the exit code is 4, and nothing is printed on standard output. No track is known to cause this, so no test runs it from end to end.

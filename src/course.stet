@@ -60,6 +60,7 @@ spec fn position_after(moves: [Move], count: Int, start: Position?) -> Position?
 pub type Leg {
   pub readonly moves: ProofOnly<List<Move>>,
   pub readonly rows: Rows,
+  pub readonly start: Pose?,  // the axes in the row before, if there is one
   step: Step,
   xs: Series,
   ys: Series,
@@ -138,7 +139,10 @@ fn Leg.follow(drive: Drive, edit last: Position?, schedule: Schedule, take rows:
   claim are_right(result.moves, drive, old last)
   claim last == position_after(result.moves, result.moves.size, old last)
 
+  start = last?.axes
   var xs = List<LaneAngle>(), ys = List<LaneAngle>()
+  xs.reserve(rows.count)
+  ys.reserve(rows.count)
   spec var moves: List<Move> = []
   for index, wanted in rows.unpack_axes() {
     // Each sample so far has a right move, and the next one starts where the last one ended.
@@ -152,5 +156,12 @@ fn Leg.follow(drive: Drive, edit last: Position?, schedule: Schedule, take rows:
     spec moves = moves + [Move { row: rows.list[index], position }]
   }
 
-  Leg { moves: proof_only(moves), rows, step: drive.step, xs: Series.of(xs), ys: Series.of(ys) }
+  Leg {
+    moves: proof_only(moves),
+    rows,
+    start,
+    step: drive.step,
+    xs: Series.of(xs),
+    ys: Series.of(ys),
+  }
 }

@@ -3,7 +3,7 @@ must only panic explicitly
 
 part proofs/drive
 
-import ./kernel { Axes }
+import ./kernel { Axes, AxisAngle }
 import ./mount { Limit, Mount, largest_limit }
 import ./steps { Distance, Pose, PoseAngle, Step }
 import ./timestamp { Microseconds, Timestamp, second }
@@ -65,10 +65,9 @@ pub inline fn Drive.follow(self, last: Position?, time: Timestamp, wanted: Axes)
   claim if last is not some(from) or @is_within_limits(from.axes) { @is_within_limits(result.axes) }
   claim if last is not some(from) or from.axes.is_in_steps(@step) { result.axes.is_in_steps(@step) }
 
-  nearest = Pose.nearest(wanted, @step)
   goal = Pose {
-    x: toward(0, nearest.x, @mount.x_limit, @step),
-    y: toward(0, nearest.y, @mount.y_limit, @step),
+    x: goal_for(wanted.x, @mount.x_limit, @step),
+    y: goal_for(wanted.y, @mount.y_limit, @step),
   }
 
   from = last else return Position { time, axes: goal }
@@ -80,6 +79,24 @@ pub inline fn Drive.follow(self, last: Position?, time: Timestamp, wanted: Axes)
       y: toward(from.axes.y, goal.y, reach(@y_rate, elapsed), @step),
     },
   }
+}
+
+inline fn goal_for(wanted: AxisAngle, limit: Limit, step: Step) -> PoseAngle {
+  toward(0, steps.rounded(wanted, step), limit, step)
+}
+
+// Whether X stalls in a row, and whether Y does. This needs no times, since an axis only stands
+// still short of its goal if it has no time to turn one step.
+pub inline fn Drive.stalls(self, from: Pose, to: Pose, wanted: Axes) -> (Bool, Bool) {
+  (
+    to.x == from.x and not is_at_goal(to.x, wanted.x, @mount.x_limit, @step),
+    to.y == from.y and not is_at_goal(to.y, wanted.y, @mount.y_limit, @step),
+  )
+}
+
+// The first test settles most rows without dividing.
+inline fn is_at_goal(angle: PoseAngle, wanted: AxisAngle, limit: Limit, step: Step) -> Bool {
+  2 * (angle - wanted).abs() < step or angle == goal_for(wanted, limit, step)
 }
 
 // How far an axis can turn. Whole seconds are taken apart, since the plain product could overflow.

@@ -1,10 +1,11 @@
-// What `drive` prints: its rows, and a warning for each run of them that's off target.
+// What `drive` prints: its rows, and warnings of those that are off target and of axes that stall.
 must only panic explicitly
 
 import ./beam { Miss }
 import ./counts
 import ./course { Leg, Move }
 import ./drive { Drive, State }
+import ./kernel { Axes }
 import ./mount { Limit }
 import ./steps { Pose }
 
@@ -42,6 +43,9 @@ pub spec fn count_off_target(moves: [Move], tolerance: Int) -> Int {
 // Consecutive rows that are off target.
 data Run { first_time: Text, last_time: Text, worst_miss: Miss }
 
+// The time of the first row in which each axis stalls.
+data Stalls { x: Text? = none, y: Text? = none }
+
 // A leg's rows as text, made without knowing what came before them.
 pub type Page {
   pub readonly text: List<u8>,
@@ -49,6 +53,7 @@ pub type Page {
   runs: List<Run>,
   starts_off_target: Bool,
   ends_off_target: Bool,
+  stalls: Stalls,
 }
 
 pub fn Page.of(leg: Leg, drive: Drive, tolerance: Limit) -> Page {
@@ -75,6 +80,7 @@ pub fn Page.of(leg: Leg, drive: Drive, tolerance: Limit) -> Page {
     runs: runs_in(times, misses, tolerance),
     starts_off_target: misses.first() is some(miss) and miss > tolerance,
     ends_off_target: misses.last() is some(miss) and miss > tolerance,
+    stalls: stalls_in(times, wanted, driven, leg.start, drive),
   }
 }
 
@@ -110,11 +116,33 @@ fn runs_in(times: [List<u8>], misses: [Miss], tolerance: Limit) -> List<Run> {
   runs
 }
 
+fn stalls_in(
+  times: [List<u8>],
+  wanted: [Axes],
+  driven: [Pose],
+  start: Pose?,
+  drive: Drive,
+) -> Stalls {
+  require times.size == wanted.size == driven.size
+
+  // A track's first row is at its goals, so it may as well follow itself.
+  var stalls = Stalls {}, from = start else driven.first() else return Stalls {}
+  for index, to in driven {
+    (x_stalls, y_stalls) = drive.stalls(from, to, wanted[index])
+    from = to
+    if x_stalls and stalls.x is none { stalls.x = times[index].utf8_lossy() }
+    if y_stalls and stalls.y is none { stalls.y = times[index].utf8_lossy() }
+  }
+
+  stalls
+}
+
 // The pages so far, apart from their text.
 pub type Summary {
   pub readonly off_target_count: Size = 0,
   warnings: Text = "",
   open_run: Run? = none,  // which the next page may continue
+  stalls: Stalls = Stalls {},
 }
 
 pub fn Summary.new() -> Summary { Summary {} }
@@ -134,6 +162,8 @@ pub fn Summary.add(edit self, page: Page) {
   }
 
   if not page.ends_off_target { @close_run() }
+  if @stalls.x is none { @stalls.x = page.stalls.x }
+  if @stalls.y is none { @stalls.y = page.stalls.y }
 }
 
 fn Summary.close_run(edit self) {
@@ -147,5 +177,12 @@ pub fn Summary.into_text(take self, sample_count: Size) -> Text {
   var summary = self
   summary.close_run()
   take summary.warnings
+    + stall_warning("X", summary.stalls.x)
+    + stall_warning("Y", summary.stalls.y)
     + "{sample_count.with_noun("sample")}, {summary.off_target_count.with_commas()} off target"
+}
+
+fn stall_warning(axis: Str, first_time: Str?) -> Text {
+  time = first_time else return ""
+  "warning: {axis} first stalls at {time}: the samples are too close for it to turn one step\n"
 }

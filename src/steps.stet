@@ -42,7 +42,7 @@ pub inline fn Pose.nearest(axes: Axes, step: Step) -> Pose {
   Pose { x: rounded(axes.x, step), y: rounded(axes.y, step) }
 }
 
-inline fn rounded(angle: AxisAngle, step: Step) -> PoseAngle {
+pub inline fn rounded(angle: AxisAngle, step: Step) -> PoseAngle {
   claim result == nearest_multiple(angle, step) and is_step(result, step)
 
   size = rounded_down(angle.abs() + step / 2, step)

@@ -1,4 +1,5 @@
-// Moving in whole steps is the same as rounding afterward, wherever rounding is safe.
+// Moving in whole steps is the same as rounding afterward, wherever rounding is safe. And an axis
+// only stands still short of its goal if it stalls.
 part of drive
 
 // Each axis goes where it would with no step, rounded, unless that breaks its limit or its rate.
@@ -63,4 +64,20 @@ proof fn stays_beside(angle: Int, multiple: Int, step: Step) {
   require multiple % step == 0
   claim if angle <= multiple { steps.nearest_multiple(angle, step) <= multiple }
   claim if angle >= multiple { steps.nearest_multiple(angle, step) >= multiple }
+}
+
+// An axis stalls just if it isn't at its goal in whole steps, and can't turn one in the time.
+pub proof fn stalls_without_time(drive: Drive, from: Position, time: Timestamp, wanted: Axes) {
+  require time.is_after(from.time)
+  require drive.is_within_limits(from.axes) and from.axes.is_in_steps(drive.step)
+
+  spec elapsed = time.microseconds - from.time.microseconds
+  spec to = drive.follow(from, time, wanted).axes
+  claim drive.stalls(from.axes, to, wanted).0
+    == (to.x != nearest_within(wanted.x, drive.mount.x_limit, drive.step)
+      and not can_turn(drive.step, drive.x_rate, elapsed))
+
+  claim drive.stalls(from.axes, to, wanted).1
+    == (to.y != nearest_within(wanted.y, drive.mount.y_limit, drive.step)
+      and not can_turn(drive.step, drive.y_rate, elapsed))
 }
