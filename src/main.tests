@@ -992,3 +992,40 @@ test "X's stall is listed before Y's, and an axis that's at its last step has no
       == "{stall_warning("X", "0.03")}{stall_warning("Y", "00.020")}4 samples, 0 off target\n"
   })
 }
+
+// Returns what the command gives if the track changes before each of its file operations in turn.
+// Answers that repeat are left out.
+fn answers_as_it_changes(command: Str, before: Str, after: Str) -> List<CommandResult> {
+  var answers = List<CommandResult>(), operation = 1
+  loop {
+    scenarios.write_file("track", before)
+    (answer, change) = sim.pause_at_file_operation(
+      operation,
+      1m,
+      () => run_command("{command} track"),
+      _ => scenarios.write_file("track", after),
+    )
+
+    answers.push(answer)
+    if change is none { break }
+    operation += 1
+  }
+
+  answers.dedup()
+  answers
+}
+
+// Its lines are long, so that a few of them fill several pieces.
+fn long_track(first_time: Int, line_count: Int) -> Text {
+  List.filled_by(line_count, index => "{first_time + index} 0 9 #{" ".repeat(100_000)}\n").join("")
+}
+
+test "a good track that's overwritten or cut as it's read is reported as changed" with scenarios {
+  command = each("convert", "drive --x-rate 9 --y-rate 9")
+  after = each(long_track(10, 6), long_track(20, 2))
+  with_tool(() => {
+    answers = answers_as_it_changes(command, long_track(20, 6), after)
+    expect answers.filter(answer => answer.exit_code == 2)
+      == [refusal("\"track\": it has changed since it was read")]
+  })
+}
