@@ -2,8 +2,10 @@ import sim
 import system { FakeDisk }
 import tasks
 import server/scenarios { CommandResult, run_command, start_command }
+import ./scanner { BadLine }
 
-// Prints each piece of a file or of standard input, and then a bar. It fails at a piece with a '!'.
+// Prints each piece of a file or of standard input, and then a bar. It exits with 2 at a piece with
+// a '?', which is a bad line, and with 4 if the file has changed. A '!' is some other failure.
 fn show_pieces() -> u8 {
   args = Env.args()
   piece_size = PieceSize.of(args[0].to_int() else 0) else panic("the test gives a size")
@@ -14,11 +16,16 @@ fn show_pieces() -> u8 {
     lines => lines.utf8_lossy(),
     (edit all, take piece) => {
       if piece.has('!') { fail Stopped { at: all.size } }
+      if piece.has('?') { fail BadLine { line_number: 1, problem: :bad_columns } }
       if not piece.is_empty() { all.add("{piece}|") }
     },
     piece_size,
-  ) catch _ {
-    return 1
+  ) catch e {
+    return match e {
+      BadLine(_) => 2
+      io.Error(error) => if error.reason is :changed { 4 } else { 1 }
+      Stopped(_) => 1
+    }
   }
 
   io.write_stdout(shown) catch _ { return 3 }
@@ -108,11 +115,11 @@ test "a failure in any piece ends the whole fold" with scenarios {
   })
 }
 
-test "a file that has become shorter is refused"
+test "a file that has become shorter is refused as changed"
     with Fs, Disk, FileInfo, FileControl = FakeDisk.new() {
   io.save("track", "1 2\n3 4\n")
   var buffer = List<u8>()
-  expect read_lines(io.open("track"), 9, 4, 4, edit buffer) fails io.Error { reason: :busy, .. }
+  expect read_lines(io.open("track"), 9, 4, 4, edit buffer) fails io.Error { reason: :changed, .. }
 }
 
 type LineSize = Int where 0 <= it <= 6
@@ -123,10 +130,12 @@ fn lines_of(letter: Str, sizes: [LineSize]) -> Text {
   sizes.first_items(4).map(size => "{letter.repeat(size)}\n").join("")
 }
 
-// Returns the text that was read, or none if it was refused, for a change before each of the file
-// operations in turn. Answers that repeat are left out.
-fn readings(before: Str, after: Str, piece_size: Int) -> List<Text?> {
-  var found = List<Text?>(), operation = 1
+type Reading = whole(Text) | bad_line | changed | stopped
+
+// Returns how it ends for a change before each of the file operations in turn. Answers that repeat
+// are left out.
+fn readings(before: Str, after: Str, piece_size: Int) -> List<Reading> {
+  var found = List<Reading>(), operation = 1
   loop {
     scenarios.write_file("track", before)
     (shown, change) = sim.pause_at_file_operation(
@@ -136,7 +145,13 @@ fn readings(before: Str, after: Str, piece_size: Int) -> List<Text?> {
       _ => scenarios.write_file("track", after),
     )
 
-    found.push(if shown.exit_code == 0 { shown.stdout.replace("|", "") } else { none })
+    found.push(match shown.exit_code {
+      0 => :whole(shown.stdout.replace("|", ""))
+      2 => :bad_line
+      4 => :changed
+      else => :stopped
+    })
+
     if change is none { break }
     operation += 1
   }
@@ -145,20 +160,36 @@ fn readings(before: Str, after: Str, piece_size: Int) -> List<Text?> {
   found
 }
 
-test "a file that changes in any way is refused, unless that's before or after all of its reading" (
+fn reading_at_rest(text: Str) -> Reading {
+  if text.has('?') { :bad_line } else { :whole(text) }
+}
+
+test "a file that changes in any way is called changed, unless that's before or after its reading" (
   sizes: List<LineSize>,
   change: Change,
   piece_size: TinySize,
+  is_bad_before: Bool,
+  is_bad_after: Bool,
 ) with scenarios {
-  before = "{lines_of("a", sizes)}a"
+  (old_letter, new_letter) =
+    (if is_bad_before { "?" } else { "a" }, if is_bad_after { "?" } else { "b" })
+  before = "{lines_of(old_letter, sizes)}a"
   after = match change {
-    :rewritten => before.replace("a", "b")
-    :replaced(others) => lines_of("b", others)
-    :added_to(more) => "{before}a{lines_of("a", more)}"
+    :rewritten => before.replace(old_letter, new_letter).replace("a", "b")
+    :replaced(others) => lines_of(new_letter, others)
+    :added_to(more) => "{before}a{lines_of(new_letter, more)}"
     :cut_short => before.first_bytes(before.size / 2)
   }
 
   scenarios.run(show_pieces, autostart: false, () => {
-    expect readings(before, after, piece_size) == [some(copy after), none, some(copy before)]
+    expect readings(before, after, piece_size)
+      == [reading_at_rest(after), :changed, reading_at_rest(before)]
+  })
+}
+
+// So a disagreement with the reference keeps its own exit code.
+test "a change doesn't hide a failure that's no fault of the file's" with scenarios {
+  scenarios.run(show_pieces, autostart: false, () => {
+    expect readings("!\na\n", "!\nb\n", each(1, 20)) == [:stopped]
   })
 }
