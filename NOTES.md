@@ -13,6 +13,7 @@
 10. Every X and Y that `drive` prints is a multiple of the step.
 11. A sample that runs straight into a `#` never gives a row.
 12. X is 0 at both ends of the lower axis, in any turn.
+13. A file that has changed by the time it's refused is reported as changed.
 
 ## Other rules
 - A flag means that an angle is past its limit, with no margin, so one that equals its limit isn't flagged. The limit is compared with the rounded angle that's printed.
@@ -21,9 +22,9 @@
 - Consecutive flagged samples share one warning.
 - An elevation below the horizon or past the zenith refuses the whole track. So does a track with no samples, or one in which only some samples have a time.
 - A line ends in LF or CR LF. Any other carriage return is a blank, so a track whose lines end in CR alone is refused, even where a comment would hide them.
-- A last line with no line feed is reported as cut short, whatever else is wrong with it. So is a track that's only a byte-order mark. A file that changed while it was read is reported as changed instead.
+- A last line with no line feed is reported as cut short, whatever else is wrong with it. So is a track that's only a byte-order mark.
 - A comment that touches a word is reported as a line that may be cut short, whatever else is wrong with the line, and even with a byte-order mark between the two. If the mark starts the line or follows a blank, it's the mark that's reported.
-- A file is refused if its size or its modification time changes while it's read. One that's replaced by a rename is read as it was. Standard input that's already partly read counts as a pipe, so a change to it isn't noticed.
+- A file is refused if its size or its modification time changes while it's read. That's reported in place of any bad line or failed read, but a disagreement with the reference still exits with 4. A file that's replaced by a rename is read as it was. Standard input that's already partly read counts as a pipe, so a change to it isn't noticed.
 - The first bad line is the one that's reported. In a long track from a pipe, that can wait until another 128 KB has arrived, or the pipe has closed.
 - A bad line can end the run with 2 before an angle that would disagree is checked. `bench` checks none until it has read the whole track.
 - Exit code 3 is about the rows. If only the warnings and the summary can't be written, the code is still 0 or 1.

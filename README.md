@@ -22,6 +22,8 @@ Every line has to end in a line feed, even a last one that's a comment or only b
 
 **Other cuts can't always be seen, so check that the planner finished.** A track that's cut exactly at the end of a line still looks whole. So does a cut `60 10 4`, if what's added to it starts with a line feed, or with a blank and then a comment.
 
+A file that changes while it's read is refused with `it has changed since it was read`, whatever else seems wrong with it.
+
 A byte-order mark is ignored at the very start of a track and in a comment. Anywhere else it refuses the track, so take it off a track that you add to another.
 
 Degrees are first rounded to whole µrad, and the 1 µrad bound is for those rounded angles. Near a keyhole X magnifies that rounding, though the beam that `convert` gives hardly moves. Due south, where X should be 0, it's -4 µrad at 5° up and -1979 at 0.01°.

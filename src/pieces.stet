@@ -2,6 +2,7 @@
 import cores
 import io
 import ./counts
+import ./scanner { BadLine }
 import ./track { byte_order_mark }
 
 // A piece and what's made from it fit in one core's cache.
@@ -9,28 +10,40 @@ const usual_piece_size = 256 * 1024
 
 // Runs `work` on each piece, and passes the results to `add` in order. With no path, it reads
 // standard input. It fails if a file changes meanwhile, since its pieces might then not fit
-// together.
+// together. That's reported in place of a bad line or a failed read, which it may have caused.
 pub fn fold<S: Copy + Owned, R: Copy + Owned, E: Copy>(
   path: Path?,
   take initial: S,
   work: concurrent fn([u8]) -> R,
-  add: concurrent fn(edit S, take R) fails E,
+  add: concurrent fn(edit S, take R) fails E | BadLine,
   piece_size: PieceSize = usual_piece_size,
 ) -> S {
   opened = if path is some(name) { io.open(name) } else { io.open_stdin() }
   file = take opened else return fold_stream(io.stdin(), initial, work, add, piece_size)
-  if file.stat().kind != :file {
+  before = file.stat()
+  if before.kind != :file {
     return fold_stream(file.into_reader(), initial, work, add, piece_size)
   }
 
-  file.fail_if_changed(() => fold_file(file, initial, work, add, piece_size))
+  total = fold_file(file, initial, work, add, piece_size) catch e {
+    if e is BadLine(_) | io.Error(_) { refuse_if_changed(file, before) }
+    fail e
+  }
+
+  refuse_if_changed(file, before)
+  total
+}
+
+fn refuse_if_changed(file: io.File, before: io.Stat) {
+  now = file.stat()
+  if now.size != before.size or now.modified != before.modified { fail file.error(:changed) }
 }
 
 fn fold_file<S: Owned, R: Copy + Owned, E: Copy>(
   file: io.File,
   take initial: S,
   work: concurrent fn([u8]) -> R,
-  add: concurrent fn(edit S, take R) fails E,
+  add: concurrent fn(edit S, take R) fails E | BadLine,
   piece_size: PieceSize,
 ) -> S {
   file_size = file.size()
@@ -135,15 +148,15 @@ fn read_range(file: io.File, offset: Size, from: Size, to: Size, edit buffer: Li
 
   buffer.grow_to(to, 0)
 
-  // A file that has become shorter is being changed.
-  if file.read_at(offset + from, edit buffer[from..to]) < to - from { fail file.error(:busy) }
+  // The file has become shorter.
+  if file.read_at(offset + from, edit buffer[from..to]) < to - from { fail file.error(:changed) }
 }
 
 fn fold_stream<S: Owned, R: Copy + Owned, E: Copy>(
   take input: io.Reader,
   take initial: S,
   work: concurrent fn([u8]) -> R,
-  add: concurrent fn(edit S, take R) fails E,
+  add: concurrent fn(edit S, take R) fails E | BadLine,
   piece_size: PieceSize,
 ) -> S {
   // A short track is done sooner than other cores could start.
