@@ -96,16 +96,12 @@ pub spec fn Course.all_moves(self) -> [Move] { @legs.flat_map(leg => leg.moves) 
 
 pub fn Course.new(drive: Drive) -> Course { Course { drive } }
 
-// Fails with the piece's first bad line, or an angle that disagreed with the reference. But a line
-// that's cut short is left in the tally.
+// Fails with the piece's first bad line, or an angle that disagreed with the reference.
 pub fn Course.append(edit self, take timed: TimedPiece) {
   claim @drive == old @drive
   claim (fails LineDisagreement) == timed.piece.has_disagreement()
-  claim if timed.is_refused() or old @tally.bad_line is not none {
-    fails or @tally.bad_line is not none
-  }
-
-  claim if succeeds and @tally.bad_line is none {
+  claim if timed.is_refused() { fails }
+  claim if succeeds {
     @all_moves().map(move => move.row)
       == (old self).all_moves().map(move => move.row) + timed.piece.rows.list
   }
@@ -115,11 +111,6 @@ pub fn Course.append(edit self, take timed: TimedPiece) {
     .map(bad => BadLine { ..bad, line_number: counts.add(@tally.line_count, bad.line_number) })
 
   timed.piece.add_to(edit @tally) catch BadLine(bad) { fail if_before(bad_time, bad) else bad }
-  if @tally.bad_line is some(cut_short) {
-    if if_before(bad_time, cut_short) is some(bad) { fail bad }
-    return
-  }
-
   if bad_time is some(bad) { fail bad }
   if timed.piece.rows.count == 0 { return }
   @legs.push(Leg.follow(@drive, edit @last, timed.schedule, timed.piece.rows))

@@ -12,7 +12,6 @@ fn course_in_pieces(text: [u8], lines_per_piece: Size) -> Course {
     course.append(TimedPiece.read(concat(lines), :microradians, slow.mount))
   }
 
-  if course.tally.bad_line is some(bad) { fail bad }
   course
 }
 

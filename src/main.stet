@@ -167,7 +167,7 @@ fn convert(options: Convert) -> Outcome {
 }
 
 fn read_plan(path: Path?, unit: Unit, mount: Mount) -> Plan {
-  claim if succeeds { result.mount == mount and result.tally.bad_line is none }
+  claim if succeeds { result.mount == mount }
 
   plan = convert_pieces(path, unit, mount) catch e {
     fail match e {
@@ -177,7 +177,7 @@ fn read_plan(path: Path?, unit: Unit, mount: Mount) -> Plan {
     }
   }
 
-  refuse_if_unfinished(plan.tally)
+  refuse_if_empty(plan.tally)
   plan
 }
 
@@ -255,7 +255,7 @@ fn drive_mount(options: Convert, driving: Driving) -> Outcome {
 }
 
 fn read_course(path: Path?, unit: Unit, drive: Drive) -> Course {
-  claim if succeeds { result.drive == drive and result.tally.bad_line is none }
+  claim if succeeds { result.drive == drive }
 
   course = follow_pieces(path, unit, drive) catch e {
     fail match e {
@@ -265,7 +265,7 @@ fn read_course(path: Path?, unit: Unit, drive: Drive) -> Course {
     }
   }
 
-  refuse_if_unfinished(course.tally)
+  refuse_if_empty(course.tally)
   course
 }
 
@@ -343,7 +343,7 @@ fn read_targets(path: Path?, unit: Unit) -> List<TargetBlock> {
     }
   }
 
-  refuse_if_unfinished(targets.tally)
+  refuse_if_empty(targets.tally)
   targets.blocks
 }
 
@@ -397,9 +397,8 @@ fn disagreement_at(found: LineDisagreement) -> Failure {
   }
 }
 
-// A planner that died leaves half a line or an empty pipe, which mustn't pass for a whole track.
-fn refuse_if_unfinished(tally: Tally) {
-  if tally.bad_line is some(bad_line) { fail refusal_of(bad_line) }
+// A planner that died may leave an empty pipe, which mustn't pass for a whole track.
+fn refuse_if_empty(tally: Tally) {
   if tally.sample_count == 0 { fail bad_input("the track has no samples") }
 }
 

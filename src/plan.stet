@@ -73,7 +73,7 @@ pub fn Piece.convert(text: [u8], unit: Unit, mount: Mount) -> Piece {
 // disagreed with the reference.
 pub fn Piece.add_to(self, edit tally: Tally) {
   claim (fails LineDisagreement) == @has_disagreement()
-  claim if @is_refused() or old tally.bad_line is not none { fails or tally.bad_line is not none }
+  claim if @is_refused() { fails }
 
   if @disagreement is some(found) {
     fail LineDisagreement { ..found, line_number: counts.add(tally.line_count, found.line_number) }
@@ -221,15 +221,11 @@ pub fn Plan.is_clear(self) -> Bool {
   @flagged_count == 0
 }
 
-// Fails if the piece has a bad line, or an angle that disagreed with the reference. But a line
-// that's cut short is left in the tally.
+// Fails if the piece has a bad line, or an angle that disagreed with the reference.
 pub fn Plan.append(edit self, take piece: Piece) {
   claim @mount == old @mount
   claim (fails LineDisagreement) == piece.has_disagreement()
-  claim if piece.is_refused() or old @tally.bad_line is not none {
-    fails or @tally.bad_line is not none
-  }
-
+  claim if piece.is_refused() { fails }
   claim if succeeds { @all_rows() == (old self).all_rows() + piece.rows.list }
 
   if piece.mount != @mount { panic("all of a track is for one mount") }

@@ -72,7 +72,6 @@ fn printed_in_pieces(text: [u8], unit: Unit, mount: Mount, lines_per_piece: Size
     }
   }
 
-  if plan.tally.bad_line is some(bad) { return refusal(bad) }
   if plan.tally.sample_count == 0 {
     return Printed { rows: "", messages: "the track has no samples" }
   }

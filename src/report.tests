@@ -22,7 +22,6 @@ fn printed_in_pieces(
     }
   }
 
-  if course.tally.bad_line is some(bad) { return refusal(bad) }
   if course.legs.is_empty() {
     return Printed { rows: "", messages: "the track has no samples" }
   }

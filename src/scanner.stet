@@ -40,13 +40,9 @@ pub type Tally {
 
 pub fn Tally.new() -> Tally { Tally {} }
 
-// Adds the lines that come next, or fails with the first of them that's bad. A line that's cut
-// short is kept in `bad_line` instead, since a file that grows as it's read seems to end in one,
-// and that only shows once it's all read.
+// Adds the lines that come next, or fails with the first of them that's bad.
 pub fn Tally.append(edit self, later: Tally) {
-  claim if later.bad_line is not none or old @bad_line is not none {
-    fails or @bad_line is not none
-  }
+  claim if later.bad_line is not none { fails }
 
   if later.first_sample is some(FirstSample { line_number, has_time }) {
     if @first_sample is none {
@@ -57,9 +53,7 @@ pub fn Tally.append(edit self, later: Tally) {
   }
 
   if later.bad_line is some(BadLine { line_number, problem }) {
-    bad_line = BadLine { line_number: counts.add(@line_count, line_number), problem }
-    if problem is not :cut_short { fail bad_line }
-    @bad_line = bad_line
+    fail BadLine { line_number: counts.add(@line_count, line_number), problem }
   }
 
   @line_count = counts.add(@line_count, later.line_count)
