@@ -112,7 +112,20 @@ The first times both conversions on a million samples of made-up satellite passe
 | Integer kernel | 22 ns | 9 ns |
 | Floating reference | 80 ns | 5 ns |
 
-On four cores, `convert` gets through 15 million lines in under 0.2 s, or about 0.35 s if the rows go to a file. It holds the rows until the end, packed into about a byte each if the passes are smooth and the times steady, and needs under 30 MB in all. Lines with a comment, an exponent, text that isn't ASCII or over 64 bytes are read several times more slowly. `drive` takes about 1.5 s and 50 MB for the same track. Both hold their warnings until the end too, which takes about 2 GB and up to 10 s if every other one of those lines gets one. Set `STET_CORES` to use fewer cores.
+On four cores, `convert` gets through 15 million lines in under 0.2 s, or about 0.35 s if the rows go to a file. Lines with a comment, an exponent, text that isn't ASCII or over 64 bytes are read several times more slowly. `drive` takes about 1.5 s for the same track. Set `STET_CORES` to use fewer cores.
+
+Both hold their rows until the end, packed. Times pack to almost nothing only if they count up in one digit: the spacing is steady and has just one digit that isn't 0, and every time has as many decimals. For 15 million samples of smooth passes, the peak memory is about this:
+
+| Times | `convert` | `drive` |
+|-|-|-|
+| Seconds that count up in one digit, such as by 0.01, 0.2, 1 or 30 s | 25 MB | 50 to 60 MB |
+| Clocks or dates that do, at a spacing of up to 1 s, or of a minute | 30 MB | 50 MB |
+| Clocks or dates in between, which cost more at each new minute | 40 MB at 5 s, 70 at 10 s, 155 at 30 s | 60, 95 and 180 MB |
+| Seconds that drop their final zeros, as in `0.9`, `1`, `1.1` | 60 MB at 0.1 s, 140 at 0.5 s | 90 and 180 MB |
+| Any other steady spacing, such as 0.125, 0.25, 1.5 or 15 s | 125 to 165 MB | 145 to 195 MB |
+| Uneven times, or a spacing such as 0.333333 s, with 6 decimals | 210 to 240 MB | 240 to 280 MB |
+
+Targets that jump about the sky add some 85 MB to `convert` and 115 to `drive`. Both hold their warnings until the end too, which takes about 2 GB and up to 10 s if every other line gets one.
 
 The kernel uses no floats or heap. `plain_convert` in src/kernel.stet defines its answers, with 7 KB of tables, 128-bit products and two divisions. Its sines are in src/circle.stet and its arctangents in src/polar.stet. Two faster estimates leave it only the samples that could round either way, which is about one in 20. src/estimate.stet takes one sample, with 66 KB more of tables, and src/block_kernel.stet takes a block.
 

@@ -41,3 +41,21 @@ test "a steady clock is only corrected when its minute changes" {
 }
 
 test "a track with no times takes no bytes" { expect round_trip(List.filled(200, "")) == 0 }
+
+// README.md's figures for memory rest on these two tests.
+fn bytes_for_spacing(start: u16, milliseconds: Int) -> Int {
+  round_trip(List.filled_by(1_000, index => {
+    time = Int(start) + index * milliseconds
+    "{time / 1_000}.{(time % 1_000).zero_pad(3)}"
+  }))
+}
+
+// Each time that they gain a digit costs two corrections.
+test "seconds whose spacing has one digit that isn't 0 take almost no room" (start: u16) {
+  expect bytes_for_spacing(start, each(1..=9) * each(1, 10, 100, 1_000, 10_000)) < 200
+}
+
+// A correction is 5 bytes and the part of the time that's wrong, which here has up to 9.
+test "seconds at any other spacing take at most a correction each" {
+  expect bytes_for_spacing(0, each(125, 250, 333, 1_500, 15_000, 99_999)) <= 14_000
+}
