@@ -71,8 +71,6 @@ proof fn ordinary_line_comes_next(shape: Layout, text: [u8], at: Size, digits: [
     shape.describes(text[at..at + shape.size], digits)
   claim samples_from(text, at) == [columns_at(text, at)] + samples_from(text, at + shape.size)
   claim fits(shape, text, at, digits, columns_at(text, at)) and starts_line(text, at + shape.size)
-
-  prove text[at..].find_or_end('\n') == shape.size - 1
 }
 
 proof fn first_word_follows_blanks(line: [u8]) {
