@@ -134,7 +134,7 @@ The kernel uses no floats or heap. `plain_convert` in src/kernel.stet defines it
 **The kernel,** for every 64-bit azimuth, every elevation and both kinds of mount:
 - No product or sum overflows. (An azimuth's whole turns are dropped by wrapping, on purpose.)
 - The zenith converts to zero on both axes.
-- X is 0 for a sample that points along the lower axis, going by π to 36 decimals. For a block of samples, as `convert` and `drive` take them, this rests on the next rule.
+- `plain_convert` gives an X of 0 for a sample that points along the lower axis, going by π to 36 decimals. That the commands do too rests on the next rule.
 - The two faster estimates give exactly `plain_convert`'s answers, provided that each has the right sign and stays within its own error bound. That they always do is only tested.
 
 **`convert` and `drive`,** for any track:
@@ -175,7 +175,7 @@ Both of a sample's converted angles are within 1 µrad of the floating reference
 The program panics if one of a few assumptions fails. Four are checked before the first row is printed: that a track is under 2^56 bytes, that each time lies inside the track's text, that every piece is for the same mount, and that the reference can count an azimuth's quarter turns. One is checked while `drive` prints: that a miss is a number from 0 to 180°.
 
 ### Only tested
-- The kernel's accuracy, the estimates' error bounds and the faster reference. test/sweep.stet tries every elevation and every azimuth within 480° of zero, though not every pair. It holds the error to 0.53 µrad, of which rounding is 0.5. Other tests go deep into the keyholes, and to the hardest azimuths.
+- The kernel's accuracy, the estimates' error bounds and the faster reference. test/sweep.stet tries every elevation and every azimuth within 480° of zero, though not every pair. It holds the error to 0.53 µrad, of which rounding is 0.5. Other tests go deep into the keyholes, and to the hardest azimuths, including all that come within 10^-12 µrad of the edge of an end of the lower axis.
 - The reference itself, against exact arithmetic and, for both mounts, against awk's floats.
 - Reading degrees, which is done in a fast way for ordinary lines and a plain way for the rest. test/degrees.stet compares them on both sides of every half microradian in a turn.
 - `drive`'s times, against the Gregorian calendar, and its misses, against unit vectors, even for beams that are nearly opposite. src/drive_model.tests has a plain version of `drive`, and test/drive.sh checks long tracks with awk.
