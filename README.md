@@ -37,9 +37,9 @@ A sample at elevation 0 points along the lower axis if its azimuth, in whole µr
 | `--lower-axis north-south` | The default. Positive X tilts east, and positive Y north. |
 | `--lower-axis east-west` | Positive X tilts south, and positive Y east. |
 
-FLAG is `ok`, or else `keyhole-x`, `keyhole-y` or `keyhole-xy`, which name the axes that are past their limits. A flagged row keeps its true angles, so don't send it to the mount. Even `ok` rows may be further apart than an axis can turn, so send `drive`'s rows instead.
+FLAG is `ok`, or else `keyhole-x`, `keyhole-y` or `keyhole-xy`, which name the axes that are past their limits. A flagged row keeps its true angles, so don't send it to the mount. Only the samples are judged, and not the path between them. Even `ok` rows may be further apart than an axis can turn, so send `drive`'s rows instead.
 
-The exit code is 0 for a clear track, 1 if a sample is flagged, 2 for a bad track or option, 3 if output was lost, and 4 if an angle disagreed with the reference. With 2 or 4, no rows are printed.
+The exit code is 0 for a clear track, 1 if a sample is flagged, 2 for a bad track or option, 3 if output was lost, and 4 if an angle disagreed with the reference. With 2 or 4, no rows are printed. **Use the rows only after exit code 0 or 1,** since a run that's killed or runs out of memory can leave part of them.
 
 ## Driving
     ./xymount drive --degrees --x-rate 2 --y-rate 2 examples/pass.txt
@@ -105,7 +105,7 @@ Take fewer samples a second, or a smaller step. A stall doesn't change the rows 
     ./xymount bench
     ./xymount bench --degrees examples/pass.txt
 
-The first times both conversions on a million samples of made-up satellite passes, and the second on a track of yours. Each is timed one sample at a time, as a controller would call it, and in blocks of 64, as `convert` does. On a recent Xeon with AVX-512:
+The first times both conversions on a million samples of made-up satellite passes, and the second on a track of yours. `bench` reads standard input only if it's given `-`. Each is timed one sample at a time, as a controller would call it, and in blocks of 64, as `convert` does. On a recent Xeon with AVX-512:
 
 | For each sample | One at a time | In blocks |
 |-|-|-|
