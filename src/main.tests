@@ -1029,3 +1029,122 @@ test "a good track that's overwritten or cut as it's read is reported as changed
       == [refusal("\"track\": it has changed since it was read")]
   })
 }
+
+test "one warning covers a keyhole across comments, blank lines and changes of flag"
+    with scenarios {
+  track_text = "4712389 500000\n# still low\n\n0 600000\n200000 40000\n0 670796\n3141593 670795\n"
+  with_tool(() => {
+    command = "convert --x-limit 1000000 --y-limit 900000"
+    expect run_command(command, input: track_text) == CommandResult {
+      exit_code: 1,
+      stdout: """
+        -1070796 0 keyhole-x
+        0 970796 keyhole-y
+        1372010 1366888 keyhole-xy
+        0 900000 ok
+        0 -900001 keyhole-y
+
+        """,
+      stderr: """
+        warning: keyhole at lines 1-5: X reaches 1372010 (limit 1000000), Y reaches 1366888 (limit 900000)
+        warning: keyhole at line 7: Y reaches -900001 (limit 900000)
+        5 samples, 4 flagged, largest error 0.437 µrad
+
+        """,
+    }
+  })
+}
+
+test "convert takes any words as times, in any order, and any 64-bit azimuth" with scenarios {
+  track_text = "set\t9223372036854775807 500000\r\nrise -1000000 1000000\r\nrise -9223372036854775808 1570796\r\n"
+  with_tool(() => {
+    expect run_command("convert --lower-axis east-west", input: track_text) == CommandResult {
+      stdout: "set -1070793 3381 ok\nrise -333932 -471978 ok\nrise 0 0 ok\n",
+      stderr: "3 samples, 0 flagged, largest error 0.421 µrad\n",
+    }
+  })
+}
+
+test "a sample that has lost its time is reported before a later bad line" with scenarios {
+  with_tool(() => {
+    expect run_command("convert --degrees", input: "12:00:00 10 44\n\n12 45\n12:00:02 10 91\n")
+      == refusal("line 3: either every sample has a time, or none has")
+  })
+}
+
+test "a later line's comment doesn't swallow a sample either" with scenarios {
+  with_tool(() => {
+    expect run_command("convert --degrees", input: "10 44\n10 45 # rising\r10 46\n")
+      == refusal("line 2: a line ends in a carriage return with no line feed")
+  })
+}
+
+test "one warning covers a run that's off target across comments and changes of state"
+    with scenarios {
+  track_text = "0 0 1570796\n1 0 1569741\n2 0 1568741\n# held\n\n3 0 1567796\n4 0 1568796\n"
+  with_tool(() => {
+    command = "drive --x-rate 1060 --y-rate 1060 --y-limit 2060 --step 100 --tolerance 50"
+    expect run_command(command, input: track_text) == CommandResult {
+      exit_code: 1,
+      stdout: """
+        0 0 0 ok 0
+        1 0 1000 slewing 55
+        2 0 2000 slewing 55
+        3 0 2000 held 1000
+        4 0 2000 ok 0
+
+        """,
+      stderr: """
+        warning: off target from 1 to 3: misses by up to 1000
+        5 samples, 3 off target
+
+        """,
+    }
+  })
+}
+
+test "both axes' stalls come after the runs that are off target, with their times as written"
+    with scenarios {
+  track_text = """
+    23:59:59 0 1570796
+    23:59:59.01 0 1570496
+    23:59:59.020 1570796 1570296
+    23:59:59.5 1570796 1570296
+
+    """
+  with_tool(() => {
+    command = "drive --x-rate 9000 --y-rate 9000 --step 100 --tolerance 400"
+    expect run_command(command, input: track_text) == CommandResult {
+      exit_code: 1,
+      stdout: """
+        23:59:59 0 0 ok 0
+        23:59:59.01 0 0 slewing 300
+        23:59:59.020 0 0 slewing 500
+        23:59:59.5 500 0 ok 0
+
+        """,
+      stderr: """
+        warning: off target from 23:59:59.020 to 23:59:59.020: misses by up to 500
+        warning: X first stalls at 23:59:59.020: the samples are too close for it to turn one step
+        warning: Y first stalls at 23:59:59.01: the samples are too close for it to turn one step
+        4 samples, 1 off target
+
+        """,
+    }
+  })
+}
+
+test "drive gives convert's reason for a line whose date is bad too" with scenarios {
+  track_text = "2027-02-28T12:00:00 10 44\n2027-02-29T12:00:00 10 -1\n"
+  with_tool(() => {
+    expect run_command(drive_in_degrees, input: track_text)
+      == refusal("line 2: the elevation is below the horizon")
+  })
+}
+
+test "bench refuses a track of only comments and blank lines" with scenarios {
+  with_tool(() => {
+    expect run_command("bench --degrees -", input: "# no pass tonight\n\n")
+      == refusal("the track has no samples")
+  })
+}
