@@ -1,80 +1,23 @@
-// The command line: reads a track, and prints its axis angles.
+// Runs the command that was asked for, and exits with the code for how it ended.
 must only panic explicitly
 
 import cli
 import cores
 import io
 import system
-import ./angles { LowerAxis }
 import ./bench
 import ./block { TargetBlock }
+import ./command_line { BenchOptions, Command, DriveOptions, TrackOptions }
 import ./course { Course, TimedPiece }
-import ./drive { Drive, Rate }
+import ./drive { Drive }
+import ./mount { Limit, Mount }
+import ./outcomes { Failure, Outcome, bad_input, lost_output }
 import ./passes
-import ./mount { Limit, Mount, largest_limit }
 import ./pieces
 import ./plan { LineDisagreement, Piece, Plan }
 import ./report { Page, Summary }
 import ./scanner { BadLine, Scanner, Tally }
-import ./steps { Step }
 import ./track { Unit }
-
-// Converts azimuth and elevation to the axis angles of an X-Y mount, in integer microradians.
-// Each line of a track is "[TIME] AZIMUTH ELEVATION".
-type Command =
-  | convert(Convert)         // print each sample's X and Y, and warn of keyholes
-  | drive(Convert, Driving)  // print rows that the mount can follow, and warn where they miss
-  | bench(Bench)             // time the integer conversion against the floating reference
-
-data Convert {
-  file: cli.FileOrDash?,  // the track, or else standard input
-  degrees: Bool,  // read the track and the limits in degrees, not microradians
-  lower_axis: LowerAxis = :north_south,  // how the X axis lies
-  x_limit: Text?,  // how far X can turn either way (default: 85 degrees)
-  y_limit: Text?,  // how far Y can turn either way (default: 85 degrees)
-}
-
-data Driving {
-  x_rate: Text,           // how far X can turn in a second, in the track's unit
-  y_rate: Text,           // how far Y can turn in a second, in the track's unit
-  tolerance: Text = "0",  // how far the beam may miss, in the track's unit
-  step: Step = 1,         // round X and Y to multiples of N microradians, even with --degrees
-}
-
-data Bench {
-  file: cli.FileOrDash?,  // the track, or else a million samples of made-up passes
-  degrees: Bool,          // read the track in degrees, not microradians
-}
-
-Command is cli.Cli
-Bench is cli.Cli { file as "TRACK" }
-
-Convert is cli.Cli {
-  file as "TRACK",
-  lower_axis as "--lower-axis",
-  x_limit as "--x-limit ANGLE",
-  y_limit as "--y-limit ANGLE"
-}
-
-Driving is cli.Cli {
-  x_rate as "--x-rate RATE",
-  y_rate as "--y-rate RATE",
-  tolerance as "--tolerance ANGLE",
-  step as "--step N"
-}
-
-const default_limit = 1_483_530  // 85°
-
-table Outcome  | exit_code: u8 {
-  clear        | 0
-  keyholes     | 1
-  off_target   | 1
-  bad_input    | 2
-  output_lost  | 3
-  disagreement | 4
-}
-
-data Failure { outcome: Outcome, message: Text }
 
 fn main() -> u8 {
   // The exit code says how a conversion ended, so no failure can pass for a converted track.
@@ -134,7 +77,7 @@ fn run(command: Command) -> Outcome {
 }
 
 // Nothing is printed until the whole track has passed, so that a mount never gets half a pass.
-fn convert(options: Convert) -> Outcome {
+fn convert(options: TrackOptions) -> Outcome {
   claim never uses Stdout except [print_rows]
   claim before print_rows(printed) {
     any read_plan returned plan { identical(plan, printed) }
@@ -158,9 +101,7 @@ fn convert(options: Convert) -> Outcome {
     }
   }
 
-  unit = unit_for(options.degrees)
-  mount = mount_for(options, unit)
-  plan = read_plan(options.file?.path(), unit, mount)
+  plan = read_plan(options.file?.path(), options.unit(), options.parse_mount())
   _ = print_rows(plan) catch e { fail lost_output(e) }
   io.print_error(plan.summary())
   if plan.is_clear() { :clear } else { :keyholes }
@@ -219,7 +160,7 @@ fn Printer.print(edit self, bytes: [u8]) {
 }
 
 // As in `convert`, nothing is printed until the whole track has passed.
-fn drive_mount(options: Convert, driving: Driving) -> Outcome {
+fn drive_mount(options: TrackOptions, driving: DriveOptions) -> Outcome {
   claim never uses Stdout except [print_course]
   claim before print_course(printed, _) {
     any read_course returned course { identical(course, printed) }
@@ -238,16 +179,9 @@ fn drive_mount(options: Convert, driving: Driving) -> Outcome {
     }
   }
 
-  unit = unit_for(options.degrees)
-  drive = Drive {
-    mount: mount_for(options, unit),
-    x_rate: parse_rate("--x-rate", driving.x_rate, unit),
-    y_rate: parse_rate("--y-rate", driving.y_rate, unit),
-    step: driving.step,
-  }
-
-  tolerance = parse_amount("--tolerance", "a tolerance", driving.tolerance, unit)
-  course = read_course(options.file?.path(), unit, drive)
+  drive = driving.parse_drive(options.parse_mount(), options.unit())
+  tolerance = driving.parse_tolerance(options.unit())
+  course = read_course(options.file?.path(), options.unit(), drive)
   printout = print_course(course, tolerance) catch e { fail lost_output(e) }
   is_clear = printout.summary.off_target_count == 0
   io.print_error((take printout.summary).into_text(course.tally.sample_count))
@@ -295,13 +229,13 @@ fn print_course(course: Course, tolerance: Limit) -> Printout {
   )
 }
 
-fn time_conversions(options: Bench) -> Outcome {
+fn time_conversions(options: BenchOptions) -> Outcome {
   // Nothing is printed unless every angle has passed its check.
   claim never uses Stdout except [io.write_stdout]
   claim before io.write_stdout(_) { bench.report returned _ and bench.report never failed }
 
   blocks = if options.file is some(file) {
-    read_targets(file.path(), unit_for(options.degrees))
+    read_targets(file.path(), options.unit())
   } else {
     passes.generate(samples_per_pass: 100_000).chunks(block.lane_count).map(TargetBlock.of)
   }
@@ -347,45 +281,6 @@ fn read_targets(path: Path?, unit: Unit) -> List<TargetBlock> {
   targets.blocks
 }
 
-fn unit_for(is_in_degrees: Bool) -> Unit {
-  if is_in_degrees { :degrees } else { :microradians }
-}
-
-fn mount_for(options: Convert, unit: Unit) -> Mount {
-  Mount {
-    lower_axis: options.lower_axis,
-    x_limit: parse_limit("--x-limit", options.x_limit, unit),
-    y_limit: parse_limit("--y-limit", options.y_limit, unit),
-  }
-}
-
-fn parse_limit(option: Str, given: Str?, unit: Unit) -> Limit {
-  text = given else return default_limit
-  parse_amount(option, "a limit", text, unit)
-}
-
-fn parse_rate(option: Str, text: Str, unit: Unit) -> Rate {
-  Rate.of(parse_amount(option, "a rate", text, unit))
-    else fail bad_input("{option}: a rate can't round to 0 microradians a second")
-}
-
-// Reads an angle from 0° to 180°. `noun` is what a refusal calls it.
-fn parse_amount(option: Str, noun: Str, text: Str, unit: Unit) -> Limit {
-  too_large = bad_input("{option}: {noun} can't be over 180 degrees")
-  angle = track.parse_angle(text, unit) catch e {
-    fail if is_huge(text) { too_large } else { bad_input("{option}: {e.message}") }
-  }
-
-  if angle < 0 { fail bad_input("{option}: {noun} can't be negative") }
-  Limit.of(angle) else fail too_large
-}
-
-// Whether it's a number that's over 180° in either unit, even one that doesn't fit in 64 bits.
-fn is_huge(text: Str) -> Bool {
-  number = text.parse_float() catch e { return e is :too_large and not text.starts_with("-") }
-  number > F64(largest_limit)
-}
-
 fn refusal_of(bad_line: BadLine) -> Failure {
   bad_input("line {bad_line.line_number}: {bad_line.problem.message}")
 }
@@ -401,9 +296,3 @@ fn disagreement_at(found: LineDisagreement) -> Failure {
 fn refuse_if_empty(tally: Tally) {
   if tally.sample_count == 0 { fail bad_input("the track has no samples") }
 }
-
-fn lost_output(error: io.Error) -> Failure {
-  Failure { outcome: :output_lost, message: "the output is incomplete: {error}" }
-}
-
-fn bad_input(message: Str) -> Failure { Failure { outcome: :bad_input, message } }

@@ -3,6 +3,7 @@ import random
 import sim
 import server/scenarios { CommandResult, run_command, start_command }
 import ./angles { Target }
+import ./command_line { default_limit }
 import ./drive_model
 import ./model
 import ./timed_tracks
