@@ -6,6 +6,7 @@ import ./counts
 import ./drive { Drive, Position }
 import ./mount { Mount }
 import ./plan { LineDisagreement, Piece }
+import ./reading { Joined }
 import ./rows { Row, Rows }
 import ./scanner { BadLine, Tally }
 import ./schedule { Schedule }
@@ -95,6 +96,10 @@ pub type Course {
 pub spec fn Course.all_moves(self) -> [Move] { @legs.flat_map(leg => leg.moves) }
 
 pub fn Course.new(drive: Drive) -> Course { Course { drive } }
+
+pub Course is Joined {
+  fn sample_count(self) -> Size { @tally.sample_count }
+}
 
 // Fails with the piece's first bad line, or an angle that disagreed with the reference.
 pub fn Course.append(edit self, take timed: TimedPiece) {

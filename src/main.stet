@@ -15,45 +15,20 @@ import ./outcomes { Failure, Outcome, bad_input, lost_output }
 import ./passes
 import ./pieces
 import ./plan { LineDisagreement, Piece, Plan }
+import ./reading { Joined }
 import ./report { Page, Summary }
 import ./scanner { BadLine, Scanner, Tally }
 import ./track { Unit }
 
 fn main() -> u8 {
   // The exit code says how a conversion ended, so no failure can pass for a converted track.
-  claim every convert(_) returned outcome {
-    result == if outcome is :clear { 0 } else { 1 }
-  }
-
-  claim every convert(_) failed failure {
-    result
-      == if failure.outcome is :output_lost {
-        3
-      } else if failure.outcome is :bad_input {
-        2
-      } else {
-        4
-      }
-  }
-
-  claim every drive_mount(_, _) returned outcome {
-    result == if outcome is :clear { 0 } else { 1 }
-  }
-
-  claim every drive_mount(_, _) failed failure {
-    result
-      == if failure.outcome is :output_lost {
-        3
-      } else if failure.outcome is :bad_input {
-        2
-      } else {
-        4
-      }
-  }
+  claim every convert(_) returned outcome { result == code_for_rows(outcome) }
+  claim every convert(_) failed failure { result == code_for_failure(failure) }
+  claim every drive_mount(_, _) returned outcome { result == code_for_rows(outcome) }
+  claim every drive_mount(_, _) failed failure { result == code_for_failure(failure) }
 
   // If an angle disagrees with the reference, any command exits with 4.
-  claim if convert_pieces failed LineDisagreement(_) or bench.report failed _ { result == 4 }
-  claim if follow_pieces failed LineDisagreement(_) { result == 4 }
+  claim if reading.join_pieces failed LineDisagreement(_) or bench.report failed _ { result == 4 }
 
   claim after cli.read<Command>(_, _, _, _, _) returned asked {
     (asked is not :convert(_) or convert called)
@@ -66,6 +41,18 @@ fn main() -> u8 {
   }
 
   outcome.exit_code
+}
+
+spec fn code_for_rows(outcome: Outcome) -> Int {
+  if outcome is :clear { 0 } else { 1 }
+}
+
+spec fn code_for_failure(failure: Failure) -> Int {
+  match failure.outcome {
+    :bad_input => 2
+    :output_lost => 3
+    else => 4
+  }
 }
 
 fn run(command: Command) -> Outcome {
@@ -110,21 +97,7 @@ fn convert(options: TrackOptions) -> Outcome {
 fn read_plan(path: Path?, unit: Unit, mount: Mount) -> Plan {
   claim if succeeds { result.mount == mount }
 
-  plan = convert_pieces(path, unit, mount) catch e {
-    fail match e {
-      io.Error(error) => bad_input("{error}")
-      BadLine(bad_line) => refusal_of(bad_line)
-      LineDisagreement(found) => disagreement_at(found)
-    }
-  }
-
-  refuse_if_empty(plan.tally)
-  plan
-}
-
-// It has a name so that main's claim can ask how it failed.
-fn convert_pieces(path: Path?, unit: Unit, mount: Mount) -> Plan {
-  pieces.fold(path, Plan(mount), text => Piece.convert(text, unit, mount), Plan.append)
+  reading.read_track(path, Plan(mount), text => Piece.convert(text, unit, mount), Plan.append)
 }
 
 // Returns a record of what it printed.
@@ -191,20 +164,12 @@ fn drive_mount(options: TrackOptions, driving: DriveOptions) -> Outcome {
 fn read_course(path: Path?, unit: Unit, drive: Drive) -> Course {
   claim if succeeds { result.drive == drive }
 
-  course = follow_pieces(path, unit, drive) catch e {
-    fail match e {
-      io.Error(error) => bad_input("{error}")
-      BadLine(bad_line) => refusal_of(bad_line)
-      LineDisagreement(found) => disagreement_at(found)
-    }
-  }
-
-  refuse_if_empty(course.tally)
-  course
-}
-
-fn follow_pieces(path: Path?, unit: Unit, drive: Drive) -> Course {
-  pieces.fold(path, Course(drive), text => TimedPiece.read(text, unit, drive.mount), Course.append)
+  reading.read_track(
+    path,
+    Course(drive),
+    text => TimedPiece.read(text, unit, drive.mount),
+    Course.append,
+  )
 }
 
 type Printout { printer: Printer = Printer {}, summary: Summary = Summary() }
@@ -251,6 +216,10 @@ fn time_conversions(options: BenchOptions) -> Outcome {
 
 data Targets { tally: Tally = Tally(), blocks: List<TargetBlock> = [] }
 
+Targets is Joined {
+  fn sample_count(self) -> Size { @tally.sample_count }
+}
+
 fn Targets.scan(text: [u8], unit: Unit) -> Targets {
   claim result.tally.bad_line is not none or track.is_whole_lines(text)
 
@@ -265,34 +234,5 @@ fn Targets.append(edit self, take later: Targets) {
 }
 
 fn read_targets(path: Path?, unit: Unit) -> List<TargetBlock> {
-  targets = pieces.fold(
-    path,
-    Targets {},
-    text => Targets.scan(text, unit),
-    Targets.append,
-  ) catch e {
-    fail match e {
-      io.Error(error) => bad_input("{error}")
-      BadLine(bad_line) => refusal_of(bad_line)
-    }
-  }
-
-  refuse_if_empty(targets.tally)
-  targets.blocks
-}
-
-fn refusal_of(bad_line: BadLine) -> Failure {
-  bad_input("line {bad_line.line_number}: {bad_line.problem.message}")
-}
-
-fn disagreement_at(found: LineDisagreement) -> Failure {
-  Failure {
-    outcome: :disagreement,
-    message: "line {found.line_number}: {found.disagreement.message()}",
-  }
-}
-
-// A planner that died may leave an empty pipe, which mustn't pass for a whole track.
-fn refuse_if_empty(tally: Tally) {
-  if tally.sample_count == 0 { fail bad_input("the track has no samples") }
+  reading.read_track(path, Targets {}, text => Targets.scan(text, unit), Targets.append).blocks
 }

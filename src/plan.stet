@@ -5,6 +5,7 @@ import ./block_kernel
 import ./counts
 import ./kernel { AxisAngle }
 import ./mount { Mount }
+import ./reading { Joined }
 import ./rows { Row, Rows, block_rows }
 import ./scanner { SampleBlock, Scanner, Tally }
 import ./track { Unit, is_whole_lines, samples_in }
@@ -214,6 +215,10 @@ pub type Plan {
 pub spec fn Plan.all_rows(self) -> [Row] { @rows.flat_map(rows => rows.list) }
 
 pub fn Plan.new(mount: Mount) -> Plan { Plan { mount } }
+
+pub Plan is Joined {
+  fn sample_count(self) -> Size { @tally.sample_count }
+}
 
 pub fn Plan.is_clear(self) -> Bool {
   claim result == every row in @all_rows() { row.is_within_limits(@mount) }
