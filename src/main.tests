@@ -6,7 +6,9 @@ import ./angles { Target }
 import ./command_line { default_limit }
 import ./drive_model
 import ./model
+import ./mount { Mount }
 import ./timed_tracks
+import ./track { Unit }
 
 const pass = """
   # time azimuth elevation
