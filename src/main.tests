@@ -3,6 +3,7 @@ import random
 import sim
 import server/scenarios { CommandResult, run_command, start_command }
 import ./angles { Target }
+import ./changing_track { answers_as_it_changes }
 import ./command_line { default_limit }
 import ./drive_model
 import ./model
@@ -90,14 +91,6 @@ test "bad options and missing tracks are refused" with scenarios {
   })
 }
 
-test "lost output isn't reported as a converted track" with scenarios {
-  with_tool(() => {
-    process = start_command("convert pass")
-    process.close_output()
-    expect process.wait_for_exit(1m) == 3
-  })
-}
-
 test "bench checks the track, and times both conversions" with scenarios {
   with_tool(() => {
     timed = run_command("bench pass")
@@ -128,11 +121,23 @@ test "any track is printed as the plain model prints it" (seed: u64, unit: Unit)
   })
 }
 
+const commands_with_rows = ["convert pass", "drive pass --x-rate 9 --y-rate 9"]
+
+test "lost output isn't reported as a converted track" with scenarios {
+  command = each(commands_with_rows)
+  with_tool(() => {
+    process = start_command(command)
+    process.close_output()
+    expect process.wait_for_exit(1m) == 3
+  })
+}
+
 test "whichever read or write fails, the exit code says whether the rows are all there"
     with scenarios {
+  command = each(commands_with_rows)
   with_tool(() => {
-    whole = run_command("convert pass").stdout
-    printed = simulate(only: [:error], () => run_command("convert pass"))
+    whole = run_command(command).stdout
+    printed = simulate(only: [:error], () => run_command(command))
     match printed.exit_code {
       1 => expect printed.stdout == whole
       2 => expect printed.stdout.is_empty() and printed.stderr.starts_with("xymount: \"pass\": ")
@@ -594,25 +599,6 @@ test "both rates are required, and neither may round to 0" with scenarios {
   })
 }
 
-test "whichever read or write fails, drive's exit code says whether the rows are all there"
-    with scenarios {
-  command = "drive pass --x-rate 9 --y-rate 9"
-  with_tool(() => {
-    whole = run_command(command).stdout
-    printed = simulate(only: [:error], () => run_command(command))
-    match printed.exit_code {
-      1 => expect printed.stdout == whole
-      2 => expect printed.stdout.is_empty() and printed.stderr.starts_with("xymount: \"pass\": ")
-      else => expect printed.exit_code == 3
-        and printed.stderr.starts_with("xymount: the output is incomplete")
-    }
-
-    process = start_command(command)
-    process.close_output()
-    expect process.wait_for_exit(1m) == 3
-  })
-}
-
 test "any track is driven as the plain model drives it" (seed: u64, tolerance: u16) with scenarios {
   var rng = random.new(seed)
   step = if each(false, true) { timed_tracks.any_step(edit rng) } else { 1 }
@@ -994,28 +980,6 @@ test "X's stall is listed before Y's, and an axis that's at its last step has no
     expect run_command(command, input: track_text).stderr
       == "{stall_warning("X", "0.03")}{stall_warning("Y", "00.020")}4 samples, 0 off target\n"
   })
-}
-
-// Returns what the command gives if the track changes before each of its file operations in turn.
-// Answers that repeat are left out.
-fn answers_as_it_changes(command: Str, before: Str, after: Str) -> List<CommandResult> {
-  var answers = List<CommandResult>(), operation = 1
-  loop {
-    scenarios.write_file("track", before)
-    (answer, change) = sim.pause_at_file_operation(
-      operation,
-      1m,
-      () => run_command("{command} track"),
-      _ => scenarios.write_file("track", after),
-    )
-
-    answers.push(answer)
-    if change is none { break }
-    operation += 1
-  }
-
-  answers.dedup()
-  answers
 }
 
 // Its lines are long, so that a few of them fill several pieces.

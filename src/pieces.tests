@@ -1,7 +1,7 @@
-import sim
 import system { FakeDisk }
 import tasks
 import server/scenarios { CommandResult, run_command, start_command }
+import ./changing_track { answers_as_it_changes }
 import ./scanner { BadLine }
 
 // Prints each piece of a file or of standard input, and then a bar. It exits with 2 at a piece with
@@ -135,26 +135,13 @@ type Reading = whole(Text) | bad_line | changed | stopped
 // Returns how it ends for a change before each of the file operations in turn. Answers that repeat
 // are left out.
 fn readings(before: Str, after: Str, piece_size: Int) -> List<Reading> {
-  var found = List<Reading>(), operation = 1
-  loop {
-    scenarios.write_file("track", before)
-    (shown, change) = sim.pause_at_file_operation(
-      operation,
-      1m,
-      () => run_command("{piece_size} track"),
-      _ => scenarios.write_file("track", after),
-    )
-
-    found.push(match shown.exit_code {
-      0 => :whole(shown.stdout.replace("|", ""))
-      2 => :bad_line
-      4 => :changed
-      else => :stopped
-    })
-
-    if change is none { break }
-    operation += 1
-  }
+  answers = answers_as_it_changes("{piece_size}", before, after)
+  var found: List<Reading> = answers.map(shown => match shown.exit_code {
+    0 => Reading.whole(shown.stdout.replace("|", ""))
+    2 => :bad_line
+    4 => :changed
+    else => :stopped
+  })
 
   found.dedup()
   found
