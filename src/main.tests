@@ -4,120 +4,16 @@ import sim
 import server/scenarios { CommandResult, run_command, start_command }
 import ./angles { Target }
 import ./changing_track { answers_as_it_changes }
-import ./command_line { default_limit }
 import ./drive_model
-import ./model
 import ./mount { Mount }
 import ./timed_tracks
-import ./track { Unit }
-
-const pass = """
-  # time azimuth elevation
-  12:00:00 0 50000
-  12:03:00 0 1000000
-
-  12:05:00 2000000 1570796
-  12:09:00 4712389 50000
-
-  """
-
-fn with_tool(scene: fn()) {
-  scenarios.run(main, autostart: false, files: [("pass", pass)], scene)
-}
-
-fn refusal(message: Str) -> CommandResult {
-  CommandResult { exit_code: 2, stderr: "xymount: {message}\n" }
-}
-
-test "a track with keyholes is printed whole, with warnings" with scenarios {
-  with_tool(() => {
-    expect run_command("convert pass") == CommandResult {
-      exit_code: 1,
-      stdout: """
-        12:00:00 0 1520796 keyhole-y
-        12:03:00 0 570796 ok
-        12:05:00 0 0 ok
-        12:09:00 -1520796 0 keyhole-x
-
-        """,
-      stderr: """
-        warning: keyhole at line 2: Y reaches 1520796 (limit 1483530)
-        warning: keyhole at line 6: X reaches -1520796 (limit 1483530)
-        4 samples, 2 flagged, largest error 0.327 µrad
-
-        """,
-    }
-  })
-}
-
-test "a clear track on standard input exits with 0" with scenarios {
-  with_tool(() => {
-    expect run_command(each("convert", "convert -"), input: "0 1000000\r\n") == CommandResult {
-      stdout: "0 570796 ok\n",
-      stderr: "1 sample, 0 flagged, largest error 0.327 µrad\n",
-    }
-  })
-}
-
-test "each option reaches the mount" with scenarios {
-  with_tool(() => {
-    expect run_command("convert --lower-axis east-west", input: "0 1000000\n").stdout
-      == "-570796 0 ok\n"
-    expect run_command("convert --x-limit 0 --y-limit 570796", input: "0 1000000\n").stdout
-      == "0 570796 ok\n"
-    expect run_command("convert --y-limit 570795", input: "0 1000000\n").stdout
-      == "0 570796 keyhole-y\n"
-    expect run_command("convert --degrees --x-limit 59.9", input: "90 30\n0 30\n77 90\n").stdout
-      == "1047197 0 keyhole-x\n0 1047197 ok\n0 0 ok\n"
-  })
-}
+import ./tool { cut_short_at, drive_in_degrees, refusal, with_tool }
+import ./track
 
 test "a bad line anywhere means that no row is printed" with scenarios {
   with_tool(() => {
     expect run_command("convert", input: "0 1000000\n# setting\n0 -5\n0 7\n")
       == refusal("line 3: the elevation is below the horizon")
-  })
-}
-
-test "bad options and missing tracks are refused" with scenarios {
-  with_tool(() => {
-    expect run_command("convert absent") == refusal("\"absent\": no such file or folder")
-    expect run_command("convert", input: "# nothing\n") == refusal("the track has no samples")
-    expect run_command("convert pass --x-limit -1")
-      == refusal("--x-limit: a limit can't be negative")
-    expect run_command("convert pass --degrees --y-limit far")
-      == refusal("--y-limit: an angle isn't a number of degrees")
-    expect run_command("convert pass --lower-axis up").exit_code == 2
-  })
-}
-
-test "bench checks the track, and times both conversions" with scenarios {
-  with_tool(() => {
-    timed = run_command("bench pass")
-    expect timed.exit_code == 0
-    expect timed.stdout.starts_with("4 samples, largest error 0.")
-    expect timed.stdout.contains("\nfloating ") and timed.stdout.contains("\nfixed ")
-    expect timed.stdout.contains("\nblock floating ") and timed.stdout.contains("\nblock fixed ")
-    expect run_command("bench --degrees -", input: "0.5 45\n").stdout.starts_with("1 sample,")
-    expect run_command("bench -", input: "") == refusal("the track has no samples")
-  })
-}
-
-test "any track is printed as the plain model prints it" (seed: u64, unit: Unit) with scenarios {
-  track_text = model.any_track(seed, unit)
-  mount = Mount { lower_axis: :north_south, x_limit: default_limit, y_limit: default_limit }
-  expected = model.convert(track_text, unit, mount)
-  with_tool(() => {
-    scenarios.write_file("track", track_text)
-    printed =
-      run_command(if unit is :degrees { "convert --degrees track" } else { "convert track" })
-    if expected.rows.is_empty() {
-      expect printed == refusal(expected.messages)
-    } else {
-      exit_code = u8(expected.rows.contains("keyhole"))
-      expect printed
-        == CommandResult { exit_code, stdout: expected.rows, stderr: "{expected.messages}\n" }
-    }
   })
 }
 
@@ -206,10 +102,6 @@ test "however its lines end, each sample gets its row or the track is refused" (
   })
 }
 
-fn cut_short_at(line_number: Int) -> CommandResult {
-  refusal("line {line_number}: the last line has no line feed, so the track may be cut short")
-}
-
 test "a track that stops in the middle of a line is refused" with scenarios {
   with_tool(() => {
     expect run_command("convert --degrees", input: "12:00:00 10 44\n12:00:01 10 4")
@@ -252,85 +144,6 @@ test "wherever a line is cut, either command refuses the track by that line's nu
       for command in ["convert track", "convert -", "bench track", "bench -"] {
         expect run_command(command, input: text) == cut_short_at(earlier.size + 1)
       }
-    }
-  })
-}
-
-fn over_half_a_turn(option: Str) -> CommandResult {
-  refusal("{option}: a limit can't be over 180 degrees")
-}
-
-test "a limit in the wrong unit is refused, and doesn't turn its flags off" with scenarios {
-  with_tool(() => {
-    expect run_command("convert --degrees --y-limit 1483530", input: "0 2\n0 45\n")
-      == over_half_a_turn("--y-limit")
-    expect run_command("convert --x-limit 3141594", input: "0 1000000\n")
-      == over_half_a_turn("--x-limit")
-  })
-}
-
-test "a huge negative limit isn't said to be over 180 degrees" with scenarios {
-  with_tool(() => {
-    expect run_command("convert pass --degrees --x-limit=-1e300")
-      == refusal("--x-limit: an angle is too large")
-    expect run_command("convert pass --degrees --x-limit=-1e999")
-      == refusal("--x-limit: an angle isn't a number of degrees")
-  })
-}
-
-test "a mount may travel past the horizon" with scenarios {
-  with_tool(() => {
-    printed = run_command("convert --degrees --x-limit 180 --y-limit 92", input: "90 0\n0 2\n")
-    expect printed.exit_code == 0 and printed.stdout == "1570796 0 ok\n0 1535889 ok\n"
-  })
-}
-
-type DigitCount = Int where 1 <= it <= 400
-
-// Returns a whole number with that many digits.
-fn any_number(seed: u64, digit_count: DigitCount) -> Text {
-  var rng = random.new(seed), number = "{1 + rng.below(9)}"
-  for _ in 1..digit_count { number.add_int(rng.below(10)) }
-  number
-}
-
-test "a limit of any size is either applied, or refused for being over 180 degrees" (
-  seed: u64,
-  longest: DigitCount,
-) with scenarios {
-  // Each sample takes its axis to 88°.
-  (option, sample) = each(("--x-limit", "90 2\n"), ("--y-limit", "0 2\n"))
-  with_tool(() => {
-    for digit_count in [1, 2, 3, 4, 7, 19, 20, longest] {
-      limit = any_number(seed, digit_count)
-      printed = run_command("convert --degrees {option} {limit}", input: sample)
-      if limit.to_int() is some(degrees) and degrees <= 180 {
-        expect printed.exit_code == u8(degrees < 88)
-      } else {
-        expect printed == over_half_a_turn(option)
-      }
-
-      // At the zenith, both axes are at zero.
-      at_zenith = run_command("convert {option} {limit}", input: "0 1570796\n")
-      if limit.to_int() is some(microradians) and microradians <= 3_141_593 {
-        expect at_zenith.stdout == "0 0 ok\n"
-      } else {
-        expect at_zenith == over_half_a_turn(option)
-      }
-    }
-  })
-}
-
-test "a limit is rounded to whole microradians before it's compared with 180 degrees"
-    with scenarios {
-  with_tool(() => {
-    for limit in ["3141593", "180.00004 --degrees"] {
-      expect run_command("convert --y-limit {limit}", input: "0 0\n").stdout == "0 1570796 ok\n"
-    }
-
-    for limit in ["3141594", "180.00005 --degrees", "1e300 --degrees", "1e999 --degrees"] {
-      expect run_command("convert --y-limit {limit}", input: "0 0\n")
-        == over_half_a_turn("--y-limit")
     }
   })
 }
@@ -540,8 +353,6 @@ test "drive takes the shortest and the longest steps in time" with scenarios {
   })
 }
 
-const drive_in_degrees = "drive --degrees --x-rate 2 --y-rate 2"
-
 test "drive refuses a time that isn't later, even if a worse line follows" with scenarios {
   same_time = "# two lines with the same time\n10.5 10 40\n10.500 10 41\n11 10 -1\n"
   past_midnight = "23:59:58 10 40\n23:59:59 10 41\n00:00:00 10 42\n"
@@ -559,43 +370,6 @@ test "drive refuses a track that's untimed, empty, missing or cut short" with sc
       == refusal("the track has no samples")
     expect run_command("{drive_in_degrees} absent") == refusal("\"absent\": no such file or folder")
     expect run_command(drive_in_degrees, input: "10 10 40\n1") == cut_short_at(2)
-  })
-}
-
-test "each refusal of a rate or a tolerance names its option" with scenarios {
-  (others, option, noun) = each(
-    ("--y-rate 2", "--x-rate", "a rate"),
-    ("--x-rate 2", "--y-rate", "a rate"),
-    ("--x-rate 2 --y-rate 2", "--tolerance", "a tolerance"),
-  )
-
-  command = "drive pass {others} {option}"
-  with_tool(() => {
-    expect run_command("{command} -1") == refusal("{option}: {noun} can't be negative")
-    expect run_command("{command} fast --degrees")
-      == refusal("{option}: an angle isn't a number of degrees")
-    for amount in ["3141594", "180.00005 --degrees", "1e999 --degrees"] {
-      expect run_command("{command} {amount}")
-        == refusal("{option}: {noun} can't be over 180 degrees")
-    }
-
-    for amount in ["1", "3141593", "0.00003 --degrees", "180.00004 --degrees"] {
-      expect run_command("drive {others} {option} {amount}", input: "0 0 45\n").stdout
-        .starts_with("0 0 ")
-    }
-  })
-}
-
-test "both rates are required, and neither may round to 0" with scenarios {
-  (other, option) = each(("--x-rate", "--y-rate"), ("--y-rate", "--x-rate"))
-  with_tool(() => {
-    for amount in ["0.00002", "0"] {
-      expect run_command("drive --degrees {other} 2 {option} {amount}", input: "0 10 40\n1 10 41\n")
-        == refusal("{option}: a rate can't round to 0 microradians a second")
-    }
-
-    missing = run_command("drive pass {other} 2")
-    expect missing.exit_code == 2 and missing.stdout.is_empty() and missing.stderr.contains(option)
   })
 }
 
@@ -777,26 +551,6 @@ test "a step of 1 rounds nothing" with scenarios {
   })
 }
 
-test "a step that isn't a whole number from 1 to 100000 is refused" with scenarios {
-  with_tool(() => {
-    expect run_command("{drive_in_degrees} --step 0.01", input: "0 10 40\n")
-      == refusal("--step has to be an integer (see --help)")
-    for step in [0, 100_001, -100] {
-      expect run_command(
-        "drive --x-rate 30000 --y-rate 30000 --step {step}",
-        input: "0 0 1000000\n",
-      ) == refusal("--step must be 1 to 100000 (see --help)")
-    }
-  })
-}
-
-test "only drive takes a step" with scenarios {
-  with_tool(() => {
-    expect run_command("{each("convert", "bench")} pass --step 100")
-      == refusal("unknown option --step (see --help)")
-  })
-}
-
 test "rounding to a step never takes an axis past its limit" with scenarios {
   with_tool(() => {
     command = "drive --x-rate 9000 --y-rate 9000 --y-limit 1060 --step 100"
@@ -866,37 +620,6 @@ test "wherever a sample is cut and a comment is added to it, every command refus
         expect run_command(command, input: text) == joined_at(Int(earlier_count) + 1)
       }
     }
-  })
-}
-
-test "X is 0 on the horizon at either end of the lower axis, and not just beside it"
-    with scenarios {
-  with_tool(() => {
-    north_south = "0 0\n180 0\n-180 0\n540 0\n179.9999 0\n180 5\n"
-    printed = run_command("convert --degrees", input: north_south)
-    expect printed.exit_code == 1 and printed.stderr.contains("5 flagged")
-    expect printed.stdout == """
-      0 1570796 keyhole-y
-      0 -1570796 keyhole-y
-      0 -1570796 keyhole-y
-      0 -1570796 keyhole-y
-      1570796 -1570795 keyhole-xy
-      -4 -1483530 ok
-
-      """
-
-    east_west = "1570796 0\n4712389 0\n-1570796 0\n1570797 0\n1570796 1\n3141593 0\n"
-    turned = run_command("convert --lower-axis east-west --y-limit 1570796", input: east_west)
-    expect turned.exit_code == 1
-    expect turned.stdout == """
-      0 1570796 ok
-      0 -1570796 ok
-      0 -1570796 ok
-      1570796 1570796 keyhole-x
-      -315854 1570795 ok
-      1570796 0 keyhole-x
-
-      """
   })
 }
 
@@ -997,41 +720,6 @@ test "a good track that's overwritten or cut as it's read is reported as changed
   })
 }
 
-test "one warning covers a keyhole across comments, blank lines and changes of flag"
-    with scenarios {
-  track_text = "4712389 500000\n# still low\n\n0 600000\n200000 40000\n0 670796\n3141593 670795\n"
-  with_tool(() => {
-    command = "convert --x-limit 1000000 --y-limit 900000"
-    expect run_command(command, input: track_text) == CommandResult {
-      exit_code: 1,
-      stdout: """
-        -1070796 0 keyhole-x
-        0 970796 keyhole-y
-        1372010 1366888 keyhole-xy
-        0 900000 ok
-        0 -900001 keyhole-y
-
-        """,
-      stderr: """
-        warning: keyhole at lines 1-5: X reaches 1372010 (limit 1000000), Y reaches 1366888 (limit 900000)
-        warning: keyhole at line 7: Y reaches -900001 (limit 900000)
-        5 samples, 4 flagged, largest error 0.437 µrad
-
-        """,
-    }
-  })
-}
-
-test "convert takes any words as times, in any order, and any 64-bit azimuth" with scenarios {
-  track_text = "set\t9223372036854775807 500000\r\nrise -1000000 1000000\r\nrise -9223372036854775808 1570796\r\n"
-  with_tool(() => {
-    expect run_command("convert --lower-axis east-west", input: track_text) == CommandResult {
-      stdout: "set -1070793 3381 ok\nrise -333932 -471978 ok\nrise 0 0 ok\n",
-      stderr: "3 samples, 0 flagged, largest error 0.421 µrad\n",
-    }
-  })
-}
-
 test "a sample that has lost its time is reported before a later bad line" with scenarios {
   with_tool(() => {
     expect run_command("convert --degrees", input: "12:00:00 10 44\n\n12 45\n12:00:02 10 91\n")
@@ -1106,12 +794,5 @@ test "drive gives convert's reason for a line whose date is bad too" with scenar
   with_tool(() => {
     expect run_command(drive_in_degrees, input: track_text)
       == refusal("line 2: the elevation is below the horizon")
-  })
-}
-
-test "bench refuses a track of only comments and blank lines" with scenarios {
-  with_tool(() => {
-    expect run_command("bench --degrees -", input: "# no pass tonight\n\n")
-      == refusal("the track has no samples")
   })
 }
