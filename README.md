@@ -179,7 +179,7 @@ The program panics if one of a few assumptions fails. Four are checked before th
 - The reference itself, against exact arithmetic and, for both mounts, against awk's floats.
 - Reading degrees, which is done in a fast way for ordinary lines and a plain way for the rest. test/degrees.stet compares them on both sides of every half microradian in a turn.
 - `drive`'s times, against the Gregorian calendar, and its misses, against unit vectors, even for beams that are nearly opposite. src/drive_model.tests has a plain version of `drive`, and test/drive.sh checks long tracks with awk.
-- Which other lines and options are refused, and the reasons, warnings, line numbers and summary. src/model.tests has a plain version of `convert` that the tests compare it with.
+- Which other lines and options are refused, and the reasons, warnings, line numbers and summary. src/convert_model.tests has a plain version of `convert` that the tests compare it with.
 - The rest of `bench`, including that it refuses a track that's cut short, or a sample that runs into a `#`.
 
 The longer proofs are in src/proofs/. `stet prove --list-claims` lists every claim.

@@ -1,6 +1,6 @@
 import random
 import ./block_kernel
-import ./model
+import ./tracks
 
 // The reference gives X = 0 and Y = 570,796.327 here.
 const due_north = Target { azimuth: 0, elevation: 1_000_000 }
@@ -35,7 +35,7 @@ test "blocks give exactly the largest error that the plain check finds" (seed: u
   lower_axis = each(LowerAxis.all)
   var rng = random.new(seed), found = 0.0, plain = 0.0
   for _ in 0..20 {
-    targets = TargetBlock.of(List.filled_by(rng.below(65), _ => model.any_target(edit rng)))
+    targets = TargetBlock.of(List.filled_by(rng.below(65), _ => tracks.any_target(edit rng)))
     axes = block_kernel.convert(targets, lower_axis)
     found = check_block(targets, lower_axis, axes, found)
     for lane in 0..targets.count {

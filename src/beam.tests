@@ -1,6 +1,6 @@
 import ./angles { right_angle }
+import ./drive_model
 import ./kernel { AxisAngle }
-import ./model
 import ./steps { PoseAngle }
 
 fn miss_between(x: PoseAngle, y: PoseAngle, wanted_x: AxisAngle, wanted_y: AxisAngle) -> Int {
@@ -24,7 +24,7 @@ test miss_between {
 }
 
 fn check_miss(a: Pose, b: Axes) {
-  expected = model.angle_between(a, b)
+  expected = drive_model.angle_between(a, b)
   expect (separation(a, b) - expected).abs() < 0.000_01
   expect (F64(miss(a, b)) - expected).abs() < 0.500_01
 }

@@ -1,6 +1,6 @@
 import random
 import ./angles { Elevation, Target }
-import ./model
+import ./tracks
 
 fn expect_plain_answers(targets: [Target], lower_axis: LowerAxis) {
   for some_targets in targets.chunks(lane_count) {
@@ -20,7 +20,7 @@ test "an estimate stays two units inside its margin, and settles most lanes" {
   lower_axis = each(LowerAxis.all)
   var rng = random.new(3), settled_count = 0
   for _ in 0..1_500 {
-    targets = List.filled_by(lane_count, _ => model.any_target(edit rng))
+    targets = List.filled_by(lane_count, _ => tracks.any_target(edit rng))
     expect_plain_answers(targets, lower_axis)
     targets_block = TargetBlock.of(targets)
     found = estimate(targets_block, lower_axis)

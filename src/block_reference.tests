@@ -1,5 +1,5 @@
 import random
-import ./model
+import ./tracks
 
 // Returns how many of the targets it covered.
 fn expect_near_plain(targets: [Target], lower_axis: LowerAxis) -> Int {
@@ -24,7 +24,7 @@ test "any target is near the plain reference, or left to it" (targets: List<Targ
 
 test "nearly all of the sky is covered" {
   var rng = random.new(4)
-  targets = List.filled_by(100_000, _ => model.any_target(edit rng))
+  targets = List.filled_by(100_000, _ => tracks.any_target(edit rng))
   expect expect_near_plain(targets, each(LowerAxis.all)) > 99_990
 }
 

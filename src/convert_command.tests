@@ -1,7 +1,8 @@
 import server/scenarios { CommandResult, run_command }
 import ./command_line { default_limit }
-import ./model
+import ./convert_model
 import ./tool { refusal, with_tool }
+import ./tracks
 
 test "a track with keyholes is printed whole, with warnings" with scenarios {
   with_tool(() => {
@@ -100,9 +101,9 @@ test "X is 0 on the horizon at either end of the lower axis, and not just beside
 }
 
 test "any track is printed as the plain model prints it" (seed: u64, unit: Unit) with scenarios {
-  track_text = model.any_track(seed, unit)
+  track_text = tracks.any_track(seed, unit)
   mount = Mount { lower_axis: :north_south, x_limit: default_limit, y_limit: default_limit }
-  expected = model.convert(track_text, unit, mount)
+  expected = convert_model.print(track_text, unit, mount)
   with_tool(() => {
     scenarios.write_file("track", track_text)
     printed =

@@ -1,4 +1,5 @@
 import ./track { Problem }
+import ./tracks
 
 const slow = Drive {
   mount: Mount { lower_axis: :north_south, x_limit: 1_000, y_limit: 2_500 },
@@ -8,8 +9,8 @@ const slow = Drive {
 
 fn course_in_pieces(text: [u8], lines_per_piece: Size) -> Course {
   var course = Course(slow)
-  for lines in text.split_inclusive('\n').chunks(lines_per_piece) {
-    course.append(TimedPiece.read(concat(lines), :microradians, slow.mount))
+  for piece in tracks.cut_into_pieces(text, lines_per_piece) {
+    course.append(TimedPiece.read(piece, :microradians, slow.mount))
   }
 
   course

@@ -1,9 +1,10 @@
 // A plain version of `drive`, which takes a track a line at a time.
 import ./angles { LowerAxis }
+import ./convert_model { Printed }
 import ./drive { Drive }
 import ./kernel { Axes }
-import ./model { Printed }
 import ./mount { Limit }
+import ./reference { Vector }
 import ./steps { Pose }
 import ./track { Unit }
 
@@ -39,7 +40,7 @@ pub fn print(text: [u8], unit: Unit, drive: Drive, tolerance: Limit) -> Printed 
     is_held = (x_goal, y_goal) != (wanted.x, wanted.y)
     is_there = (x, y) == (rounded(wanted.x, drive.step), rounded(wanted.y, drive.step))
     state = if is_held { "held" } else if is_there { "ok" } else { "slewing" }
-    size = model.angle_between(Pose { x, y }, wanted).round().to_int() else panic("it's finite")
+    size = angle_between(Pose { x, y }, wanted).round().to_int() else panic("it's finite")
     rows.add("{time} {x} {y} {state} {size}\n")
     if size > tolerance { runs[runs.size - 1].push(Miss { time, size }) } else { runs.push([]) }
   }
@@ -78,6 +79,19 @@ fn rounded(angle: Int, step: Int) -> Int {
 fn turn(distance: Int, rate: Int, elapsed: Int) -> Int {
   distance.sign() * Int(min(i128(distance.abs()), i128(rate) * i128(elapsed) / 1_000_000))
 }
+
+// The angle between two beams in microradians, from the chords between their unit vectors.
+pub fn angle_between(a: Pose, b: Axes) -> F64 {
+  (u, v) = (beam_of(a.x, a.y), beam_of(b.x, b.y))
+  length_of(u - v).atan2(length_of(u + v)) * 2e6
+}
+
+fn beam_of(x_angle: Int, y_angle: Int) -> Vector {
+  (x, y) = (F64(x_angle) / 1e6, F64(y_angle) / 1e6)
+  Vector { east: y.cos() * x.sin(), north: y.sin(), up: y.cos() * x.cos() }
+}
+
+fn length_of(v: Vector) -> F64 { (v.east * v.east + v.north * v.north + v.up * v.up).sqrt() }
 
 fn warning(run: [Miss]) -> Text {
   "warning: off target from {run[0].time} to {run[run.size - 1].time}: "

@@ -1,10 +1,10 @@
 import random
-import ./angles { Elevation }
 import ./accuracy
+import ./angles { Elevation }
 import ./block { TargetBlock }
 import ./block_kernel
-import ./model
 import ./reference
+import ./tracks
 
 // Rounding takes 0.5 of this. It's tighter than the 1 that we promise, so that drift shows early.
 const expected_error = 0.53
@@ -95,7 +95,7 @@ test "an estimate stays two units inside its margin, and settles most targets" {
   lower_axis = each(LowerAxis.all)
   var rng = random.new(2), settled_count = 0
   for _ in 0..100_000 {
-    target = model.any_target(edit rng)
+    target = tracks.any_target(edit rng)
     some((x, y)) = estimate.axes(target, lower_axis) else continue
     expect x.margin < 512 and y.margin < 512 and margins_hold(target, lower_axis, spare: 2)
     expect convert(target, lower_axis) == plain_convert(target, lower_axis)

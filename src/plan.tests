@@ -1,8 +1,9 @@
 import ./angles { Elevation, LowerAxis }
-import ./model { Printed }
+import ./convert_model { Printed }
 import ./mount { Limit }
 import ./reference
 import ./scanner { BadLine }
+import ./tracks
 
 fn plan_for(targets: [(Int, Elevation)]) -> Plan {
   mount = Mount { lower_axis: :north_south, x_limit: 1_000_000, y_limit: 900_000 }
@@ -65,11 +66,8 @@ fn refusal(bad: BadLine) -> Printed {
 
 fn printed_in_pieces(text: [u8], unit: Unit, mount: Mount, lines_per_piece: Size) -> Printed {
   var plan = Plan(mount)
-  for lines in (text.strip_prefix("\u{feff}") else text).split_inclusive('\n')
-      .chunks(lines_per_piece) {
-    plan.append(Piece.convert(concat(lines), unit, mount)) catch BadLine(bad) {
-      return refusal(bad)
-    }
+  for piece in tracks.cut_into_pieces(text, lines_per_piece) {
+    plan.append(Piece.convert(piece, unit, mount)) catch BadLine(bad) { return refusal(bad) }
   }
 
   if plan.tally.sample_count == 0 {
@@ -89,9 +87,10 @@ test "tracks give the plain model's rows and warnings, wherever they're cut" {
       y_limit: limits[seed / 5 % 5],
     }
 
-    text = model.any_track(u64(seed), unit)
+    text = tracks.any_track(u64(seed), unit)
     lines_per_piece = [1, 7, 66, 130, 1000, 1000, 1000][seed % 7]
-    expect printed_in_pieces(text, unit, mount, lines_per_piece) == model.convert(text, unit, mount)
+    expect printed_in_pieces(text, unit, mount, lines_per_piece)
+      == convert_model.print(text, unit, mount)
   }
 }
 

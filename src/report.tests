@@ -1,11 +1,12 @@
 import random
+import ./convert_model { Printed }
 import ./course { Course, TimedPiece }
 import ./drive_model
-import ./model { Printed, one_of }
 import ./mount { Mount }
 import ./scanner { BadLine }
 import ./timed_tracks
 import ./track { Unit }
+import ./tracks { one_of }
 
 fn printed_in_pieces(
   text: [u8],
@@ -15,9 +16,8 @@ fn printed_in_pieces(
   lines_per_piece: Size,
 ) -> Printed {
   var course = Course(drive)
-  lines = (text.strip_prefix("\u{feff}") else text).split_inclusive('\n')
-  for piece in lines.chunks(lines_per_piece) {
-    course.append(TimedPiece.read(concat(piece), unit, drive.mount)) catch BadLine(bad) {
+  for piece in tracks.cut_into_pieces(text, lines_per_piece) {
+    course.append(TimedPiece.read(piece, unit, drive.mount)) catch BadLine(bad) {
       return refusal(bad)
     }
   }

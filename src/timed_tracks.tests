@@ -3,11 +3,11 @@ import random
 import time
 import ./angles { LowerAxis, right_angle }
 import ./drive { Drive, Rate }
-import ./model { angle_text, one_of }
 import ./mount { Limit, Mount }
 import ./steps { Step }
 import ./timestamp { Form }
 import ./track { Unit }
+import ./tracks { angle_text, one_of }
 
 pub fn any_step(edit rng: random.Rng) -> Step {
   steps: List<Step> = [2, 3, 100, 873, 100_000, 1 + rng.below(100_000)]
@@ -29,11 +29,11 @@ pub fn any_drive(edit rng: random.Rng, step: Step) -> Drive {
   }
 }
 
-// The target drifts and sometimes jumps. In one track of three, a few bytes are then damaged.
+// The target drifts and sometimes jumps. The track may be damaged.
 pub fn any_track(edit rng: random.Rng, unit: Unit) -> List<u8> {
   form = one_of(edit rng, Form.all)
   var text: Text = one_of(edit rng, ["", "", "\u{feff}", "# pass\n"])
-  var now = rng.below(80_000) * 1_000_000, target = model.any_target(edit rng)
+  var now = rng.below(80_000) * 1_000_000, target = tracks.any_target(edit rng)
   if form is :date_and_clock { now += rng.below(3_000_000) * 86_400_000_000 }
   for _ in 0..1 + rng.below(4) {
     longest_tick = if form is :clock { 7_000_000 } else { 40 * 86_400_000_000 }
@@ -47,18 +47,11 @@ pub fn any_track(edit rng: random.Rng, unit: Unit) -> List<u8> {
       now += tick
       target.azimuth += turning
       target.elevation = (target.elevation + rising).clamp(0, right_angle)
-      if rng.below(40) == 0 { target = model.any_target(edit rng) }
+      if rng.below(40) == 0 { target = tracks.any_target(edit rng) }
     }
   }
 
-  var bytes = text.into_bytes()
-  if rng.below(12) == 0 { bytes.pop() }
-  if rng.below(3) == 0 and not bytes.is_empty() {
-    damage = concat(["\n \t\r#.-+:TZ0000669\u{b}\u{c}", [0xff]])
-    for _ in 0..1 + rng.below(3) { bytes[rng.below(bytes.size)] = one_of(edit rng, damage) }
-  }
-
-  bytes
+  tracks.maybe_damaged(text, edit rng, strays: "\n \t\r#.-+:TZ0000669\u{b}\u{c}")
 }
 
 fn time_text(microseconds: Int, form: Form, is_padded: Bool, zone: Str) -> Text {
