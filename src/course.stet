@@ -42,8 +42,8 @@ pub spec data Move { row: Row, position: Position }
 // The move is made at its row's time, and is toward its row's angles.
 spec fn Move.is_right(self, drive: Drive, last: Position?) -> Bool {
   @position.time.is_read_from(@row.time)
-    and drive.is_within_limits(@position.axes)
-    and @position.axes.is_in_steps(drive.step)
+    and drive.is_within_limits(@position.pose)
+    and @position.pose.is_in_steps(drive.step)
     and (last is not some(from) or drive.is_within_rates(from, @position))
     and drive.is_nearest(last, @position, @row.axes)
 }
@@ -61,7 +61,7 @@ spec fn position_after(moves: [Move], count: Int, start: Position?) -> Position?
 pub type Leg {
   pub readonly moves: ProofOnly<List<Move>>,
   pub readonly rows: Rows,
-  pub readonly start: Pose?,  // the axes in the row before, if there is one
+  pub readonly start: Pose?,  // in the row before, if there is one
   step: Step,
   xs: Series,
   ys: Series,
@@ -69,13 +69,13 @@ pub type Leg {
   claim @moves.size == @rows.list.size == @xs.angles.size == @ys.angles.size
   claim every index, move in @moves {
     move.row == @rows.list[index]
-      and move.position.axes.x == @xs.angles[index] * @step
-      and move.position.axes.y == @ys.angles[index] * @step
+      and move.position.pose.x == @xs.angles[index] * @step
+      and move.position.pose.y == @ys.angles[index] * @step
   }
 
-pub fn Leg.unpack_axes(self) -> List<Pose> {
+pub fn Leg.unpack_poses(self) -> List<Pose> {
   claim result.size == @moves.size
-  claim every index, move in @moves { result[index] == move.position.axes }
+  claim every index, move in @moves { result[index] == move.position.pose }
 
   (xs, ys) = (@xs.unpacked(@rows.count), @ys.unpacked(@rows.count))
   List.filled_by(@rows.count, index => Pose { x: xs[index] * @step, y: ys[index] * @step })
@@ -129,13 +129,13 @@ fn if_before(bad_time: BadLine?, other: BadLine) -> BadLine? {
 
 fn Leg.follow(drive: Drive, edit last: Position?, schedule: Schedule, take rows: Rows) -> Leg {
   proved require are_times_of(schedule, rows.list) and schedule.is_in_order(last?.time)
-  proved require last is not some(from) or drive.is_within_limits(from.axes)
-  proved require last is not some(from) or from.axes.is_in_steps(drive.step)
+  proved require last is not some(from) or drive.is_within_limits(from.pose)
+  proved require last is not some(from) or from.pose.is_in_steps(drive.step)
   claim result.moves.map(move => move.row) == rows.list
   claim are_right(result.moves, drive, old last)
   claim last == position_after(result.moves, result.moves.size, old last)
 
-  start = last?.axes
+  start = last?.pose
   var xs = List<LaneAngle>(), ys = List<LaneAngle>()
   xs.reserve(rows.count)
   ys.reserve(rows.count)
@@ -146,8 +146,8 @@ fn Leg.follow(drive: Drive, edit last: Position?, schedule: Schedule, take rows:
     invariant are_right(moves, drive, old last) and last == position_after(moves, index, old last)
 
     position = drive.follow(last, schedule.entries[index].time, wanted)
-    xs.push(i32(steps.in_steps(position.axes.x, drive.step)))
-    ys.push(i32(steps.in_steps(position.axes.y, drive.step)))
+    xs.push(i32(steps.in_steps(position.pose.x, drive.step)))
+    ys.push(i32(steps.in_steps(position.pose.y, drive.step)))
     last = position
     spec moves = moves + [Move { row: rows.list[index], position }]
   }

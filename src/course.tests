@@ -19,7 +19,7 @@ fn course_in_pieces(text: [u8], lines_per_piece: Size) -> Course {
 test "each piece starts from where the last one ended" {
   text = "7 0 1570796\n8 0 1569796\n# gap\n8.5 0 1568796\n0010 0 1567796\n11 0 1570796\n"
   legs = course_in_pieces(text, each(1..=6)).legs
-  expect legs.flat_map(Leg.unpack_axes).map(axes => axes.y) == [0, 1_000, 1_500, 2_500, 1_500]
+  expect legs.flat_map(Leg.unpack_poses).map(pose => pose.y) == [0, 1_000, 1_500, 2_500, 1_500]
 }
 
 fn check_refusal(text: Str, line_number: Size, problem: Problem) {

@@ -14,10 +14,10 @@ pub type Rate = Int where 1 <= it <= largest_limit
 pub data Drive { mount: Mount, x_rate: Rate, y_rate: Rate, step: Step = 1 }
 
 // Where the axes are at a sample's time.
-pub data Position { time: Timestamp, axes: Pose }
+pub data Position { time: Timestamp, pose: Pose }
 
-pub spec fn Drive.is_within_limits(self, axes: Pose) -> Bool {
-  axes.x.abs() <= @mount.x_limit and axes.y.abs() <= @mount.y_limit
+pub spec fn Drive.is_within_limits(self, pose: Pose) -> Bool {
+  pose.x.abs() <= @mount.x_limit and pose.y.abs() <= @mount.y_limit
 }
 
 // Time goes forward, and neither axis turns faster than its rate.
@@ -25,8 +25,8 @@ pub spec fn Drive.is_within_rates(self, from: Position, to: Position) -> Bool {
   elapsed = to.time.microseconds - from.time.microseconds
   to.time.form == from.time.form
     and elapsed > 0
-    and can_turn(to.axes.x - from.axes.x, @x_rate, elapsed)
-    and can_turn(to.axes.y - from.axes.y, @y_rate, elapsed)
+    and can_turn(to.pose.x - from.pose.x, @x_rate, elapsed)
+    and can_turn(to.pose.y - from.pose.y, @y_rate, elapsed)
 }
 
 spec fn can_turn(angle: Int, rate: Int, microseconds: Int) -> Bool {
@@ -37,10 +37,10 @@ spec fn can_turn(angle: Int, rate: Int, microseconds: Int) -> Bool {
 pub spec fn Drive.is_nearest(self, last: Position?, to: Position, wanted: Axes) -> Bool {
   x_goal = nearest_within(wanted.x, @mount.x_limit, @step)
   y_goal = nearest_within(wanted.y, @mount.y_limit, @step)
-  from = last else return to.axes.x == x_goal and to.axes.y == y_goal
+  from = last else return to.pose.x == x_goal and to.pose.y == y_goal
   elapsed = to.time.microseconds - from.time.microseconds
-  is_farthest_turn(to.axes.x - from.axes.x, x_goal - from.axes.x, @x_rate, elapsed, @step)
-    and is_farthest_turn(to.axes.y - from.axes.y, y_goal - from.axes.y, @y_rate, elapsed, @step)
+  is_farthest_turn(to.pose.x - from.pose.x, x_goal - from.pose.x, @x_rate, elapsed, @step)
+    and is_farthest_turn(to.pose.y - from.pose.y, y_goal - from.pose.y, @y_rate, elapsed, @step)
 }
 
 // The step that's nearest to the angle, or else the last one before the limit.
@@ -62,21 +62,21 @@ pub inline fn Drive.follow(self, last: Position?, time: Timestamp, wanted: Axes)
   proved require last is not some(from) or time.is_after(from.time)
   claim result.time == time and @is_nearest(last, result, wanted)
   claim if last is some(from) { @is_within_rates(from, result) }
-  claim if last is not some(from) or @is_within_limits(from.axes) { @is_within_limits(result.axes) }
-  claim if last is not some(from) or from.axes.is_in_steps(@step) { result.axes.is_in_steps(@step) }
+  claim if last is not some(from) or @is_within_limits(from.pose) { @is_within_limits(result.pose) }
+  claim if last is not some(from) or from.pose.is_in_steps(@step) { result.pose.is_in_steps(@step) }
 
   goal = Pose {
     x: goal_for(wanted.x, @mount.x_limit, @step),
     y: goal_for(wanted.y, @mount.y_limit, @step),
   }
 
-  from = last else return Position { time, axes: goal }
+  from = last else return Position { time, pose: goal }
   elapsed = time.microseconds - from.time.microseconds
   Position {
     time,
-    axes: Pose {
-      x: toward(from.axes.x, goal.x, reach(@x_rate, elapsed), @step),
-      y: toward(from.axes.y, goal.y, reach(@y_rate, elapsed), @step),
+    pose: Pose {
+      x: toward(from.pose.x, goal.x, reach(@x_rate, elapsed), @step),
+      y: toward(from.pose.y, goal.y, reach(@y_rate, elapsed), @step),
     },
   }
 }
@@ -119,10 +119,10 @@ pub table State | text: Str {
   held          | "held"
 }
 
-pub inline fn Drive.state_of(self, axes: Pose, wanted: Axes) -> State {
+pub inline fn Drive.state_of(self, pose: Pose, wanted: Axes) -> State {
   claim (result is :held) == (wanted.x.abs() > @mount.x_limit or wanted.y.abs() > @mount.y_limit)
-  claim (result is :ok) == (result is not :held and axes.is_rounded_from(wanted, @step))
+  claim (result is :ok) == (result is not :held and pose.is_rounded_from(wanted, @step))
 
   if @mount.flag(wanted) is not :ok { return :held }
-  if axes == Pose.nearest(wanted, @step) { :ok } else { :slewing }
+  if pose == Pose.nearest(wanted, @step) { :ok } else { :slewing }
 }

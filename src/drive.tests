@@ -8,9 +8,9 @@ fn at(microseconds: Microseconds) -> Timestamp { Timestamp { form: :seconds, mic
 
 // Where the axes get to from (100, -100).
 fn after(elapsed: Microseconds, x: AxisAngle, y: AxisAngle) -> (Int, Int) {
-  start = Position { time: at(0), axes: Pose { x: 100, y: -100 } }
-  axes = slow.follow(start, at(elapsed), Axes { x, y }).axes
-  (axes.x, axes.y)
+  start = Position { time: at(0), pose: Pose { x: 100, y: -100 } }
+  pose = slow.follow(start, at(elapsed), Axes { x, y }).pose
+  (pose.x, pose.y)
 }
 
 test after {
@@ -24,16 +24,16 @@ test after {
 }
 
 test "the first row is at its goals" {
-  expect slow.follow(none, at(5), Axes { x: 1_001, y: -2_001 }).axes == Pose { x: 1_000, y: -2_000 }
-  expect slow.follow(none, at(5), Axes { x: -999, y: 2_000 }).axes == Pose { x: -999, y: 2_000 }
+  expect slow.follow(none, at(5), Axes { x: 1_001, y: -2_001 }).pose == Pose { x: 1_000, y: -2_000 }
+  expect slow.follow(none, at(5), Axes { x: -999, y: 2_000 }).pose == Pose { x: -999, y: 2_000 }
 }
 
 test "the fastest axis crosses the sky in a second, and the longest wait doesn't overflow" {
   wide = Mount { lower_axis: :east_west, x_limit: largest_limit, y_limit: largest_limit }
   fast = Drive { mount: wide, x_rate: largest_limit, y_rate: largest_limit }
-  start = Position { time: at(0), axes: Pose { x: right_angle, y: -right_angle } }
+  start = Position { time: at(0), pose: Pose { x: right_angle, y: -right_angle } }
   wanted = Axes { x: -right_angle, y: right_angle }
-  expect fast.follow(start, at(each(second, 999_999_999_999_999_999)), wanted).axes
+  expect fast.follow(start, at(each(second, 999_999_999_999_999_999)), wanted).pose
     == Pose { x: wanted.x, y: wanted.y }
 }
 
@@ -52,9 +52,9 @@ const stepped = Drive {
 
 // Where the axes get to from (900, -100).
 fn after_steps(elapsed: Microseconds, x: AxisAngle, y: AxisAngle) -> (Int, Int) {
-  start = Position { time: at(0), axes: Pose { x: 900, y: -100 } }
-  axes = stepped.follow(start, at(elapsed), Axes { x, y }).axes
-  (axes.x, axes.y)
+  start = Position { time: at(0), pose: Pose { x: 900, y: -100 } }
+  pose = stepped.follow(start, at(elapsed), Axes { x, y }).pose
+  (pose.x, pose.y)
 }
 
 test "each axis goes to the nearest step" {
@@ -64,7 +64,7 @@ test "each axis goes to the nearest step" {
 
 test "an axis stops a step short, if the nearest is past its limit" {
   wanted = Axes { x: each(1_050, 1_060, 5_000), y: -5_000 }
-  expect stepped.follow(none, at(0), wanted).axes == Pose { x: 1_000, y: -2_000 }
+  expect stepped.follow(none, at(0), wanted).pose == Pose { x: 1_000, y: -2_000 }
   expect after_steps(9 * second, wanted.x, wanted.y) == (1_000, -2_000)
 }
 
@@ -75,8 +75,8 @@ test "an axis stops a step short, if it can't reach the nearest in time" {
 }
 
 test "a row is ok at the nearest step, and held only by its unrounded angles" {
-  axes = Pose { x: 1_000, y: 2_000 }
-  expect stepped.state_of(axes, Axes { x: 1_049, y: 1_950 }) is :ok
-  expect stepped.state_of(axes, Axes { x: each(949, 1_050, 1_060), y: 2_000 }) is :slewing
-  expect stepped.state_of(axes, Axes { x: 1_000, y: 2_001 }) is :held
+  pose = Pose { x: 1_000, y: 2_000 }
+  expect stepped.state_of(pose, Axes { x: 1_049, y: 1_950 }) is :ok
+  expect stepped.state_of(pose, Axes { x: each(949, 1_050, 1_060), y: 2_000 }) is :slewing
+  expect stepped.state_of(pose, Axes { x: 1_000, y: 2_001 }) is :held
 }

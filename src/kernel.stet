@@ -8,7 +8,8 @@ import ./polar
 
 pub type AxisAngle = Int where -right_angle <= it <= right_angle
 
-// The two axis angles in microradians. Both are zero when the mount points straight up.
+// The two axis angles that a target wants, in microradians. Both are zero straight up. The angles
+// that a mount is driven to are a `Pose`, and are never called `axes`.
 pub data Axes { x: AxisAngle, y: AxisAngle }
 
 // It's on the horizon, and within half a microradian of either end of the axis, in any turn.

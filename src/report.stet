@@ -11,12 +11,12 @@ import ./steps { Pose }
 
 // What's printed for a move.
 pub spec fn line_of(move: Move, drive: Drive) -> [u8] {
-  axes = move.position.axes
+  pose = move.position.pose
   move.row.time
     + [' ']
-    + signed_decimal(axes.x)
+    + signed_decimal(pose.x)
     + [' ']
-    + signed_decimal(axes.y)
+    + signed_decimal(pose.y)
     + [' ']
     + state_word(move, drive)
     + [' ']
@@ -27,14 +27,14 @@ pub spec fn line_of(move: Move, drive: Drive) -> [u8] {
 spec fn state_word(move: Move, drive: Drive) -> [u8] {
   if not move.row.is_within_limits(drive.mount) {
     "held".bytes
-  } else if move.position.axes.is_rounded_from(move.row.axes, drive.step) {
+  } else if move.position.pose.is_rounded_from(move.row.axes, drive.step) {
     "ok".bytes
   } else {
     "slewing".bytes
   }
 }
 
-pub spec fn miss_of(move: Move) -> Int { beam.miss(move.position.axes, move.row.axes) }
+pub spec fn miss_of(move: Move) -> Int { beam.miss(move.position.pose, move.row.axes) }
 
 pub spec fn count_off_target(moves: [Move], tolerance: Int) -> Int {
   moves.count(move => miss_of(move) > tolerance)
@@ -61,16 +61,18 @@ pub fn Page.of(leg: Leg, drive: Drive, tolerance: Limit) -> Page {
   claim result.off_target_count == count_off_target(leg.moves, tolerance)
   claim never panics except [beam.miss]
 
-  (times, wanted, driven) = (leg.rows.unpack_times(), leg.rows.unpack_axes(), leg.unpack_axes())
-  misses = List<Miss>.filled_by(times.size, index => beam.miss(driven[index], wanted[index]))
+  times = leg.rows.unpack_times()
+  wanted = leg.rows.unpack_axes()
+  poses = leg.unpack_poses()
+  misses = List<Miss>.filled_by(times.size, index => beam.miss(poses[index], wanted[index]))
 
   var text = List<u8>(), off_target_count: Size = 0
   for index, time in times {
     invariant text == leg.moves[..index].flat_map(move => line_of(move, drive))
     invariant off_target_count == count_off_target(leg.moves[..index], tolerance)
 
-    state = drive.state_of(driven[index], wanted[index])
-    add_line(edit text, time, driven[index], state, misses[index])
+    state = drive.state_of(poses[index], wanted[index])
+    add_line(edit text, time, poses[index], state, misses[index])
     if misses[index] > tolerance { off_target_count += 1 }
   }
 
@@ -80,16 +82,16 @@ pub fn Page.of(leg: Leg, drive: Drive, tolerance: Limit) -> Page {
     runs: runs_in(times, misses, tolerance),
     starts_off_target: misses.first() is some(miss) and miss > tolerance,
     ends_off_target: misses.last() is some(miss) and miss > tolerance,
-    stalls: stalls_in(times, wanted, driven, leg.start, drive),
+    stalls: stalls_in(times, wanted, poses, leg.start, drive),
   }
 }
 
-inline fn add_line(edit text: List<u8>, time: [u8], axes: Pose, state: State, miss: Miss) {
+inline fn add_line(edit text: List<u8>, time: [u8], pose: Pose, state: State, miss: Miss) {
   text.extend(time)
   text.push(' ')
-  text.extend_number(axes.x, 10)
+  text.extend_number(pose.x, 10)
   text.push(' ')
-  text.extend_number(axes.y, 10)
+  text.extend_number(pose.y, 10)
   text.push(' ')
   text.extend(state.text)
   text.push(' ')
@@ -119,15 +121,15 @@ fn runs_in(times: [List<u8>], misses: [Miss], tolerance: Limit) -> List<Run> {
 fn stalls_in(
   times: [List<u8>],
   wanted: [Axes],
-  driven: [Pose],
+  poses: [Pose],
   start: Pose?,
   drive: Drive,
 ) -> Stalls {
-  require times.size == wanted.size == driven.size
+  require times.size == wanted.size == poses.size
 
   // A track's first row is at its goals, so it may as well follow itself.
-  var stalls = Stalls {}, from = start else driven.first() else return Stalls {}
-  for index, to in driven {
+  var stalls = Stalls {}, from = start else poses.first() else return Stalls {}
+  for index, to in poses {
     (x_stalls, y_stalls) = drive.stalls(from, to, wanted[index])
     from = to
     if x_stalls and stalls.x is none { stalls.x = times[index].utf8_lossy() }

@@ -14,7 +14,7 @@ pub const farthest_angle = right_angle + largest_step / 2
 
 pub type PoseAngle = Int where -farthest_angle <= it <= farthest_angle
 
-// The angles that a mount is sent.
+// The angles that a mount is driven to, which may fall short of the `Axes` that are wanted.
 pub data Pose { x: PoseAngle, y: PoseAngle }
 
 pub spec fn Pose.is_in_steps(self, step: Step) -> Bool { is_step(@x, step) and is_step(@y, step) }
@@ -24,8 +24,8 @@ pub spec fn is_step(angle: Int, step: Step) -> Bool {
   angle % step == 0 and angle.abs() <= right_angle + step / 2
 }
 
-pub spec fn Pose.is_rounded_from(self, axes: Axes, step: Step) -> Bool {
-  @x == nearest_multiple(axes.x, step) and @y == nearest_multiple(axes.y, step)
+pub spec fn Pose.is_rounded_from(self, wanted: Axes, step: Step) -> Bool {
+  @x == nearest_multiple(wanted.x, step) and @y == nearest_multiple(wanted.y, step)
 }
 
 // A tie goes away from zero.
@@ -35,11 +35,11 @@ pub spec fn nearest_multiple(angle: Int, step: Step) -> Int {
   if angle < 0 { -size } else { size }
 }
 
-pub inline fn Pose.nearest(axes: Axes, step: Step) -> Pose {
-  claim result.is_rounded_from(axes, step) and result.is_in_steps(step)
-  claim 2 * (result.x - axes.x).abs() <= step and 2 * (result.y - axes.y).abs() <= step
+pub inline fn Pose.nearest(wanted: Axes, step: Step) -> Pose {
+  claim result.is_rounded_from(wanted, step) and result.is_in_steps(step)
+  claim 2 * (result.x - wanted.x).abs() <= step and 2 * (result.y - wanted.y).abs() <= step
 
-  Pose { x: rounded(axes.x, step), y: rounded(axes.y, step) }
+  Pose { x: rounded(wanted.x, step), y: rounded(wanted.y, step) }
 }
 
 pub inline fn rounded(angle: AxisAngle, step: Step) -> PoseAngle {

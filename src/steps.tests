@@ -12,8 +12,8 @@ test rounded {
   -1_570_796, 100_000 => -1_600_000
 }
 
-test "any angles are rounded as floats are" (axes: Axes, step: Step) {
-  pose = Pose.nearest(axes, step)
-  expect F64(pose.x) == (F64(axes.x) / F64(step)).round() * F64(step)
-  expect F64(pose.y) == (F64(axes.y) / F64(step)).round() * F64(step)
+test "any angles are rounded as floats are" (wanted: Axes, step: Step) {
+  pose = Pose.nearest(wanted, step)
+  expect F64(pose.x) == (F64(wanted.x) / F64(step)).round() * F64(step)
+  expect F64(pose.y) == (F64(wanted.y) / F64(step)).round() * F64(step)
 }

@@ -6,29 +6,29 @@ part of drive
 pub proof fn rounds_where_it_can(drive: Drive, last: Position?, time: Timestamp, wanted: Axes) {
   require last is not some(from)
     or (time.is_after(from.time)
-      and drive.is_within_limits(from.axes)
-      and from.axes.is_in_steps(drive.step))
+      and drive.is_within_limits(from.pose)
+      and from.pose.is_in_steps(drive.step))
 
-  spec exact = Drive { ..drive, step: 1 }.follow(last, time, wanted).axes
-  spec stepped = drive.follow(last, time, wanted).axes
+  spec exact = Drive { ..drive, step: 1 }.follow(last, time, wanted).pose
+  spec stepped = drive.follow(last, time, wanted).pose
   spec x = steps.nearest_multiple(exact.x, drive.step)
   spec y = steps.nearest_multiple(exact.y, drive.step)
   claim stepped.x == x
     or x.abs() > drive.mount.x_limit
     or (last is some(from)
-      and not can_turn(x - from.axes.x, drive.x_rate, time.microseconds - from.time.microseconds))
+      and not can_turn(x - from.pose.x, drive.x_rate, time.microseconds - from.time.microseconds))
 
   claim stepped.y == y
     or y.abs() > drive.mount.y_limit
     or (last is some(from)
-      and not can_turn(y - from.axes.y, drive.y_rate, time.microseconds - from.time.microseconds))
+      and not can_turn(y - from.pose.y, drive.y_rate, time.microseconds - from.time.microseconds))
 
   (x_limit, y_limit, step) = (drive.mount.x_limit, drive.mount.y_limit, drive.step)
   if last is some(from) {
     elapsed = time.microseconds - from.time.microseconds
     (x_reach, y_reach) = (reach(drive.x_rate, elapsed), reach(drive.y_rate, elapsed))
-    axis_rounds(from.axes.x, wanted.x, x_limit, x_reach, step, exact.x, stepped.x)
-    axis_rounds(from.axes.y, wanted.y, y_limit, y_reach, step, exact.y, stepped.y)
+    axis_rounds(from.pose.x, wanted.x, x_limit, x_reach, step, exact.x, stepped.x)
+    axis_rounds(from.pose.y, wanted.y, y_limit, y_reach, step, exact.y, stepped.y)
   } else {
     axis_rounds(0, wanted.x, x_limit, x_limit, step, exact.x, stepped.x)
     axis_rounds(0, wanted.y, y_limit, y_limit, step, exact.y, stepped.y)
@@ -69,15 +69,15 @@ proof fn stays_beside(angle: Int, multiple: Int, step: Step) {
 // An axis stalls just if it isn't at its goal in whole steps, and can't turn one in the time.
 pub proof fn stalls_without_time(drive: Drive, from: Position, time: Timestamp, wanted: Axes) {
   require time.is_after(from.time)
-  require drive.is_within_limits(from.axes) and from.axes.is_in_steps(drive.step)
+  require drive.is_within_limits(from.pose) and from.pose.is_in_steps(drive.step)
 
   spec elapsed = time.microseconds - from.time.microseconds
-  spec to = drive.follow(from, time, wanted).axes
-  claim drive.stalls(from.axes, to, wanted).0
+  spec to = drive.follow(from, time, wanted).pose
+  claim drive.stalls(from.pose, to, wanted).0
     == (to.x != nearest_within(wanted.x, drive.mount.x_limit, drive.step)
       and not can_turn(drive.step, drive.x_rate, elapsed))
 
-  claim drive.stalls(from.axes, to, wanted).1
+  claim drive.stalls(from.pose, to, wanted).1
     == (to.y != nearest_within(wanted.y, drive.mount.y_limit, drive.step)
       and not can_turn(drive.step, drive.y_rate, elapsed))
 }
