@@ -3,6 +3,12 @@
 // 90° is 1,570,796.327 microradians, so this is the nearest whole number.
 pub const right_angle = 1_570_796
 
+// 180° is 3,141,592.654 microradians, so this isn't quite two of `right_angle`.
+pub const half_turn = 3_141_593
+
+// The size of an angle, whichever way it turns.
+pub type Amount = Int where 0 <= it <= half_turn
+
 pub type Elevation = Int where 0 <= it <= right_angle
 
 // Angles have 10 bits below the microradian until they're rounded.

@@ -1,17 +1,21 @@
 // How far apart on the sky two settings of the axes point.
 must only panic explicitly
 
+import ./angles { Amount, half_turn }
 import ./kernel { Axes }
 import ./steps { Pose }
 
-// In microradians, up to half a turn.
-pub type Miss = Int where 0 <= it <= 3_141_593
+// The angle on the sky between two beams.
+pub type Miss = Amount
+
+// The largest miss that's still on target.
+pub type Tolerance = Amount
 
 pub fn miss(pose: Pose, wanted: Axes) -> Miss {
   claim if pose.x == wanted.x and pose.y == wanted.y { result == 0 }
 
   if pose.x == wanted.x and pose.y == wanted.y { return 0 }
-  separation(pose, wanted).round().to_int(0, 3_141_593) else panic("an arctangent is in its range")
+  separation(pose, wanted).round().to_int(0, half_turn) else panic("an arctangent is in its range")
 }
 
 // X is like a longitude and Y like a latitude, however the lower axis lies. This is the haversine

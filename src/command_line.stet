@@ -2,9 +2,10 @@
 must only panic explicitly
 
 import cli
-import ./angles { LowerAxis }
+import ./angles { Amount, LowerAxis, half_turn }
+import ./beam { Tolerance }
 import ./drive { Drive, Rate }
-import ./mount { Limit, Mount, largest_limit }
+import ./mount { Limit, Mount }
 import ./outcomes { bad_input }
 import ./steps { Step }
 import ./track { Unit }
@@ -82,7 +83,7 @@ pub fn DriveOptions.parse_drive(self, mount: Mount, unit: Unit) -> Drive {
   }
 }
 
-pub fn DriveOptions.parse_tolerance(self, unit: Unit) -> Limit {
+pub fn DriveOptions.parse_tolerance(self, unit: Unit) -> Tolerance {
   parse_amount("--tolerance", "a tolerance", @tolerance, unit)
 }
 
@@ -97,18 +98,18 @@ fn parse_rate(option: Str, text: Str, unit: Unit) -> Rate {
 }
 
 // Reads an angle from 0° to 180°. `noun` is what a refusal calls it.
-fn parse_amount(option: Str, noun: Str, text: Str, unit: Unit) -> Limit {
+fn parse_amount(option: Str, noun: Str, text: Str, unit: Unit) -> Amount {
   too_large = bad_input("{option}: {noun} can't be over 180 degrees")
   angle = track.parse_angle(text, unit) catch e {
     fail if is_huge(text) { too_large } else { bad_input("{option}: {e.message}") }
   }
 
   if angle < 0 { fail bad_input("{option}: {noun} can't be negative") }
-  Limit.of(angle) else fail too_large
+  Amount.of(angle) else fail too_large
 }
 
 // Whether it's a number that's over 180° in either unit, even one that doesn't fit in 64 bits.
 fn is_huge(text: Str) -> Bool {
   number = text.parse_float() catch e { return e is :too_large and not text.starts_with("-") }
-  number > F64(largest_limit)
+  number > F64(half_turn)
 }

@@ -1,7 +1,6 @@
 // The course that a mount is driven on: for each sample of a track, where its axes get to.
 must only panic explicitly
 
-import ./block { LaneAngle }
 import ./counts
 import ./drive { Drive, Position }
 import ./mount { Mount }
@@ -56,29 +55,34 @@ spec fn position_after(moves: [Move], count: Int, start: Position?) -> Position?
   if 0 < count <= moves.size { moves[count - 1].position } else { start }
 }
 
-// A piece's rows as `convert` gives them, and the angles that the axes get to, all packed. Those
-// are counted in steps, since a series can't hold an angle that was rounded past 90°.
+// A pose's angle, divided by the step. A series can't hold an angle that was rounded past 90°.
+type StepCount = series.Item
+
+// A piece's rows as `convert` gives them, and the poses that the mount gets to, all packed.
 pub type Leg {
   pub readonly moves: ProofOnly<List<Move>>,
   pub readonly rows: Rows,
   pub readonly start: Pose?,  // in the row before, if there is one
   step: Step,
-  xs: Series,
-  ys: Series,
+  x_steps: Series,  // of StepCounts
+  y_steps: Series,  // of StepCounts
 }
-  claim @moves.size == @rows.list.size == @xs.angles.size == @ys.angles.size
+  claim @moves.size == @rows.list.size == @x_steps.items.size == @y_steps.items.size
   claim every index, move in @moves {
     move.row == @rows.list[index]
-      and move.position.pose.x == @xs.angles[index] * @step
-      and move.position.pose.y == @ys.angles[index] * @step
+      and move.position.pose.x == @x_steps.items[index] * @step
+      and move.position.pose.y == @y_steps.items[index] * @step
   }
 
 pub fn Leg.unpack_poses(self) -> List<Pose> {
   claim result.size == @moves.size
   claim every index, move in @moves { result[index] == move.position.pose }
 
-  (xs, ys) = (@xs.unpacked(@rows.count), @ys.unpacked(@rows.count))
-  List.filled_by(@rows.count, index => Pose { x: xs[index] * @step, y: ys[index] * @step })
+  (x_steps, y_steps) = (@x_steps.unpacked(@rows.count), @y_steps.unpacked(@rows.count))
+  List.filled_by(@rows.count, index => Pose {
+    x: x_steps[index] * @step,
+    y: y_steps[index] * @step,
+  })
 }
 
 // The pieces of a track so far, followed in order.
@@ -136,18 +140,18 @@ fn Leg.follow(drive: Drive, edit last: Position?, schedule: Schedule, take rows:
   claim last == position_after(result.moves, result.moves.size, old last)
 
   start = last?.pose
-  var xs = List<LaneAngle>(), ys = List<LaneAngle>()
-  xs.reserve(rows.count)
-  ys.reserve(rows.count)
+  var x_steps = List<StepCount>(), y_steps = List<StepCount>()
+  x_steps.reserve(rows.count)
+  y_steps.reserve(rows.count)
   spec var moves: List<Move> = []
   for index, wanted in rows.unpack_axes() {
     // Each sample so far has a right move, and the next one starts where the last one ended.
-    invariant moves.size == index and xs.size == index and ys.size == index
+    invariant moves.size == index and x_steps.size == index and y_steps.size == index
     invariant are_right(moves, drive, old last) and last == position_after(moves, index, old last)
 
     position = drive.follow(last, schedule.entries[index].time, wanted)
-    xs.push(i32(steps.in_steps(position.pose.x, drive.step)))
-    ys.push(i32(steps.in_steps(position.pose.y, drive.step)))
+    x_steps.push(i32(steps.in_steps(position.pose.x, drive.step)))
+    y_steps.push(i32(steps.in_steps(position.pose.y, drive.step)))
     last = position
     spec moves = moves + [Move { row: rows.list[index], position }]
   }
@@ -157,7 +161,7 @@ fn Leg.follow(drive: Drive, edit last: Position?, schedule: Schedule, take rows:
     rows,
     start,
     step: drive.step,
-    xs: Series.of(xs),
-    ys: Series.of(ys),
+    x_steps: Series.of(x_steps),
+    y_steps: Series.of(y_steps),
   }
 }

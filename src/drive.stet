@@ -3,13 +3,14 @@ must only panic explicitly
 
 part proofs/drive
 
+import ./angles { half_turn }
 import ./kernel { Axes, AxisAngle }
-import ./mount { Limit, Mount, largest_limit }
+import ./mount { Limit, Mount }
 import ./steps { Distance, Pose, PoseAngle, Step }
 import ./timestamp { Microseconds, Timestamp, second }
 
 // The most microradians that an axis can turn in a second.
-pub type Rate = Int where 1 <= it <= largest_limit
+pub type Rate = Int where 1 <= it <= half_turn
 
 pub data Drive { mount: Mount, x_rate: Rate, y_rate: Rate, step: Step = 1 }
 

@@ -29,8 +29,8 @@ test "the first row is at its goals" {
 }
 
 test "the fastest axis crosses the sky in a second, and the longest wait doesn't overflow" {
-  wide = Mount { lower_axis: :east_west, x_limit: largest_limit, y_limit: largest_limit }
-  fast = Drive { mount: wide, x_rate: largest_limit, y_rate: largest_limit }
+  wide = Mount { lower_axis: :east_west, x_limit: half_turn, y_limit: half_turn }
+  fast = Drive { mount: wide, x_rate: half_turn, y_rate: half_turn }
   start = Position { time: at(0), pose: Pose { x: right_angle, y: -right_angle } }
   wanted = Axes { x: -right_angle, y: right_angle }
   expect fast.follow(start, at(each(second, 999_999_999_999_999_999)), wanted).pose

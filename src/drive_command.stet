@@ -3,10 +3,10 @@ must only panic explicitly
 
 import cores
 import io
+import ./beam { Tolerance }
 import ./command_line { DriveOptions, TrackOptions }
 import ./course { Course, TimedPiece }
 import ./drive { Drive }
-import ./mount { Limit }
 import ./outcomes { Outcome, lost_output }
 import ./printer { Printer }
 import ./reading
@@ -55,7 +55,7 @@ fn read_course(path: Path?, unit: Unit, drive: Drive) -> Course {
 
 type Printout { printer: Printer = Printer(), summary: Summary = Summary() }
 
-fn print_course(course: Course, tolerance: Limit) -> Printout {
+fn print_course(course: Course, tolerance: Tolerance) -> Printout {
   claim never uses Stdout except [Printer.print]
   claim if succeeds {
     result.printer.printed

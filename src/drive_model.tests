@@ -1,9 +1,9 @@
 // A plain version of `drive`, which takes a track a line at a time.
 import ./angles { LowerAxis }
+import ./beam { Tolerance }
 import ./convert_model { Printed }
 import ./drive { Drive }
 import ./kernel { Axes }
-import ./mount { Limit }
 import ./reference { Vector }
 import ./steps { Pose }
 import ./track { Unit }
@@ -12,7 +12,7 @@ data Sample { time: Text, microseconds: Int, wanted: Axes }
 data Miss { time: Text, size: Int }
 
 // A refusal gives only its line, since the ticket leaves the reason's words open.
-pub fn print(text: [u8], unit: Unit, drive: Drive, tolerance: Limit) -> Printed {
+pub fn print(text: [u8], unit: Unit, drive: Drive, tolerance: Tolerance) -> Printed {
   samples = read_samples(text, unit, drive.mount.lower_axis) catch e {
     return Printed { rows: "", messages: "line {e.line_number}: " }
   }

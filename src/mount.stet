@@ -1,12 +1,10 @@
 // A mount's mechanical limits, and the keyholes that they leave in the sky.
-import ./angles { LowerAxis, right_angle }
+import ./angles { Amount, LowerAxis, right_angle }
 import ./kernel { AxisAngle, Axes }
 
-// 180°. Some mounts travel past the horizon, but a limit that's larger is in the wrong unit.
-pub const largest_limit = 3_141_593
-
-// How far an axis can turn to either side of zero, in microradians.
-pub type Limit = Int where 0 <= it <= largest_limit
+// How far an axis can turn to either side of zero. Some mounts travel past the horizon, but a limit
+// that's over half a turn is in the wrong unit.
+pub type Limit = Amount
 
 pub data Mount { lower_axis: LowerAxis, x_limit: Limit, y_limit: Limit }
 

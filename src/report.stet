@@ -1,12 +1,11 @@
 // What `drive` prints: its rows, and warnings of those that are off target and of axes that stall.
 must only panic explicitly
 
-import ./beam { Miss }
+import ./beam { Miss, Tolerance }
 import ./counts
 import ./course { Leg, Move }
 import ./drive { Drive, State }
 import ./kernel { Axes }
-import ./mount { Limit }
 import ./steps { Pose }
 
 // What's printed for a move.
@@ -56,7 +55,7 @@ pub type Page {
   stalls: Stalls,
 }
 
-pub fn Page.of(leg: Leg, drive: Drive, tolerance: Limit) -> Page {
+pub fn Page.of(leg: Leg, drive: Drive, tolerance: Tolerance) -> Page {
   claim result.text == leg.moves.flat_map(move => line_of(move, drive))
   claim result.off_target_count == count_off_target(leg.moves, tolerance)
   claim never panics except [beam.miss]
@@ -99,7 +98,7 @@ inline fn add_line(edit text: List<u8>, time: [u8], pose: Pose, state: State, mi
   text.push('\n')
 }
 
-fn runs_in(times: [List<u8>], misses: [Miss], tolerance: Limit) -> List<Run> {
+fn runs_in(times: [List<u8>], misses: [Miss], tolerance: Tolerance) -> List<Run> {
   require times.size == misses.size
 
   var runs = List<Run>(), first: Size = 0, worst_miss: Miss = 0

@@ -12,7 +12,7 @@ fn printed_in_pieces(
   text: [u8],
   unit: Unit,
   drive: Drive,
-  tolerance: Limit,
+  tolerance: Tolerance,
   lines_per_piece: Size,
 ) -> Printed {
   var course = Course(drive)
@@ -39,7 +39,7 @@ fn printed_in_pieces(
 fn refusal(bad: BadLine) -> Printed { Printed { rows: "", messages: "line {bad.line_number}: " } }
 
 // Returns the rows and the summary for a track whose Y is wanted at these angles, a second apart.
-fn printed_for(ys: [Int], tolerance: Limit, lines_per_piece: Size) -> (Text, Text) {
+fn printed_for(ys: [Int], tolerance: Tolerance, lines_per_piece: Size) -> (Text, Text) {
   mount = Mount { lower_axis: :north_south, x_limit: 0, y_limit: 250 }
   lines = List.filled_by(ys.size, index => "0{index}.0 0 {1_570_796 - ys[index]}\n")
   drive = Drive { mount, x_rate: 1, y_rate: 100 }

@@ -70,11 +70,11 @@ pub type Rows {
 }
   // The three columns hold the rows of the list.
   claim @list.size == @count and @times.words.size == @count
-  claim @xs.angles.size == @count and @ys.angles.size == @count
+  claim @xs.items.size == @count and @ys.items.size == @count
   claim every index, row in @list {
     @times.words[index] == row.time
-      and @xs.angles[index] == row.axes.x
-      and @ys.angles[index] == row.axes.y
+      and @xs.items[index] == row.axes.x
+      and @ys.items[index] == row.axes.y
   }
 
 pub fn Rows.new() -> Rows {

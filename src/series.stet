@@ -1,26 +1,29 @@
-// One axis's angles, packed. A pass is smooth, so each angle is stored as its distance from the
-// line through the two before it, in just as many bits as its block needs.
+// One axis's angles or counts of steps, packed. A pass is smooth, so each item is stored as its
+// distance from the line through the two before it, in just as many bits as its block needs.
 part proofs/series
 
 import ./angles { right_angle }
-import ./block { Count, LaneAngle, lane_count }
+import ./block { Count, lane_count }
+
+// It has the range of a wanted angle, which a count of steps fits too.
+pub type Item = block.LaneAngle
 
 // A block with a width of n has n planes, each of which holds one bit of every lane.
 pub type Series {
-  pub readonly angles: ProofOnly<List<LaneAngle>> = proof_only([]),
+  pub readonly items: ProofOnly<List<Item>> = proof_only([]),
   start: Trend = Trend {},
   end: Trend = Trend {},
   widths: List<Width> = [],
   planes: List<u64> = [],
 }
-  // The planes hold exactly the angles that were added.
-  claim @widths.size == (@angles.size + 63) / 64 and @planes.size == @widths.sum()
+  // The planes hold exactly the items that were added.
+  claim @widths.size == (@items.size + 63) / 64 and @planes.size == @widths.sum()
   claim every index in 0..@widths.size {
-    holds_block(@start, @angles, index, planes_of(@widths, @planes, index))
+    holds_block(@start, @items, index, planes_of(@widths, @planes, index))
   }
-  claim if @angles.size % 64 == 0 {
-    @end.earlier == angle_at(@start, @angles, @angles.size - 2)
-      and @end.later == angle_at(@start, @angles, @angles.size - 1)
+  claim if @items.size % 64 == 0 {
+    @end.earlier == item_at(@start, @items, @items.size - 2)
+      and @end.later == item_at(@start, @items, @items.size - 1)
   }
 
 type Width = u8 where it <= 32
@@ -40,19 +43,19 @@ inline fn code_of(bend: i32) -> u32 {
 inline fn bend_of(code: u32) -> i32 { i32(code >> 1) ^ -i32(code & 1) }
 
 pub fn Series.new() -> Series {
-  claim result.angles.is_empty()
+  claim result.items.is_empty()
 
   Series {}
 }
 
-pub fn Series.of(angles: [LaneAngle]) -> Series {
-  claim result.angles == angles
+pub fn Series.of(items: [Item]) -> Series {
+  claim result.items == items
 
   var series = Series()
-  for first in 0..angles.size by lane_count {
-    count = min(angles.size - first, lane_count)
-    var lanes: [LaneAngle; lane_count] = [0; lane_count]
-    lanes[..count].copy_from(angles[first..first + count])
+  for first in 0..items.size by lane_count {
+    count = min(items.size - first, lane_count)
+    var lanes: [Item; lane_count] = [0; lane_count]
+    lanes[..count].copy_from(items[first..first + count])
     series.add(lanes, count)
   }
 
@@ -60,20 +63,20 @@ pub fn Series.of(angles: [LaneAngle]) -> Series {
   series
 }
 
-// Only the last block may have fewer angles than lanes.
-pub simd fn Series.add(edit self, angles: [LaneAngle; lane_count], count: Count) {
-  proved require @angles.size % lane_count == 0 and count > 0
-  claim @angles == old @angles + angles[..count]
+// Only the last block may have fewer items than lanes.
+pub simd fn Series.add(edit self, items: [Item; lane_count], count: Count) {
+  proved require @items.size % lane_count == 0 and count > 0
+  claim @items == old @items + items[..count]
 
   if @widths.is_empty() {
-    slope = if count > 1 { angles[1] - angles[0] } else { 0 }
-    @start = Trend { earlier: angles[0] - 2 * slope, later: angles[0] - slope }
+    slope = if count > 1 { items[1] - items[0] } else { 0 }
+    @start = Trend { earlier: items[0] - 2 * slope, later: items[0] - slope }
     @end = @start
   }
 
   var values: [Value; lane_count + 2] = [0; lane_count + 2]
   (values[0], values[1]) = (@end.earlier, @end.later)
-  for lane in 0..lane_count { values[lane + 2] = angles[lane] }
+  for lane in 0..lane_count { values[lane + 2] = items[lane] }
   @end = Trend { earlier: values[lane_count], later: values[lane_count + 1] }
 
   var codes = [u32(0); lane_count]
@@ -83,13 +86,13 @@ pub simd fn Series.add(edit self, angles: [LaneAngle; lane_count], count: Count)
   }
 
   @widths.push(add_planes(edit @planes, codes))
-  @angles = proof_only(@angles + angles[..count])
+  @items = proof_only(@items + items[..count])
   prove every k in 0..count + 2 {
-    values[k] == angle_at(@start, @angles, (old @angles).size + k - 2)
+    values[k] == item_at(@start, @items, (old @items).size + k - 2)
   }
 
   prove planes_of(@widths, @planes, (old @widths).size) == @planes[(old @planes).size..]
-  prove holds_block(@start, @angles, (old @widths).size, @planes[(old @planes).size..])
+  prove holds_block(@start, @items, (old @widths).size, @planes[(old @planes).size..])
   prove every index in 0..(old @widths).size {
     planes_of(@widths, @planes, index) == planes_of(old @widths, old @planes, index)
   }
@@ -122,7 +125,7 @@ inline fn add_planes(edit planes: List<u64>, codes: [u32; lane_count]) -> Width 
 }
 
 pub fn Series.trim(edit self) {
-  claim @angles == old @angles
+  claim @items == old @items
 
   @widths.shrink_to_fit()
   @planes.shrink_to_fit()
@@ -130,15 +133,15 @@ pub fn Series.trim(edit self) {
 
 pub type Cursor { block_index: Size, plane_index: Size, last: i32, slope: i32 }
 
-// How many angles come before the cursor.
+// How many items come before the cursor.
 pub spec fn Cursor.position(self) -> Int { lane_count * @block_index }
 
 pub spec fn Series.is_valid_cursor(self, cursor: Cursor) -> Bool {
   position = cursor.position()
   cursor.block_index <= @widths.size
     and cursor.plane_index == @widths[..cursor.block_index].sum()
-    and cursor.last == angle_at(@start, @angles, position - 1)
-    and cursor.slope == cursor.last - angle_at(@start, @angles, position - 2)
+    and cursor.last == item_at(@start, @items, position - 1)
+    and cursor.slope == cursor.last - item_at(@start, @items, position - 2)
 }
 
 pub fn Series.cursor(self) -> Cursor {
@@ -152,56 +155,56 @@ pub fn Series.cursor(self) -> Cursor {
   }
 }
 
-// Returns the next block's angles. Any lanes past the end of the series are spare.
-pub inline fn Series.next(self, edit cursor: Cursor) -> [LaneAngle; lane_count] {
+// Returns the next block's items. Any lanes past the end of the series are spare.
+pub inline fn Series.next(self, edit cursor: Cursor) -> [Item; lane_count] {
   spec position = (old cursor).position()
-  proved require @is_valid_cursor(cursor) and cursor.position() < @angles.size
+  proved require @is_valid_cursor(cursor) and cursor.position() < @items.size
   claim every lane in 0..lane_count {
-    if position + lane < @angles.size { result[lane] == @angles[position + lane] }
+    if position + lane < @items.size { result[lane] == @items[position + lane] }
   }
 
   claim cursor.position() == position + lane_count
-  claim cursor.position() >= @angles.size or @is_valid_cursor(cursor)
+  claim cursor.position() >= @items.size or @is_valid_cursor(cursor)
   claim never panics
 
   width = @widths[cursor.block_index]
   bends = bends_in(@planes[cursor.plane_index..cursor.plane_index + width])
   prove holds_block(
     @start,
-    @angles,
+    @items,
     cursor.block_index,
     @planes[cursor.plane_index..cursor.plane_index + width],
   )
   slopes = running_sums(bends, cursor.slope)
   sums = running_sums(slopes, cursor.last)
-  spec count = min(@angles.size - position, 64)
+  spec count = min(@items.size - position, 64)
 
-  prove every lane in 0..count { sums[lane] == @angles[position + lane] }
+  prove every lane in 0..count { sums[lane] == @items[position + lane] }
   cursor.block_index += 1
   cursor.plane_index += width
   cursor.slope = slopes[lane_count - 1]
   cursor.last = sums[lane_count - 1]
 
   // The spare lanes of the last block run on in a straight line, so only they may leave the range.
-  var angles: [LaneAngle; lane_count] = [0; lane_count]
-  for lane in 0..lane_count { angles[lane] = sums[lane].clamp(-right_angle, right_angle) }
-  angles
+  var items: [Item; lane_count] = [0; lane_count]
+  for lane in 0..lane_count { items[lane] = sums[lane].clamp(-right_angle, right_angle) }
+  items
 }
 
-// The series doesn't store how many angles its last block has.
-pub simd fn Series.unpacked(self, count: Size) -> List<LaneAngle> {
-  proved require count == @angles.size
-  claim result == @angles
+// The series doesn't store how many items its last block has.
+pub simd fn Series.unpacked(self, count: Size) -> List<Item> {
+  proved require count == @items.size
+  claim result == @items
   claim never panics
 
-  var angles = List<LaneAngle>(), cursor = @cursor()
+  var items = List<Item>(), cursor = @cursor()
   for first in 0..count by lane_count {
-    invariant angles == @angles[..min(first, count)] and cursor.position() == first
+    invariant items == @items[..min(first, count)] and cursor.position() == first
 
-    angles.extend(@next(edit cursor)[..min(count - first, lane_count)])
+    items.extend(@next(edit cursor)[..min(count - first, lane_count)])
   }
 
-  angles
+  items
 }
 
 inline fn bends_in(planes: [u64]) -> [i32; lane_count] {

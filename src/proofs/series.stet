@@ -12,23 +12,23 @@ spec fn planes_of(widths: [Width], planes: [u64], index: Int) -> [u64] {
   }
 }
 
-// The planes give the bend at each of the block's angles.
-spec fn holds_block(start: Trend, angles: [LaneAngle], index: Int, planes: [u64]) -> Bool {
+// The planes give the bend at each of the block's items.
+spec fn holds_block(start: Trend, items: [Item], index: Int, planes: [u64]) -> Bool {
   every lane in 0..lane_count {
     at = 64 * index + lane
-    if at < angles.size {
+    if at < items.size {
       bend_of(code_in(planes, lane))
-        == angle_at(start, angles, at)
-          - 2 * angle_at(start, angles, at - 1)
-          + angle_at(start, angles, at - 2)
+        == item_at(start, items, at)
+          - 2 * item_at(start, items, at - 1)
+          + item_at(start, items, at - 2)
     }
   }
 }
 
 // The made-up values are at -2 and -1.
-spec fn angle_at(start: Trend, angles: [LaneAngle], at: Int) -> Int {
-  if 0 <= at < angles.size {
-    Int(angles[at])
+spec fn item_at(start: Trend, items: [Item], at: Int) -> Int {
+  if 0 <= at < items.size {
+    Int(items[at])
   } else if at == -1 {
     Int(start.later)
   } else {
