@@ -7,11 +7,29 @@ import ./kernel { AxisAngle }
 import ./mount { Mount }
 import ./reading { Joined }
 import ./rows { Row, Rows, block_rows }
+import ./runs { Run, Runs }
 import ./scanner { SampleBlock, Scanner, Tally }
 import ./track { Unit, is_whole_lines, samples_in }
 
 // Consecutive flagged samples. Each peak is the angle that's furthest from zero on that axis.
 data Keyhole { first_line: Size, last_line: Size, x_peak: AxisAngle, y_peak: AxisAngle }
+
+Keyhole is Run {
+  fn extend(edit self, take later: Keyhole) {
+    @last_line = later.last_line
+    if later.x_peak.abs() > @x_peak.abs() { @x_peak = later.x_peak }
+    if later.y_peak.abs() > @y_peak.abs() { @y_peak = later.y_peak }
+  }
+}
+
+// A piece's lines are numbered from its own first one.
+fn Keyhole.after(self, lines_before: Size) -> Keyhole {
+  Keyhole {
+    ..self,
+    first_line: counts.add(lines_before, @first_line),
+    last_line: counts.add(lines_before, @last_line),
+  }
+}
 
 pub data LineDisagreement { line_number: Size, disagreement: Disagreement }
 
@@ -22,9 +40,7 @@ pub type Piece {
   pub readonly rows: Rows = Rows(),
   flagged_count: Size = 0,
   worst_error: F64 = 0.0,
-  keyholes: List<Keyhole> = [],
-  starts_in_keyhole: Bool = false,
-  ends_in_keyhole: Bool = false,
+  keyholes: Runs<Keyhole> = Runs(),
   disagreement: LineDisagreement? = none,
 }
   claim every row in @rows.list { row.is_right(@mount.lower_axis) }
@@ -143,7 +159,7 @@ simd fn Piece.add_keyholes(edit self, samples: SampleBlock, axes: AxesBlock, fla
   count = samples.targets.count
   if count == 0 { return }
 
-  if @rows.count == 0 { @starts_in_keyhole = (flagged & 1) != 0 }
+  if (flagged & 1) == 0 { @keyholes.add_gap() }
 
   // Each run of flagged lanes lasts until the next that's clear.
   for first in block.lanes_in(flagged & ~(flagged <<% 1)) {
@@ -152,17 +168,15 @@ simd fn Piece.add_keyholes(edit self, samples: SampleBlock, axes: AxesBlock, fla
     }
 
     last = block.end_of_run(flagged, first) - 1
-    keyhole = Keyhole {
+    @keyholes.add(Keyhole {
       first_line: samples.line_numbers[first],
       last_line: samples.line_numbers[last],
       x_peak: peak(axes.xs[first..=last]),
       y_peak: peak(axes.ys[first..=last]),
-    }
+    })
 
-    add_keyhole(edit @keyholes, keyhole, is_continued: first == 0 and @ends_in_keyhole)
+    if last + 1 < count { @keyholes.add_gap() }
   }
-
-  @ends_in_keyhole = (flagged >> (count - 1)) != 0
 }
 
 // Returns the first of the angles that are furthest from zero.
@@ -188,16 +202,6 @@ inline fn peak(angles: [block.LaneAngle]) -> AxisAngle {
   angles.first_where(angle => angle.abs() == highest) else never
 }
 
-fn add_keyhole(edit keyholes: List<Keyhole>, keyhole: Keyhole, is_continued: Bool) {
-  if is_continued and edit keyholes.last() is some(earlier) {
-    earlier.last_line = keyhole.last_line
-    if keyhole.x_peak.abs() > earlier.x_peak.abs() { earlier.x_peak = keyhole.x_peak }
-    if keyhole.y_peak.abs() > earlier.y_peak.abs() { earlier.y_peak = keyhole.y_peak }
-  } else {
-    keyholes.push(keyhole)
-  }
-}
-
 // The pieces of a track so far, joined in order.
 pub type Plan {
   pub readonly mount: Mount,
@@ -205,8 +209,7 @@ pub type Plan {
   pub readonly rows: List<Rows> = [],
   flagged_count: Size = 0,
   worst_error: F64 = 0.0,
-  keyholes: List<Keyhole> = [],
-  is_in_keyhole: Bool = false,
+  keyholes: Runs<Keyhole> = Runs(),
 }
   // Every row is accurate, and the count that sets the exit code is of these same rows.
   claim every row in @all_rows() { row.is_right(@mount.lower_axis) }
@@ -238,18 +241,7 @@ pub fn Plan.append(edit self, take piece: Piece) {
   piece.add_to(edit @tally)
   if piece.rows.count == 0 { return }
 
-  for index, found in piece.keyholes {
-    keyhole = Keyhole {
-      ..found,
-      first_line: counts.add(lines_before, found.first_line),
-      last_line: counts.add(lines_before, found.last_line),
-    }
-
-    is_continued = index == 0 and piece.starts_in_keyhole and @is_in_keyhole
-    add_keyhole(edit @keyholes, keyhole, is_continued)
-  }
-
-  @is_in_keyhole = piece.ends_in_keyhole
+  @keyholes.append(piece.keyholes.map(keyhole => keyhole.after(lines_before)))
   @flagged_count = counts.add(@flagged_count, piece.flagged_count)
   @worst_error = @worst_error.max_ignoring_nan(piece.worst_error)
   @rows.push(take piece.rows)
@@ -258,7 +250,7 @@ pub fn Plan.append(edit self, take piece: Piece) {
 // A warning for each keyhole, and then a line about the whole track.
 pub fn Plan.summary(self) -> Text {
   var text = ""
-  for keyhole in @keyholes { text.add("warning: {keyhole.describe(@mount)}\n") }
+  @keyholes.for_each(keyhole => text.add("warning: {keyhole.describe(@mount)}\n"))
   text.add("{@tally.sample_count.with_noun("sample")}, {@flagged_count.with_commas()} flagged, ")
   text.add("largest error {@worst_error.to_fixed(3)} µrad")
   text

@@ -6,6 +6,7 @@ import ./counts
 import ./course { Leg, Move }
 import ./drive { Drive, State }
 import ./kernel { Axes }
+import ./runs { Run, Runs }
 import ./steps { Pose }
 
 // What's printed for a move.
@@ -40,7 +41,14 @@ pub spec fn count_off_target(moves: [Move], tolerance: Int) -> Int {
 }
 
 // Consecutive rows that are off target.
-data Run { first_time: Text, last_time: Text, worst_miss: Miss }
+data OffTarget { first_time: Text, last_time: Text, worst_miss: Miss }
+
+OffTarget is Run {
+  fn extend(edit self, take later: OffTarget) {
+    @worst_miss = max(@worst_miss, later.worst_miss)
+    @last_time = take later.last_time
+  }
+}
 
 // The time of the first row in which each axis stalls.
 data Stalls { x: Text? = none, y: Text? = none }
@@ -49,9 +57,7 @@ data Stalls { x: Text? = none, y: Text? = none }
 pub type Page {
   pub readonly text: List<u8>,
   pub readonly off_target_count: Size,
-  runs: List<Run>,
-  starts_off_target: Bool,
-  ends_off_target: Bool,
+  runs: Runs<OffTarget>,
   stalls: Stalls,
 }
 
@@ -79,8 +85,6 @@ pub fn Page.of(leg: Leg, drive: Drive, tolerance: Tolerance) -> Page {
     text,
     off_target_count,
     runs: runs_in(times, misses, tolerance),
-    starts_off_target: misses.first() is some(miss) and miss > tolerance,
-    ends_off_target: misses.last() is some(miss) and miss > tolerance,
     stalls: stalls_in(times, wanted, poses, leg.start, drive),
   }
 }
@@ -98,12 +102,13 @@ inline fn add_line(edit text: List<u8>, time: [u8], pose: Pose, state: State, mi
   text.push('\n')
 }
 
-fn runs_in(times: [List<u8>], misses: [Miss], tolerance: Tolerance) -> List<Run> {
+fn runs_in(times: [List<u8>], misses: [Miss], tolerance: Tolerance) -> Runs<OffTarget> {
   require times.size == misses.size
 
-  var runs = List<Run>(), first: Size = 0, worst_miss: Miss = 0
+  var found = Runs<OffTarget>(), first: Size = 0, worst_miss: Miss = 0
   for index, miss in misses {
     if miss <= tolerance {
+      found.add_gap()
       (first, worst_miss) = (index + 1, 0)
       continue
     }
@@ -111,10 +116,10 @@ fn runs_in(times: [List<u8>], misses: [Miss], tolerance: Tolerance) -> List<Run>
     worst_miss = max(worst_miss, miss)
     if misses.get(index + 1) is some(next) and next > tolerance { continue }
     (first_time, last_time) = (times[first].utf8_lossy(), times[index].utf8_lossy())
-    runs.push(Run { first_time, last_time, worst_miss })
+    found.add(OffTarget { first_time, last_time, worst_miss })
   }
 
-  runs
+  found
 }
 
 fn stalls_in(
@@ -142,41 +147,35 @@ fn stalls_in(
 pub type Summary {
   pub readonly off_target_count: Size = 0,
   warnings: Text = "",
-  open_run: Run? = none,  // which the next page may continue
+  runs: Runs<OffTarget> = Runs(),  // that have no warning yet
   stalls: Stalls = Stalls {},
 }
 
 pub fn Summary.new() -> Summary { Summary {} }
 
-pub fn Summary.add(edit self, page: Page) {
+pub fn Summary.add(edit self, take page: Page) {
   claim @off_target_count == old @off_target_count + page.off_target_count
 
   @off_target_count = counts.add(@off_target_count, page.off_target_count)
-  for index, run in page.runs {
-    if index == 0 and page.starts_off_target and edit @open_run is some(earlier) {
-      earlier.last_time = run.last_time
-      earlier.worst_miss = max(earlier.worst_miss, run.worst_miss)
-    } else {
-      @close_run()
-      @open_run = run
-    }
-  }
-
-  if not page.ends_off_target { @close_run() }
+  @runs.append(take page.runs)
+  @warn_of_closed_runs()
   if @stalls.x is none { @stalls.x = page.stalls.x }
   if @stalls.y is none { @stalls.y = page.stalls.y }
 }
 
-fn Summary.close_run(edit self) {
-  run = @open_run.take() else return
-  @warnings.add("warning: off target from {run.first_time} to {run.last_time}: ")
-  @warnings.add("misses by up to {run.worst_miss}\n")
+// A warning takes less memory than its run.
+fn Summary.warn_of_closed_runs(edit self) {
+  for run in @runs.take_closed() {
+    @warnings.add("warning: off target from {run.first_time} to {run.last_time}: ")
+    @warnings.add("misses by up to {run.worst_miss}\n")
+  }
 }
 
 // The warnings, and then a line about the whole track.
 pub fn Summary.into_text(take self, sample_count: Size) -> Text {
   var summary = self
-  summary.close_run()
+  summary.runs.add_gap()
+  summary.warn_of_closed_runs()
   take summary.warnings
     + stall_warning("X", summary.stalls.x)
     + stall_warning("Y", summary.stalls.y)
