@@ -4,9 +4,11 @@ must only panic explicitly
 import cores
 import io
 import ./command_line { TrackOptions }
+import ./conversion { Piece }
+import ./convert_report
 import ./mount { Mount }
 import ./outcomes { Outcome, lost_output }
-import ./plan { Piece, Plan }
+import ./plan { Plan }
 import ./printer { Printer }
 import ./reading
 import ./track { Unit }
@@ -38,7 +40,7 @@ pub fn run(options: TrackOptions) -> Outcome {
 
   plan = read_plan(options.file?.path(), options.unit(), options.parse_mount())
   _ = print_rows(plan) catch e { fail lost_output(e) }
-  io.print_error(plan.summary())
+  io.print_error(convert_report.summary(plan))
   if plan.is_clear() { :clear } else { :keyholes }
 }
 

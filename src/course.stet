@@ -1,10 +1,10 @@
 // The course that a mount is driven on: for each sample of a track, where its axes get to.
 must only panic explicitly
 
+import ./conversion { LineDisagreement, Piece }
 import ./counts
 import ./drive { Drive, Position }
 import ./mount { Mount }
-import ./plan { LineDisagreement, Piece }
 import ./reading { Joined }
 import ./rows { Row, Rows }
 import ./scanner { BadLine, Tally }
@@ -119,7 +119,8 @@ pub fn Course.append(edit self, take timed: TimedPiece) {
   bad_time = timed.schedule.first_bad_line(@last?.time)
     .map(bad => BadLine { ..bad, line_number: counts.add(@tally.line_count, bad.line_number) })
 
-  timed.piece.add_to(edit @tally) catch BadLine(bad) { fail if_before(bad_time, bad) else bad }
+  timed.piece.fail_if_disagreed(@tally.line_count)
+  @tally.append(timed.piece.tally) catch BadLine(bad) { fail if_before(bad_time, bad) else bad }
   if bad_time is some(bad) { fail bad }
   if timed.piece.rows.count == 0 { return }
   @legs.push(Leg.follow(@drive, edit @last, timed.schedule, timed.piece.rows))

@@ -10,7 +10,7 @@ import ./drive { Drive }
 import ./outcomes { Outcome, lost_output }
 import ./printer { Printer }
 import ./reading
-import ./report { Page, Summary }
+import ./drive_report { Page, Summary }
 import ./track { Unit }
 
 // As in `convert`, nothing is printed until the whole track has passed.
@@ -29,7 +29,8 @@ pub fn run(options: TrackOptions, driving: DriveOptions) -> Outcome {
   // The exit code is 0 just if no printed miss is over the tolerance.
   claim if succeeds {
     every print_course(course, tolerance) returned _ {
-      (result is :clear) == every move in course.all_moves() { report.miss_of(move) <= tolerance }
+      (result is :clear)
+        == every move in course.all_moves() { drive_report.miss_of(move) <= tolerance }
     }
   }
 
@@ -59,8 +60,9 @@ fn print_course(course: Course, tolerance: Tolerance) -> Printout {
   claim never uses Stdout except [Printer.print]
   claim if succeeds {
     result.printer.printed
-        == course.all_moves().flat_map(move => report.line_of(move, course.drive))
-      and result.summary.off_target_count == report.count_off_target(course.all_moves(), tolerance)
+        == course.all_moves().flat_map(move => drive_report.line_of(move, course.drive))
+      and result.summary.off_target_count
+        == drive_report.count_off_target(course.all_moves(), tolerance)
   }
 
   cores.fold(

@@ -7,10 +7,10 @@ import system
 import ./bench
 import ./bench_command
 import ./command_line { Command }
+import ./conversion { LineDisagreement }
 import ./convert_command
 import ./drive_command
 import ./outcomes { Failure, Outcome }
-import ./plan { LineDisagreement }
 import ./reading
 
 fn main() -> u8 {

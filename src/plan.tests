@@ -1,8 +1,9 @@
 import ./angles { Elevation, LowerAxis }
 import ./convert_model { Printed }
+import ./convert_report { summary }
 import ./mount { Limit }
-import ./reference
 import ./scanner { BadLine }
+import ./track { Unit }
 import ./tracks
 
 fn plan_for(targets: [(Int, Elevation)]) -> Plan {
@@ -18,14 +19,7 @@ fn Plan.rows_text(self) -> Text { @rows.flat_map(rows => rows.text(@mount)).utf8
 test "a clear track has no warnings" {
   plan = plan_for([(0, 1_000_000), (9, 1_570_796)])
   expect plan.rows_text() == "0 570796 ok\n0 0 ok\n"
-  expect plan.summary() == "2 samples, 0 flagged, largest error 0.327 µrad"
-}
-
-test "a piece's times and angles can be unpacked" {
-  mount = Mount { lower_axis: :north_south, x_limit: 0, y_limit: 0 }
-  rows = Piece.convert("t9 0 1000000\n# gap\nt10 4712389 500000\n", :microradians, mount).rows
-  expect rows.unpack_times().map(time => time.utf8_lossy()) == ["t9", "t10"]
-  expect rows.unpack_axes().map(axes => (axes.x, axes.y)) == [(0, 570_796), (-1_070_796, 0)]
+  expect summary(plan) == "2 samples, 0 flagged, largest error 0.327 µrad"
 }
 
 test "each run of flagged samples gets one warning, with its peaks" {
@@ -47,7 +41,7 @@ test "each run of flagged samples gets one warning, with its peaks" {
     0 1370796 keyhole-y
 
     """
-  expect plan.summary() == """
+  expect summary(plan) == """
     warning: keyhole at lines 1-4: X reaches -1470796 (limit 1000000), Y reaches 970796 (limit 900000)
     warning: keyhole at line 6: Y reaches 1370796 (limit 900000)
     6 samples, 5 flagged, largest error 0.327 µrad
@@ -56,8 +50,8 @@ test "each run of flagged samples gets one warning, with its peaks" {
 
 test "of two equal peaks, a warning gives the first" {
   (east, west) = (1_570_796, 4_712_389)
-  expect plan_for([(east, 9), (west, 9)]).summary().contains("X reaches 1570787 ")
-  expect plan_for([(west, 9), (east, 9)]).summary().contains("X reaches -1570787 ")
+  expect summary(plan_for([(east, 9), (west, 9)])).contains("X reaches 1570787 ")
+  expect summary(plan_for([(west, 9), (east, 9)])).contains("X reaches -1570787 ")
 }
 
 fn refusal(bad: BadLine) -> Printed {
@@ -74,7 +68,7 @@ fn printed_in_pieces(text: [u8], unit: Unit, mount: Mount, lines_per_piece: Size
     return Printed { rows: "", messages: "the track has no samples" }
   }
 
-  Printed { rows: plan.rows_text(), messages: plan.summary() }
+  Printed { rows: plan.rows_text(), messages: summary(plan) }
 }
 
 test "tracks give the plain model's rows and warnings, wherever they're cut" {
@@ -92,22 +86,6 @@ test "tracks give the plain model's rows and warnings, wherever they're cut" {
     expect printed_in_pieces(text, unit, mount, lines_per_piece)
       == convert_model.print(text, unit, mount)
   }
-}
-
-test "a disagreement is reported by its line in the whole track" {
-  disagreement = Disagreement {
-    target: angles.Target { azimuth: 0, elevation: 0 },
-    axes: kernel.Axes { x: 7, y: 8 },
-    expected: reference.Angles { x: 0.0, y: 0.0 },
-  }
-
-  var plan = plan_for([(0, 9), (0, 9)])
-  piece = Piece {
-    mount: plan.mount,
-    disagreement: LineDisagreement { line_number: 3, disagreement },
-  }
-
-  expect plan.append(piece) fails LineDisagreement { line_number: 5, .. }
 }
 
 test "a track that loses or gains its times is refused, though each piece is consistent" {

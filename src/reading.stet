@@ -2,9 +2,9 @@
 must only panic explicitly
 
 import io
+import ./conversion { LineDisagreement }
 import ./outcomes { Failure, bad_input }
 import ./pieces
-import ./plan { LineDisagreement }
 import ./scanner { BadLine }
 
 // What a command joins a track's pieces into.

@@ -31,6 +31,10 @@ pub spec fn Row.is_within_limits(self, mount: Mount) -> Bool {
   -mount.x_limit <= @axes.x <= mount.x_limit and -mount.y_limit <= @axes.y <= mount.y_limit
 }
 
+pub spec fn count_flagged(rows: [Row], mount: Mount) -> Int {
+  rows.count(row => not row.is_within_limits(mount))
+}
+
 // What's printed for a row.
 pub spec fn Row.line(self, mount: Mount) -> [u8] {
   (if @time.is_empty() { [] } else { @time + [' '] }) + angles_and_flag(@axes, mount)
