@@ -37,9 +37,11 @@ pub inline fn phase_of(microradians: Int) -> Phase {
 // A cheaper phase, whose error is under 2^-42 of a turn for any angle that fits in 32 bits.
 pub inline fn rough_phase_of(microradians: Int) -> Phase { u64.wrap(microradians) *% turns_high }
 
-// The nearest count of half turns from `start`. Within 0.3° of a tie, it may be either.
-pub inline fn rough_half_turns(microradians: Int, start: Phase) -> Int {
-  Int((i128(microradians) * turns_high - start + quarter_turn) >> 63)
+// The nearest count of quarter turns, except that near a tie it may be either. The product is a
+// phase that keeps its whole turns. A quarter turn is 2^62 of it, so adding half of one makes the
+// shift round to the nearest.
+pub inline fn rough_quarter_turns(microradians: Int) -> Int {
+  Int((i128(microradians) * turns_high + quarter_turn / 2) >> 62)
 }
 
 // Each component's relative error is about 1e-9, plus a few units of rounding.

@@ -2,6 +2,7 @@
 must only panic explicitly
 
 import ./angles { LowerAxis, Target, fine_right_angle, right_angle }
+import ./axis_ends
 import ./circle { Component }
 import ./estimate { Estimate }
 import ./polar
@@ -11,15 +12,6 @@ pub type AxisAngle = Int where -right_angle <= it <= right_angle
 // The two axis angles that a target wants, in microradians. Both are zero straight up. The angles
 // that a mount is driven to are a `Pose`, and are never called `axes`.
 pub data Axes { x: AxisAngle, y: AxisAngle }
-
-// It's on the horizon, and within half a microradian of either end of the axis, in any turn.
-spec fn is_along_lower_axis(target: Target, lower_axis: LowerAxis) -> Bool {
-  microradian = 1_000_000_000_000_000_000_000_000_000_000
-  half_turn = 3_141_592_653_589_793_238_462_643_383_279_502_884
-  first_end = if lower_axis is :north_south { 0 } else { half_turn / 2 }
-  past_end = (target.azimuth * microradian - first_end).floor_mod(half_turn)
-  target.elevation == 0 and 2 * min(past_end, half_turn - past_end) <= microradian
-}
 
 // Rounds an estimate, unless that's so near a half that the plain conversion could round otherwise.
 pub inline fn convert(target: Target, lower_axis: LowerAxis) -> Axes {
@@ -60,10 +52,10 @@ pub fn plain_convert(target: Target, lower_axis: LowerAxis) -> Axes {
   claim never panics
   claim never allocates
   claim if target.elevation == right_angle { result == Axes { x: 0, y: 0 } }
-  claim if is_along_lower_axis(target, lower_axis) { result.x == 0 }
+  claim if axis_ends.is_along_lower_axis(target, lower_axis) { result.x == 0 }
 
   // Any X would do there, and only the azimuth's rounding would make it a right angle.
-  if end_of_lower_axis(target, lower_axis) is some(end) {
+  if axis_ends.end_at(target, lower_axis) is some(end) {
     return Axes { x: 0, y: if end is :ahead { right_angle } else { -right_angle } }
   }
 
@@ -80,7 +72,7 @@ pub fn unrounded(target: Target, lower_axis: LowerAxis) -> (Estimate, Estimate) 
   claim plain_convert(target, lower_axis) == Axes { x: rounded(result.0), y: rounded(result.1) }
   claim never panics
 
-  if end_of_lower_axis(target, lower_axis) is some(end) {
+  if axis_ends.end_at(target, lower_axis) is some(end) {
     return (
       Estimate { size: 0, is_negative: false, margin: 0 },
       Estimate { size: fine_right_angle, is_negative: end is :behind, margin: 0 },
@@ -114,42 +106,6 @@ inline fn direction(target: Target, lower_axis: LowerAxis) -> Direction {
     along: product(bearing.cos, height.cos),
     up: height.sin,
   }
-}
-
-// A quarter turn in microradians, to 30 decimals: up to the fifteenth, and then the rest.
-const quarter_high: i128 = 1_570_796_326_794_896_619_231
-const quarter_low: i128 = 321_691_639_751_442
-const fifteen_places: i128 = 1_000_000_000_000_000
-
-// A positive Y leans toward the end that's ahead.
-type End = ahead | behind
-
-// A phase is too coarse for this, since an Int can be just 6e-15 microradians from an end's edge.
-inline fn end_of_lower_axis(target: Target, lower_axis: LowerAxis) -> End? {
-  claim (result is not none) == is_along_lower_axis(target, lower_axis)
-
-  if target.elevation != 0 { return none }
-
-  halves = circle.rough_half_turns(target.azimuth, heading(lower_axis))
-  quarters = 2 * halves + Int(lower_axis is :east_west)
-  spec half_turn = 2 * (quarter_high * fifteen_places + quarter_low)
-  spec exact_rest = target.azimuth * fifteen_places * fifteen_places - quarters * (half_turn / 2)
-  prove exact_rest.abs() < half_turn * 3 / 4
-  proof remainder_is(exact_rest + halves * half_turn, half_turn, halves, exact_rest)
-
-  // `right_angle` is out by less than 1, so this quickly rules out most of the horizon.
-  if (target.azimuth - quarters * right_angle).abs() > quarters.abs() { return none }
-
-  high_rest = i128(target.azimuth) * fifteen_places - i128(quarters) * quarter_high
-  rest = high_rest * fifteen_places - i128(quarters) * quarter_low
-  if rest.abs() > fifteen_places * fifteen_places / 2 { return none }
-
-  if halves % 2 == 0 { :ahead } else { :behind }
-}
-
-proof fn remainder_is(angle: Int, half_turn: Int, halves: Int, rest: Int) {
-  require rest == angle - halves * half_turn, rest.abs() < half_turn
-  claim angle.floor_mod(half_turn) == if rest < 0 { rest + half_turn } else { rest }
 }
 
 // The azimuth toward which a positive Y leans.
