@@ -8,7 +8,7 @@ import ./mount { Mount }
 import ./reading { Joined }
 import ./rows { Row, Rows }
 import ./scanner { BadLine, Tally }
-import ./schedule { Schedule }
+import ./time_order { Schedule }
 import ./series { Series }
 import ./steps { Pose, Step }
 import ./track { Unit }

@@ -7,7 +7,7 @@ import ./angles { half_turn }
 import ./kernel { Axes, AxisAngle }
 import ./mount { Limit, Mount }
 import ./steps { Distance, Pose, PoseAngle, Step }
-import ./timestamp { Microseconds, Timestamp, second }
+import ./time_parsing { Microseconds, Timestamp, second }
 
 // The most microradians that an axis can turn in a second.
 pub type Rate = Int where 1 <= it <= half_turn

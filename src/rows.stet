@@ -9,7 +9,7 @@ import ./mount { Flag, Mount }
 import ./numerals { Numerals }
 import ./scanner { SampleBlock }
 import ./series { Series }
-import ./times { Times }
+import ./time_packing { PackedTimes }
 import ./track { Columns, Unit }
 
 // A sample and its angles, for proofs. Its time is empty if it has none.
@@ -59,7 +59,7 @@ pub spec fn block_rows(text: [u8], samples: SampleBlock, axes: AxesBlock) -> [Ro
 spec fn row_in(text: [u8], samples: SampleBlock, axes: AxesBlock, index: Int) -> Row {
   lane = index.clamp(0, lane_count - 1)
   Row {
-    time: times.word_at(text, samples.time_starts[lane], samples.time_sizes[lane]),
+    time: time_packing.word_at(text, samples.time_starts[lane], samples.time_sizes[lane]),
     target: samples.targets.at(lane),
     axes: axes.at(lane),
   }
@@ -68,7 +68,7 @@ spec fn row_in(text: [u8], samples: SampleBlock, axes: AxesBlock, index: Int) ->
 pub type Rows {
   pub readonly list: ProofOnly<List<Row>> = proof_only([]),
   pub readonly count: Size = 0,
-  times: Times = Times(),
+  times: PackedTimes = PackedTimes(),
   xs: Series = Series(),
   ys: Series = Series(),
 }
@@ -138,7 +138,7 @@ pub simd fn Rows.text(self, mount: Mount) -> List<u8> {
   claim never panics
 
   // Small stores are slow in memory that another core has read, so each block is made in scratch.
-  times_room = min(@times.longest_size * lane_count, @times.total_size) + times.overrun
+  times_room = min(@times.longest_size * lane_count, @times.total_size) + time_packing.overrun
   var text = List<u8>(), scratch = List.filled(times_room + lane_count * row_room, u8(0))
   text.reserve_exact(@times.total_size + @count * longest_row)
 

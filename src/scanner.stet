@@ -7,7 +7,7 @@ import ./block { Count, Lane, TargetBlock, lane_count }
 import ./counts
 import ./decimals { Decimals }
 import ./layout { Layout, window_at, window_size }
-import ./times
+import ./time_packing
 import ./track { Columns, Problem, Unit, columns_of, is_whole_lines, samples_in }
 
 // A sample's time is a range of the text, which is empty if it has none.
@@ -21,7 +21,7 @@ pub data SampleBlock {
 // The lane has the time and the target that these columns give.
 pub spec fn SampleBlock.has(self, lane: Lane, columns: Columns, text: [u8], unit: Unit) -> Bool {
   columns.is_whole_sample()
-    and times.word_at(text, @time_starts[lane], @time_sizes[lane]) == columns.time()
+    and time_packing.word_at(text, @time_starts[lane], @time_sizes[lane]) == columns.time()
     and decimals.is_reading(columns, unit, @targets.at(lane))
 }
 

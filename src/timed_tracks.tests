@@ -5,7 +5,7 @@ import ./angles { LowerAxis, right_angle }
 import ./drive { Drive, Rate }
 import ./mount { Limit, Mount }
 import ./steps { Step }
-import ./timestamp { Form }
+import ./time_parsing { Form }
 import ./track { Unit }
 import ./tracks { angle_text, one_of }
 

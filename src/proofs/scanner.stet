@@ -29,7 +29,8 @@ spec fn Scanner.is_filled(self, text: [u8], count: Count) -> Bool {
 spec fn Scanner.holds(self, text: [u8], lane: Lane) -> Bool {
   columns = @pending.get(lane) else return false
   columns.is_whole_sample()
-    and times.word_at(text, @samples.time_starts[lane], @samples.time_sizes[lane]) == columns.time()
+    and time_packing.word_at(text, @samples.time_starts[lane], @samples.time_sizes[lane])
+      == columns.time()
     and if has_bit(@plain_lanes, lane) {
       columns.parses_as(@plain_targets.at(lane), @parser.unit)
     } else {
@@ -52,7 +53,7 @@ spec fn fits(shape: Layout, text: [u8], at: Int, digits: [u8], columns: Columns)
   0 <= at < text.size
     and columns_at(text, at) == columns
     and columns.is_whole_sample()
-    and times.word_at(text, at + shape.time_start, shape.time_size) == columns.time()
+    and time_packing.word_at(text, at + shape.time_start, shape.time_size) == columns.time()
     and decimals.are_digits_of(columns, shape.unit, digits, shape.is_azimuth_negative)
 }
 

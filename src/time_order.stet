@@ -1,9 +1,10 @@
-// The times of a piece of a track, which `drive` needs and `convert` only passes on.
+// Lists the times of a piece of a track, and checks that each is later than the one before, as
+// `drive` needs.
 must only panic explicitly
 
 import ./counts
 import ./scanner { BadLine }
-import ./timestamp { Timestamp }
+import ./time_parsing { Timestamp }
 import ./track { Columns, Problem, columns_of, samples_in }
 
 pub data Entry { line_number: Size, time: Timestamp }
@@ -48,7 +49,7 @@ inline fn time_in(line: [u8]) -> Timestamp? {
   var words = line.cut('#').0.words()
   first = try words.next()
   if words.next() is none or words.next() is none { fail Problem.no_time }
-  timestamp.parse(first)
+  time_parsing.parse(first)
 }
 
 pub spec fn Schedule.is_in_order(self, earlier: Timestamp?) -> Bool {

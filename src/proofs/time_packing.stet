@@ -1,5 +1,5 @@
 // What a track's corrections mean.
-part of times
+part of time_packing
 
 // The packing as it stood after some of the times. `end` is the corrections' size, and `run` the
 // count of right guesses since the last of them.

@@ -1,6 +1,6 @@
 // A track's times, packed. A time is any word, but most count up steadily, so a clock guesses each
 // one from the last, and only the corrections to its guesses are stored.
-part proofs/times
+part proofs/time_packing
 
 import leb128
 import masks
@@ -71,7 +71,7 @@ inline fn Clock.tick(edit self) {
 
 // A correction is the count of right guesses before it, the time's size, how many bytes of the
 // guess it keeps, its other bytes, and the clock's new place and stride.
-pub type Times {
+pub type PackedTimes {
   pub readonly words: ProofOnly<List<List<u8>>> = proof_only([]),
   pub readonly total_size: Size = 0,
   pub readonly longest_size: Size = 0,
@@ -87,13 +87,13 @@ pub type Times {
   claim @total_size == @words.sum(word => word.size)
   claim @guess.size <= @longest_size and every word in @words { word.size <= @longest_size }
 
-pub fn Times.new() -> Times {
+pub fn PackedTimes.new() -> PackedTimes {
   claim result.words.is_empty()
 
-  Times { guess: Clock {}.ticked() }
+  PackedTimes { guess: Clock {}.ticked() }
 }
 
-pub proof fn Times.sizes_are_bounded(self, first: Int, count: Int) {
+pub proof fn PackedTimes.sizes_are_bounded(self, first: Int, count: Int) {
   size = @words[first..first + count].sum(word => word.size)
 
   require 0 <= first <= first + count <= @words.size, count <= block.lane_count
@@ -111,7 +111,7 @@ pub spec fn word_at(text: [u8], start: Int, size: Int) -> [u8] {
 }
 
 // Adds a block's times, which are ranges of the text. Each call takes the same text.
-pub simd fn Times.add(edit self, text: [u8], starts: [Size], sizes: [Size]) {
+pub simd fn PackedTimes.add(edit self, text: [u8], starts: [Size], sizes: [Size]) {
   require starts.size == sizes.size <= block.lane_count
   claim extends(@words, old @words, text, starts, sizes, starts.size)
 
@@ -146,7 +146,7 @@ pub spec fn extends(
 
 // Ticks along with the times, and returns how many it guessed. It stops before its first wrong
 // guess, or near the end of the text.
-inline fn Times.follow(edit self, text: [u8], starts: [Size], sizes: [Size]) -> Size {
+inline fn PackedTimes.follow(edit self, text: [u8], starts: [Size], sizes: [Size]) -> Size {
   require starts.size == sizes.size <= block.lane_count
   claim extends(@words, old @words, text, starts, sizes, result)
 
@@ -185,7 +185,7 @@ inline fn Times.follow(edit self, text: [u8], starts: [Size], sizes: [Size]) -> 
 
 // Unless its guess was right, this sets the clock to the time, and to keep on as it went from the
 // last one.
-simd fn Times.add_one(edit self, text: [u8], start: Size, size: Size) {
+simd fn PackedTimes.add_one(edit self, text: [u8], start: Size, size: Size) {
   spec word = word_at(text, start, size)
   claim @words == old @words + [word]
 
@@ -240,7 +240,7 @@ inline fn put_correction(
   out.extend([u8(place), stride])
 }
 
-pub fn Times.trim(edit self) {
+pub fn PackedTimes.trim(edit self) {
   claim @words == old @words
 
   @corrections.shrink_to_fit()
@@ -287,7 +287,7 @@ pub type Cursor {
   at: Int,
 }
 
-pub spec fn Times.is_valid_cursor(self, cursor: Cursor) -> Bool {
+pub spec fn PackedTimes.is_valid_cursor(self, cursor: Cursor) -> Bool {
   opaque
 
   if not (0 <= cursor.position < @stages.size) { return false }
@@ -298,14 +298,14 @@ pub spec fn Times.is_valid_cursor(self, cursor: Cursor) -> Bool {
       or cursor.at == stage.end + number(stage.run + ahead).size)
 }
 
-pub fn Times.cursor(self) -> Cursor {
+pub fn PackedTimes.cursor(self) -> Cursor {
   claim @is_valid_cursor(result) and result.position == 0
   claim never panics
 
   @cursor_after_correction(0, Clock {}, proof_only(0))
 }
 
-inline fn Times.cursor_after_correction(
+inline fn PackedTimes.cursor_after_correction(
   self,
   end: Int,
   clock: Clock,
@@ -335,7 +335,12 @@ inline fn Times.cursor_after_correction(
 pub const overrun = face_size
 
 // Writes the next time at `start`, and returns where it ends.
-pub inline fn Times.write_next(self, edit cursor: Cursor, edit out: [u8], start: Size) -> Size {
+pub inline fn PackedTimes.write_next(
+  self,
+  edit cursor: Cursor,
+  edit out: [u8],
+  start: Size,
+) -> Size {
   proved require @is_valid_cursor(cursor) and 0 <= cursor.position < @words.size <= 1 << 56
   proved require start + @words[cursor.position].size + overrun <= out.size
   claim result == start + @words[old cursor.position].size
@@ -359,7 +364,7 @@ pub inline fn Times.write_next(self, edit cursor: Cursor, edit out: [u8], start:
 }
 
 // `count` is how many times were added.
-pub simd fn Times.unpacked(self, count: Size) -> List<List<u8>> {
+pub simd fn PackedTimes.unpacked(self, count: Size) -> List<List<u8>> {
   proved require count == @words.size
   claim result == @words
   claim never panics
@@ -377,7 +382,7 @@ pub simd fn Times.unpacked(self, count: Size) -> List<List<u8>> {
 }
 
 // `out` starts with the clock's guess.
-simd fn Times.apply_correction(
+simd fn PackedTimes.apply_correction(
   self,
   from: Int,
   edit out: [u8],

@@ -22,7 +22,7 @@ test first_problem {
 }
 
 test "a piece's first time has to follow the last piece's" {
-  expect first_problem("\n5 0 0\n", timestamp.parse("4.999999")) is none
-  expect first_problem("\n5 0 0\n", timestamp.parse("5")) == (2, :not_later)
-  expect first_problem("\n5 0 0\n", timestamp.parse("00:00:04")) == (2, :mixed_times)
+  expect first_problem("\n5 0 0\n", time_parsing.parse("4.999999")) is none
+  expect first_problem("\n5 0 0\n", time_parsing.parse("5")) == (2, :not_later)
+  expect first_problem("\n5 0 0\n", time_parsing.parse("00:00:04")) == (2, :mixed_times)
 }

@@ -1,6 +1,6 @@
 // Packs the times, expects them back, and returns how many bytes they took.
 fn round_trip(words: [Text]) -> Int {
-  var text = "", starts = List<Size>(), packed = Times()
+  var text = "", starts = List<Size>(), packed = PackedTimes()
   for word in words {
     starts.push(text.size)
     text.add("{word} 19\n")
