@@ -6,7 +6,7 @@ import ./kernel { Axes }
 import ./reference
 
 // The most that either axis may differ from the reference, in microradians.
-pub const tolerance = 1.0
+pub const error_bound = 1.0
 
 // Both angles are within a microradian of the reference. Its block version may differ from the
 // plain one by a thousandth, so that gets a thousandth less.
@@ -37,7 +37,7 @@ pub fn check(target: Target, lower_axis: LowerAxis, axes: Axes) -> F64 {
   y_error = (F64(axes.y) - expected.y).abs()
 
   // Written this way round, a NaN fails too.
-  if not (x_error <= tolerance and y_error <= tolerance) {
+  if not (x_error <= error_bound and y_error <= error_bound) {
     fail Disagreement { target, axes, expected }
   }
 
@@ -100,7 +100,7 @@ inline fn is_surely_less(axes: AxesBlock, rough: AnglesBlock, lane: Lane, error:
     is_within(0.999, axes.at(lane), reference.Angles { x: rough.xs[lane], y: rough.ys[lane] })
   }
 
-  bound = error.min_ignoring_nan(tolerance) - block_reference.slack
+  bound = error.min_ignoring_nan(error_bound) - block_reference.slack
   ((F64(axes.xs[lane]) - rough.xs[lane]).abs() < bound)
     & ((F64(axes.ys[lane]) - rough.ys[lane]).abs() < bound)
 }

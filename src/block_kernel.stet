@@ -9,7 +9,7 @@ import ./circle
 import ./estimate as one_sample { Estimate }
 import ./kernel
 import ./polar
-import ./quartic { Curve, Fraction, piece_count }
+import ./quartic { Curve, Fraction, segment_count }
 
 pub simd fn convert(targets: TargetBlock, lower_axis: LowerAxis) -> AxesBlock {
   tested claim every lane in 0..targets.count {
@@ -159,14 +159,14 @@ pub inline fn estimate(targets: TargetBlock, lower_axis: LowerAxis) -> Estimates
     longer = max(across[lane], up[lane])
     estimates.x_sizes[lane] = fine(arctangents.at(ratios[lane]), across[lane] > up[lane])
     estimates.x_margins[lane] =
-      margins_by_ratio[quartic.piece_of(ratios[lane])] + margins_by_length[sixteenths(longer)]
+      margins_by_ratio[quartic.segment_of(ratios[lane])] + margins_by_length[sixteenths(longer)]
     beam = high_product(q32(longer), q32(half_secants.at(ratios[lane])))
     y_sides[lane] = stretched(if along[lane] > half_root_two { beam } else { u32(along[lane]) })
   }
 
   for lane in 0..lane_count {
     estimates.y_sizes[lane] = fine(arcsines.at(y_sides[lane]), along[lane] > half_root_two)
-    estimates.y_margins[lane] = margins_by_side[quartic.piece_of(y_sides[lane])]
+    estimates.y_margins[lane] = margins_by_side[quartic.segment_of(y_sides[lane])]
   }
 
   estimates
@@ -191,7 +191,7 @@ type Doublings = u32 where it <= 4
 
 const doublings: [Doublings; 16] = [4, 4, 3, 3, 2, 2, 2, 2, 1, 1, 1, 1, 1, 1, 1, 1]
 
-// Multiplies a Q31 side by 11/8, so that those up to 45° use all of the arcsine's pieces. No
+// Multiplies a Q31 side by 11/8, so that those up to 45° use all of the arcsine's segments. No
 // side is longer, and the limit here only keeps the sum in range.
 inline fn stretched(side: u32) -> u32 {
   kept = min(side, 1_560_000_000)
@@ -227,12 +227,13 @@ const margins_by_side = fit_margins(x => {
   5.0 + polar.fitting_error((x * 8.0 / 11.0).asin()) + 3.0 * x + 4.0 * x.powi(8)
 })
 
-// Takes the wider of the margins at each piece's two ends.
-fn fit_margins(f: fn(F64) -> F64) -> [MarginPart; piece_count] {
-  var margins: [MarginPart; piece_count] = [0; piece_count]
-  for piece in 0..piece_count {
-    widest = f(F64(piece) / F64(piece_count)).max_ignoring_nan(f(F64(piece + 1) / F64(piece_count)))
-    margins[piece] = i32(widest.ceil().to_int(0, 512) else panic("a margin is at most a half"))
+// Takes the wider of the margins at each segment's two ends.
+fn fit_margins(f: fn(F64) -> F64) -> [MarginPart; segment_count] {
+  var margins: [MarginPart; segment_count] = [0; segment_count]
+  for segment in 0..segment_count {
+    widest = f(F64(segment) / F64(segment_count))
+      .max_ignoring_nan(f(F64(segment + 1) / F64(segment_count)))
+    margins[segment] = i32(widest.ceil().to_int(0, 512) else panic("a margin is at most a half"))
   }
 
   margins

@@ -43,14 +43,14 @@ pub inline fn axes(target: Target, lower_axis: LowerAxis) -> (Estimate, Estimate
   if shortfall < 1 << 53 { return none }
   octave = shortfall.bit_width() - 54
   place = shortfall >> (octave + 14)
-  piece = arcsines[octave][(place >> 32) & 127]
+  segment = arcsines[octave][(place >> 32) & 127]
 
   ratio = u64(min(across, up)) / u64((max(across, up) >> 31) + 1)
   x = polar.fine_angle_from(ratio << 33, is_steep: across > up)
-  y = piece.parabola.at(u32(0xffff_ffff - (place & 0xffff_ffff)))
+  y = segment.parabola.at(u32(0xffff_ffff - (place & 0xffff_ffff)))
   (
-    Estimate { size: x, is_negative: sideways < 0, margin: piece.x_margin },
-    Estimate { size: y, is_negative: forward < 0, margin: piece.y_margin },
+    Estimate { size: x, is_negative: sideways < 0, margin: segment.x_margin },
+    Estimate { size: y, is_negative: forward < 0, margin: segment.y_margin },
   )
 }
 
@@ -59,30 +59,30 @@ const table_end = 1 << 23
 // In Q31, with room for a rotation's terms, each at its largest.
 type Component = Int where -(129 << 24) <= it <= 129 << 24
 
-// Rotates a point from one table by a step from another. Each result is within one unit.
+// Takes a point from one table, and a small rotation from another. Each result is within one unit.
 inline fn sine_and_cosine(microradians: Int) -> (Component, Component) {
   require 0 <= microradians < table_end
 
-  (point, step) = (points[microradians >> 11], steps[microradians & 2047])
+  (point, rotation) = (points[microradians >> 11], rotations[microradians & 2047])
   (sine, cosine) = (Int(point.sine), Int(point.cosine))
   (
-    sine + ((cosine * Int(step.sine) - sine * Int(step.versine)) >> 39),
-    cosine - ((sine * Int(step.sine) + cosine * Int(step.versine)) >> 39),
+    sine + ((cosine * Int(rotation.sine) - sine * Int(rotation.versine)) >> 39),
+    cosine - ((sine * Int(rotation.sine) + cosine * Int(rotation.versine)) >> 39),
   )
 }
 
-data Point { sine: i32, cosine: i32 }               // in Q31
-data Step { sine: StepSine, versine: StepVersine }  // in Q39
+data Point { sine: i32, cosine: i32 }                           // in Q31
+data Rotation { sine: RotationSine, versine: RotationVersine }  // in Q39
 
-type StepSine = i32 where it >= 0
-type StepVersine = i32 where 0 <= it <= 1 << 21
+type RotationSine = i32 where it >= 0
+type RotationVersine = i32 where 0 <= it <= 1 << 21
 
-// A piece of the arcsine, and the margins for any target whose Y is in it.
-data Piece { parabola: Parabola, x_margin: u16, y_margin: u16 }
+// A segment of the arcsine, and the margins for any target whose Y is in it.
+data Segment { parabola: Parabola, x_margin: u16, y_margin: u16 }
 
 // The build works these out, so the floats below never run with the program.
 const points = all_points()
-const steps = all_steps()
+const rotations = all_rotations()
 const arcsines = all_arcsines()
 
 // Each is offset by half a unit, to cancel the rotation's rounding down. An i32 stops a unit short
@@ -100,14 +100,15 @@ fn all_points() -> [Point; 4096] {
   all
 }
 
-fn all_steps() -> [Step; 2048] {
-  var all = [Step { sine: 0, versine: 0 }; 2048]
+fn all_rotations() -> [Rotation; 2048] {
+  var all = [Rotation { sine: 0, versine: 0 }; 2048]
   for index in 0..2048 {
     radians = F64(index) / 1e6
-    all[index] = Step {
-      sine: StepSine.of(nearest_i32(radians.sin() * F64(1 << 39))) else panic("a step is forward"),
-      versine: StepVersine.of(nearest_i32((1.0 - radians.cos()) * F64(1 << 39)))
-        else panic("a step is short"),
+    all[index] = Rotation {
+      sine: RotationSine.of(nearest_i32(radians.sin() * F64(1 << 39)))
+        else panic("a rotation is forward"),
+      versine: RotationVersine.of(nearest_i32((1.0 - radians.cos()) * F64(1 << 39)))
+        else panic("a rotation is short"),
     }
   }
 
@@ -116,13 +117,13 @@ fn all_steps() -> [Step; 2048] {
 
 fn nearest_i32(value: F64) -> i32 { i32(value.round().to_int_clamped(-(1 << 31), (1 << 31) - 1)) }
 
-// Each doubling of the sine's shortfall from 1 gets 128 pieces.
-fn all_arcsines() -> [[Piece; 128]; 9] {
-  var all = [[arcsine_piece(0.0, 0.0); 128]; 9]
+// Each doubling of the sine's shortfall from 1 gets 128 segments.
+fn all_arcsines() -> [[Segment; 128]; 9] {
+  var all = [[arcsine_segment(0.0, 0.0); 128]; 9]
   for octave in 0..9 {
     width = F64(1 << octave) / F64(1 << 16)
     for index in 0..128 {
-      all[octave][index] = arcsine_piece(1.0 - F64(129 + index) * width, width)
+      all[octave][index] = arcsine_segment(1.0 - F64(129 + index) * width, width)
     }
   }
 
@@ -132,10 +133,10 @@ fn all_arcsines() -> [[Piece; 128]; 9] {
 // Both margins allow for rounding on each side, and for the sines' error, which grows toward a
 // keyhole. X uses the plain conversion's arctangents, so their error cancels. Y's margin has to
 // cover it, and the error of the plain conversion's hypotenuse, which counts most at 45°.
-fn arcsine_piece(start: F64, width: F64) -> Piece {
+fn arcsine_segment(start: F64, width: F64) -> Segment {
   y = (start + width).asin()
   from_sines = 1.25 / y.cos()
-  Piece {
+  Segment {
     parabola: polar.fit_parabola(t => (start + t * width).asin() * 1e6 * 1024.0),
     x_margin: margin(4.0 + from_sines),
     y_margin: margin(6.0 + from_sines + polar.fitting_error(y) + 2.5 * (2.0 * y).sin()),

@@ -52,7 +52,7 @@ inline fn ratio(a: Length, b: Length) -> u64 {
   u64(min(a, b)).div_wide(0, u64(max(a, b)) + 1).0
 }
 
-// Over its own piece of a curve, this is start + slope * t + bend * t^2, for t from 0 to 1.
+// Over its own segment of a curve, this is start + slope * t + bend * t^2, for t from 0 to 1.
 pub type Parabola { start: Start, slope: Slope, bend: Bend } where slope + bend >= 0
 
 type Start = i32 where 0 <= it <= 1_550_000_000
@@ -68,14 +68,14 @@ pub inline fn Parabola.at(self, t: u32) -> Int {
   Int(@start) + ((rise * Int(t)) >> 32)
 }
 
-// A function of a ratio from 0 to 1, in 128 equal pieces.
-data Curve { pieces: [Parabola; 128] }
+// A function of a ratio from 0 to 1, in 128 equal segments.
+data Curve { segments: [Parabola; 128] }
 
 inline fn Curve.at(self, ratio: u64) -> Int {
   claim 0 <= result <= 1_560_000_000
-  claim if ratio <= 7 << 40 { @pieces[0].start <= result <= @pieces[0].start + 480 }
+  claim if ratio <= 7 << 40 { @segments[0].start <= result <= @segments[0].start + 480 }
 
-  @pieces[Int(ratio >> 57)].at(u32((ratio >> 25) & 0xffff_ffff))
+  @segments[Int(ratio >> 57)].at(u32((ratio >> 25) & 0xffff_ffff))
 }
 
 // The build works these out, so the floats below never run with the program.
@@ -83,12 +83,12 @@ const arctangents = fit_curve(ratio => ratio.atan() * 1e6 * 1024.0)
 const secants = fit_curve(ratio => (1.0 + ratio * ratio).sqrt() * F64(1 << 30))
 
 fn fit_curve(f: fn(F64) -> F64) -> Curve {
-  var pieces = [Parabola { start: 0, slope: 0, bend: 0 }; 128]
+  var segments = [Parabola { start: 0, slope: 0, bend: 0 }; 128]
   for index in 0..128 {
-    pieces[index] = fit_parabola(t => f((F64(index) + t) / 128.0))
+    segments[index] = fit_parabola(t => f((F64(index) + t) / 128.0))
   }
 
-  Curve { pieces }
+  Curve { segments }
 }
 
 // Returns the parabola that meets f at 0, 1/2 and 1.

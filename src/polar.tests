@@ -15,7 +15,7 @@ fn expect_accurate(opposite: Side, adjacent: Side) {
   expect (F64(hypotenuse(opposite, adjacent)) - exact).abs() <= 1e-8 * exact + F64(1 << 31)
 }
 
-test "every piece of both curves is accurate, for long sides and short ones" {
+test "every segment of both curves is accurate, for long sides and short ones" {
   longer = each(unit, 1 << 40)
   for step in 0..=1 << 14 {
     shorter = (longer >> 14) * step

@@ -6,16 +6,16 @@ import math { pi }
 // In Q31.
 pub type Fraction = i32 where it >= 0
 
-pub const piece_count = 16
+pub const segment_count = 16
 
-// Each piece is a polynomial in t, which runs from -1/2 to 1/2 across it. Its middle is measured
+// Each segment is a polynomial in t, which runs from -1/2 to 1/2 across it. Its middle is measured
 // from 1/2, which leaves room for the other terms on both sides.
 pub type Curve {
-  middles: [Middle; piece_count] = [0; piece_count],
-  slopes: [Term; piece_count] = [0; piece_count],
-  squares: [Term; piece_count] = [0; piece_count],
-  cubes: [Term; piece_count] = [0; piece_count],
-  fourths: [SmallTerm; piece_count] = [0; piece_count],
+  middles: [Middle; segment_count] = [0; segment_count],
+  slopes: [Term; segment_count] = [0; segment_count],
+  squares: [Term; segment_count] = [0; segment_count],
+  cubes: [Term; segment_count] = [0; segment_count],
+  fourths: [SmallTerm; segment_count] = [0; segment_count],
 }
 
 const half = 1 << 30
@@ -24,28 +24,28 @@ type Middle = i32 where -half <= it <= half
 type Term = i32 where -(1 << 29) <= it <= 1 << 29
 type SmallTerm = i32 where -(1 << 16) < it < 1 << 16
 
-pub inline fn piece_of(x: u32) -> Int { Int(x >> 28) }
+pub inline fn segment_of(x: u32) -> Int { Int(x >> 28) }
 
 // x is in Q32. Rounding costs under two units, and can take the sum just outside a Fraction's
 // range.
 pub inline fn Curve.at(self, x: u32) -> Fraction {
-  piece = piece_of(x)
+  segment = segment_of(x)
   t = (i32(x & 0xfff_ffff) - (1 << 27)) * 16
-  cube = @cubes[piece] + ((@fourths[piece] * (t >> 17)) >> 15)
-  square = @squares[piece] + high_product(cube, t)
-  slope = @slopes[piece] + high_product(square, t)
-  (@middles[piece] + high_product(slope, t)).clamp(-half, half - 1) + half
+  cube = @cubes[segment] + ((@fourths[segment] * (t >> 17)) >> 15)
+  square = @squares[segment] + high_product(cube, t)
+  slope = @slopes[segment] + high_product(square, t)
+  (@middles[segment] + high_product(slope, t)).clamp(-half, half - 1) + half
 }
 
 inline fn high_product(a: i32, b: i32) -> i32 { i32((Int(a) * Int(b)) >> 32) }
 
-// Has each piece meet f at its five Chebyshev points. Only the build calls this.
+// Has each segment meet f at its five Chebyshev points. Only the build calls this.
 pub fn Curve.fit(f: fn(F64) -> F64) -> Curve {
   var curve = Curve {}
   (outer, inner) = ((0.1 * pi).cos() / 2.0, (0.3 * pi).cos() / 2.0)
-  for piece in 0..piece_count {
+  for segment in 0..segment_count {
     [far_left, left, middle, right, far_right] = [-outer, -inner, 0.0, inner, outer].map(t => {
-      f((F64(piece) + 0.5 + t) / F64(piece_count)) * F64(1 << 31)
+      f((F64(segment) + 0.5 + t) / F64(segment_count)) * F64(1 << 31)
     }) else panic("there are five points")
 
     // The odd terms and the even ones each make a straight line in the square of t.
@@ -58,11 +58,11 @@ pub fn Curve.fit(f: fn(F64) -> F64) -> Curve {
       (outer * outer, ((far_right + far_left) / 2.0 - middle) / (outer * outer)),
     )
 
-    curve.middles[piece] = Middle.of(rounded_up(middle - F64(half))) else panic("f is a fraction")
-    curve.slopes[piece] = Term.of(rounded_up(slope)) else panic("f is gentle")
-    curve.squares[piece] = Term.of(rounded_up(square)) else panic("f is gentle")
-    curve.cubes[piece] = Term.of(rounded_up(cube)) else panic("f is gentle")
-    curve.fourths[piece] = SmallTerm.of(rounded_up(fourth)) else panic("f is gentle")
+    curve.middles[segment] = Middle.of(rounded_up(middle - F64(half))) else panic("f is a fraction")
+    curve.slopes[segment] = Term.of(rounded_up(slope)) else panic("f is gentle")
+    curve.squares[segment] = Term.of(rounded_up(square)) else panic("f is gentle")
+    curve.cubes[segment] = Term.of(rounded_up(cube)) else panic("f is gentle")
+    curve.fourths[segment] = SmallTerm.of(rounded_up(fourth)) else panic("f is gentle")
   }
 
   curve
