@@ -11,7 +11,7 @@ import ./track { Unit }
 data Sample { time: Text, microseconds: Int, wanted: Axes }
 data Miss { time: Text, size: Int }
 
-// A refusal gives only its line, since the ticket leaves the reason's words open.
+// A refusal gives only its line, and not the reason, which other tests check.
 pub fn print(text: [u8], unit: Unit, drive: Drive, tolerance: Tolerance) -> Printed {
   samples = read_samples(text, unit, drive.mount.lower_axis) catch e {
     return Printed { rows: "", messages: "line {e.line_number}: " }

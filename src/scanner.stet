@@ -1,5 +1,7 @@
 // Reads a track's text a block of samples at a time. The plain parser gets every line that has no
-// layout or is in any doubt, so it alone refuses lines.
+// layout or is in any doubt, so the fast path refuses none. This module refuses just what the
+// parser can't see: a last line with no line feed, and pieces that differ in whether they have
+// times.
 part proofs/scanner
 
 import ./angles { Target }

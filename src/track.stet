@@ -1,7 +1,7 @@
 // Reads the lines of a planned track, each of which is "[TIME] AZIMUTH ELEVATION".
 import ./angles { Elevation, Target }
 
-// time is the operator's own label for the sample, which is only passed on.
+// `time` is any one word here. `convert` only copies it to the row, and `drive` also parses it.
 pub data Sample { time: Str?, target: Target }
 
 pub type Unit = microradians | degrees
@@ -121,12 +121,15 @@ pub fn Parser.parse(edit self, line: [u8]) -> Sample? {
   Sample { time: first, target: parse_target(second, last, @unit) }
 }
 
-// A byte-order mark is no word. It came with the comment, at the start of another track.
+// Whether a comment after this text would touch a word. A byte-order mark between them is skipped,
+// since it came with the comment, at the start of a track that was added to this one.
 inline fn ends_in_word(text: [u8]) -> Bool {
-  not is_between_words(text) and not is_between_words(text.strip_suffix(byte_order_mark) else text)
-}
+  // This is quicker, and settles nearly every line.
+  if text.last() is some(byte) and byte.is_space() { return false }
 
-inline fn is_between_words(text: [u8]) -> Bool { text.last() is not some(byte) or byte.is_space() }
+  unmarked = text.strip_suffix(byte_order_mark) else text
+  unmarked.last() is some(byte) and not byte.is_space()
+}
 
 // Looking for its first byte is quicker, and settles nearly every line.
 inline fn has_mark(text: [u8]) -> Bool {
