@@ -6,14 +6,14 @@ import ./plan { Plan }
 // A warning for each keyhole, and then a line about the whole track.
 pub fn summary(plan: Plan) -> Text {
   var text = ""
-  plan.keyholes.for_each(keyhole => text.add("warning: {describe(keyhole, plan.mount)}\n"))
+  plan.keyholes.for_each(keyhole => text.add(warning_for(keyhole, plan.mount)))
   samples = plan.tally.sample_count.with_noun("sample")
   text.add("{samples}, {plan.flagged_count.with_commas()} flagged, ")
   text.add("largest error {plan.worst_error.to_fixed(3)} µrad")
   text
 }
 
-fn describe(keyhole: Keyhole, mount: Mount) -> Text {
+fn warning_for(keyhole: Keyhole, mount: Mount) -> Text {
   lines = if keyhole.first_line == keyhole.last_line {
     "line {keyhole.first_line}"
   } else {
@@ -28,5 +28,5 @@ fn describe(keyhole: Keyhole, mount: Mount) -> Text {
     if peak.abs() > limit { overruns.push("{axis} reaches {peak} (limit {limit})") }
   }
 
-  "keyhole at {lines}: {overruns.join(", ")}"
+  "warning: keyhole at {lines}: {overruns.join(", ")}\n"
 }

@@ -106,9 +106,9 @@ fn runs_in(times: [List<u8>], misses: [Miss], tolerance: Tolerance) -> Runs<OffT
   require times.size == misses.size
 
   var found = Runs<OffTarget>(), first: Size = 0, worst_miss: Miss = 0
+  if misses.first() is some(miss) and miss <= tolerance { found.add_gap() }
   for index, miss in misses {
     if miss <= tolerance {
-      found.add_gap()
       (first, worst_miss) = (index + 1, 0)
       continue
     }
@@ -117,6 +117,7 @@ fn runs_in(times: [List<u8>], misses: [Miss], tolerance: Tolerance) -> Runs<OffT
     if misses.get(index + 1) is some(next) and next > tolerance { continue }
     (first_time, last_time) = (times[first].utf8_lossy(), times[index].utf8_lossy())
     found.add(OffTarget { first_time, last_time, worst_miss })
+    if index + 1 < misses.size { found.add_gap() }
   }
 
   found

@@ -27,9 +27,13 @@ pub inline fn Runs.add_gap(edit self) {
 // Adds the runs in the rows that come next, of which there may be none.
 pub fn Runs.append<T: Run>(edit self, take later: Runs<T>) {
   if later.starts_with_gap { @add_gap() }
-  for run in take later.closed {
-    @add(run)
+
+  // Only the first can be the rest of an earlier run.
+  var closed = take later.closed
+  if not closed.is_empty() {
+    @add(closed.remove(0))
     @add_gap()
+    @closed.append(closed)
   }
 
   if take later.open is some(run) { @add(run) }
