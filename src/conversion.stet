@@ -100,7 +100,9 @@ fn Piece.add(edit self, text: [u8], samples: SampleBlock) {
 
   flagged = flagged_lanes(axes, samples.targets.count, @mount)
   keyholes.add_block(edit @keyholes, samples, axes, flagged)
-  proof flags_are_counted(block_rows(text, samples, axes), @mount, flagged)
+  spec added = block_rows(text, samples, axes)
+  prove every lane in 0..added.size { added[lane].axes == axes.at(lane) }
+  proof flags_are_counted(added, @mount, flagged)
   @rows.add(text, samples, axes)
   @flagged_count = counts.add(@flagged_count, flagged.count_ones())
 }

@@ -99,7 +99,9 @@ pub fn Rows.add(edit self, text: [u8], samples: SampleBlock, axes: AxesBlock) {
   @times.add(text, samples.time_starts[..count], samples.time_sizes[..count])
   @xs.add(axes.xs, count)
   @ys.add(axes.ys, count)
-  @list = proof_only(@list + block_rows(text, samples, axes))
+  spec added = block_rows(text, samples, axes)
+  prove every lane in 0..count { @times.words[old @count + lane] == added[lane].time }
+  @list = proof_only(@list + added)
 }
 
 // Gives back the room that was kept for more rows.
