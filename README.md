@@ -105,7 +105,7 @@ Take fewer samples a second, or a smaller step. A stall doesn't change the rows 
     ./xymount bench
     ./xymount bench --degrees examples/pass.txt
 
-The first times both conversions on a million samples of made-up satellite passes, and the second on a track of yours. `bench` reads standard input only if it's given `-`. Each is timed one sample at a time, as a controller would call it, and in blocks of 64, as `convert` does. These times are from a recent Xeon with AVX-512:
+The first times both conversions on a million samples of made-up satellite passes, and the second on a track of yours. `bench` reads standard input only if it's given `-`. Each conversion is timed one sample at a time, as a controller would call it, and in blocks of 64, as `convert` does. These times are from a recent Xeon with AVX-512:
 
 | For each sample | One at a time | In blocks |
 |-|-|-|
